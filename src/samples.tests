@@ -1,0 +1,29 @@
+// Lab files for the tests.
+import json
+import ./lab { Lab }
+
+// One setting of a lab file. Its equipment has its own name, unless `on` names some.
+pub fn entry(
+  name: Str,
+  needs: [Text] = [],
+  on: [Text] = [],
+  lifetime: Str = "1h",
+  more: Str = "",
+) -> Text {
+  equipment: List<Text> = if on.is_empty() { [name] } else { copy on }
+  """
+    \{"name": "{name}", "needs": {json.encode(needs)}, "equipment": {json.encode(equipment)},
+     "lifetime": "{lifetime}", "initial": "0", "check": "check {name}", "tune": "tune {name}"{more}}
+    """
+}
+
+pub fn lab_file(entries: [Text]) -> Text { "\{\"settings\": [{entries.join(",")}]}" }
+
+pub fn lab_of(entries: [Text]) -> Lab {
+  lab.parse(lab_file(entries)) catch e { panic("{e.reason}") }
+}
+
+// Three settings, each of which needs the one before: readout is 0, pulse is 1 and gate is 2.
+pub fn chain() -> List<Text> {
+  [entry("readout"), entry("pulse", ["readout"]), entry("gate", ["pulse"])]
+}
