@@ -1,6 +1,7 @@
-// Lab files for the tests.
+// Lab files and ledgers for the tests.
 import json
 import ./lab { Lab }
+import ./ledger { Ledger, Outcome, Saved }
 
 // One setting of a lab file. Its equipment has its own name, unless `on` names some.
 pub fn entry(
@@ -26,4 +27,18 @@ pub fn lab_of(entries: [Text]) -> Lab {
 // Three settings, each of which needs the one before: readout is 0, pulse is 1 and gate is 2.
 pub fn chain() -> List<Text> {
   [entry("readout"), entry("pulse", ["readout"]), entry("gate", ["pulse"])]
+}
+
+pub const start = Moment.epoch() + 1000h
+
+// Enters an outcome as if its job had started and ended at `now`.
+pub fn finish(edit book: Ledger, lab: Lab, id: Size, outcome: Outcome, now: Moment = start) {
+  book.enter(lab, id, book.step, outcome, now)
+}
+
+// A ledger in which every setting passed its check at `start`.
+pub fn all_passed(lab: Lab) -> Ledger {
+  var book = Ledger.open(lab, Saved {})
+  for id in 0..lab.settings.size { finish(edit book, lab, id, :checked(:pass)) }
+  book
 }

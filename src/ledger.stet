@@ -1,0 +1,180 @@
+// What's known about each setting: its value, and what its latest check found.
+//
+// Events are put in order by a count of steps and not by the clock, so "checked after the latest
+// change" stays exact when two things happen in one instant, or someone sets the clock.
+import json { Json }
+import ./lab { Calibration, Lab }
+
+// What a check answers.
+pub type Verdict = pass | off | nonsense
+
+// How a job ended. A tuning's new value comes with the verdict of a check on that value.
+pub type Outcome = checked(Verdict) | tuned(Text, Verdict) | failed(Text)
+
+pub type Conclusion = passed | off | nonsense | failed(Text)
+
+// `began` is the ledger's step when the job started, so the job saw the changes up to that step.
+// `traced_from` is the setting whose nonsense led to this job.
+pub data Finding { conclusion: Conclusion, at: Moment, began: Size, traced_from: Text? }
+
+// A doubt that only a check begun at `step` or later can clear.
+pub data Suspicion { traced_from: Text, step: Size }
+
+// The parts of the lab file that give a check its meaning.
+pub data Definition { check: Text, needs: List<Text>, equipment: List<Text> }
+
+// Version 0 is the lab file's initial value. `changed` is the step of the latest change.
+pub data Record {
+  value: Text,
+  version: Size,
+  changed: Size,
+  definition: Definition,
+  finding: Finding? = none,
+  suspicion: Suspicion? = none,
+}
+
+pub data Saved { step: Size = 0, settings: Map<Text, Record> = Map() }
+  where every _, record in settings { record.is_within(step) },
+    "a record is ahead of the count of steps"
+
+pub Saved is Json { is_saved = true }
+
+fn Record.is_within(self, step: Int) -> Bool {
+  @changed <= step and (@finding?.began else 0) <= step and (@suspicion?.step else 0) <= step
+}
+
+// `records` is in the Lab's order. `retired` keeps the settings that have left the lab file, so
+// that a slip there doesn't lose a tuned value.
+pub type Ledger {
+  pub readonly records: List<Record>,
+  pub readonly step: Size,
+  retired: Map<Text, Record>,
+}
+  claim every record in @records { record.is_within(@step) }
+
+// Matches saved records with the lab file. A setting that's new, or whose definition was edited,
+// counts as changed.
+pub fn Ledger.open(lab: Lab, saved: Saved) -> Ledger {
+  claim result.records.size == lab.settings.size
+
+  step = saved.step + 1
+  var records = List<Record>(), retired = copy saved.settings
+  for setting in lab.settings {
+    definition = definition_of(lab, setting)
+    var record = Record { value: setting.initial, version: 0, changed: step, definition }
+    if saved.settings.get(setting.name) is some(earlier) {
+      if earlier.version > 0 {
+        record.value = earlier.value
+        record.version = earlier.version
+      }
+
+      if earlier.value == record.value and earlier.definition == definition { record = earlier }
+    }
+
+    records.push(record)
+    _ = retired.swap_remove(setting.name)
+  }
+
+  Ledger { records, step, retired }
+}
+
+fn definition_of(lab: Lab, setting: Calibration) -> Definition {
+  Definition {
+    check: setting.check.shell_line,
+    needs: setting.needs.map(need => lab.settings[need].name).sorted(),
+    equipment: setting.equipment.sorted(),
+  }
+}
+
+pub fn Ledger.to_saved(self, lab: Lab) -> Saved {
+  var settings = Map<Text, Record>()
+  for id, setting in lab.settings { settings[setting.name] = @records[id] }
+  for name, record in @retired { settings[name] = record }
+  Saved { step: @step, settings }
+}
+
+// A bad result from an earlier run may be days old, or its cause may have been mended. Without it,
+// the setting gets a quick check before anything else is done to it.
+pub fn Ledger.forget_bad_findings(edit self) {
+  for edit record in @records {
+    if record.finding?.conclusion != :passed { record.finding = none }
+  }
+}
+
+// Enters the outcome of a job on setting `id`, which started at step `began`.
+pub fn Ledger.enter(edit self, lab: Lab, id: Size, began: Size, outcome: Outcome, now: Moment) {
+  require id < lab.settings.size == @records.size, began <= @step
+  claim @records.size == (old @records).size and @step == old @step + 1
+
+  // Only a tuning that finished, and whose value passed the check, changes a value or a version.
+  // The change then comes after every check so far, including those that are still running.
+  claim every other in 0..@records.size {
+    spec was = (old @records)[other]
+    spec record = @records[other]
+    if other == id and outcome is :tuned(value, :pass) {
+      record.value == value and record.version == was.version + 1 and record.changed > old @step
+    } else {
+      record.value == was.value and record.version == was.version and record.changed == was.changed
+    }
+  }
+
+  // The setting gets a finding that says what happened, and no other finding changes.
+  claim @records[id].finding is some(finding)
+    and finding.began == began
+    and finding.at == now
+    and (finding.conclusion is :passed) == (outcome is :checked(:pass) | :tuned(_, :pass))
+    and (finding.conclusion is :off) == (outcome is :checked(:off))
+    and (finding.conclusion is :nonsense) == (outcome is :checked(:nonsense))
+  claim every other in 0..@records.size {
+    other == id or @records[other].finding == (old @records)[other].finding
+  }
+
+  // Nonsense puts each direct prerequisite in doubt, and only a later job on it lifts a doubt.
+  claim if outcome is :checked(:nonsense) | :tuned(_, :nonsense) {
+    every need in lab.settings[id].needs {
+      @records[need].suspicion is some(suspicion) and suspicion.step > old @step
+    }
+  }
+
+  claim every other in 0..@records.size {
+    if (old @records)[other].suspicion is some(doubt) and (other != id or began < doubt.step) {
+      @records[other].suspicion is some(kept) and kept.step >= doubt.step
+    }
+  }
+
+  @step += 1
+  edit record = @records[id]
+  traced_from = record.traced_from()
+  if record.suspicion is some(suspicion) and suspicion.step <= began { record.suspicion = none }
+  record.finding = Finding { conclusion: conclude(outcome), at: now, began, traced_from }
+  if outcome is :tuned(value, :pass) {
+    record.value = value
+    record.version += 1
+    record.changed = @step
+  }
+
+  if outcome is :checked(:nonsense) | :tuned(_, :nonsense) {
+    setting = lab.settings[id]
+    doubt = Suspicion { traced_from: traced_from else setting.name, step: @step }
+    for need in setting.needs { @records[need].suspicion = doubt }
+  }
+}
+
+// Returns the setting whose nonsense led to a job on this one. A trace carries on from the check
+// that found the drift to the tuning that follows it.
+fn Record.traced_from(self) -> Text? {
+  if @suspicion is some(suspicion) { return suspicion.traced_from }
+  finding = try @finding
+  if finding.conclusion is :off | :nonsense { finding.traced_from } else { none }
+}
+
+fn conclude(outcome: Outcome) -> Conclusion {
+  match outcome {
+    :checked(:pass) | :tuned(_, :pass) => :passed
+    :checked(:off) => :off
+    :checked(:nonsense) => :nonsense
+    :tuned(value, verdict) =>
+      :failed("tuning gave {value}, but the check on that said {verdict.name}")
+    :failed(reason) => :failed(reason)
+  }
+}
