@@ -138,6 +138,9 @@ pub fn Lab.with_prerequisites(self, ids: [Size]) -> List<Size> {
 
 // Says whether `prerequisite` is below `id`, directly or through other settings.
 pub spec fn depends_on(settings: [Calibration], id: Int, prerequisite: Int) -> Bool {
+  claim if result { 0 <= prerequisite < id }
+  decreases max(id, 0)
+
   0 <= id < settings.size and any need in settings[id].needs {
     need < id and (need == prerequisite or depends_on(settings, need, prerequisite))
   }
