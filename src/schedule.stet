@@ -1,0 +1,94 @@
+// Decides what work is due, and which of it can run side by side.
+import ./freshness { Condition }
+import ./lab { Lab, depends_on }
+import ./ledger { Ledger }
+
+pub type Action = check | tune
+
+pub data Job { id: Size, action: Action, is_retry: Bool = false }
+
+// Doubt of any kind calls for the quick check. Only a bad check calls for the slow tuning.
+table action_for(condition: Condition) -> Action? {
+  :unchecked or :outdated or :suspected or :expired or :retry_due => :check
+  :off or :nonsense => :tune
+  :fresh or :failed => none
+}
+
+// Returns the jobs whose prerequisites are ready. The setting that has waited longest comes first,
+// so a tuning lets the checks that were already due go ahead of it, and nothing waits forever.
+pub fn due_jobs(lab: Lab, ledger: Ledger, now: Moment) -> List<Job> {
+  require ledger.records.size == lab.settings.size
+
+  // A setting is tuned only if its latest check was bad, and no prerequisite has changed since.
+  claim every job in result {
+    job.id < lab.settings.size
+      and if job.action is :tune {
+        ledger.records[job.id].finding is some(finding)
+          and finding.conclusion is :off | :nonsense
+          and every below in 0..job.id {
+            if depends_on(lab.settings, job.id, below) {
+              ledger.records[below].changed <= finding.began
+            }
+          }
+      }
+  }
+
+  // Nothing is measured with the help of a setting that's bad, expired or in doubt.
+  claim every job in result {
+    every below in 0..job.id {
+      if depends_on(lab.settings, job.id, below) {
+        ledger.records[below].suspicion is none
+          and ledger.records[below].finding is some(finding)
+          and finding.conclusion is :passed
+          and now - finding.at < lab.settings[below].lifetime
+      }
+    }
+  }
+
+  var jobs = List<Job>()
+  for id, standing in freshness.assess(lab, ledger, now) {
+    if standing.waits_for is none and action_for(standing.condition) is some(action) {
+      jobs.push(Job { id, action, is_retry: standing.condition is :retry_due })
+    }
+  }
+
+  jobs.sorted_by(job => ledger.records[job.id].finding?.began else 0)
+}
+
+// `relies_on` has the setting and its prerequisites at every depth.
+pub data Running { job: Job, began: Size, equipment: List<Text>, relies_on: List<Size> }
+
+// The jobs that are running.
+pub type Bench { pub readonly running: List<Running> = [] }
+  // No piece of equipment is in two jobs.
+  claim every later in 0..@running.size {
+    every earlier in 0..later {
+      every name in @running[later].equipment { not @running[earlier].equipment.has(name) }
+    }
+  }
+
+pub fn Bench.new() -> Bench { Bench {} }
+
+// A job waits only for its equipment, or if it would change a value that a running job relies on.
+pub fn Bench.has_room(self, lab: Lab, job: Job) -> Bool {
+  @running.all(other => {
+    lab.settings[job.id].equipment.all(name => not other.equipment.has(name))
+      and not (job.action is :tune and other.relies_on.has(job.id))
+  })
+}
+
+pub fn Bench.start(edit self, lab: Lab, job: Job, began: Size) -> Running {
+  require job.id < lab.settings.size, @has_room(lab, job)
+  claim result.job == job and result.equipment == lab.settings[job.id].equipment
+  claim @running == old @running + [result]
+
+  equipment = lab.settings[job.id].equipment
+  started = Running { job, began, equipment, relies_on: lab.with_prerequisites([job.id]) }
+  @running.push(started)
+  started
+}
+
+pub fn Bench.finish(edit self, id: Size) -> Running {
+  position = @running.find_where(other => other.job.id == id) else panic("only a running job ends")
+  @running.remove(position)
+}
