@@ -7,7 +7,7 @@ fn conditions(lab: Lab, book: Ledger, now: Moment = start) -> List<Condition> {
 
 test "a setting that was never checked isn't fresh" {
   lab = lab_of(chain())
-  expect conditions(lab, Ledger.open(lab, Saved {})) == [:unchecked, :unchecked, :unchecked]
+  expect conditions(lab, Ledger.open(lab, Saved.empty())) == [:unchecked, :unchecked, :unchecked]
 }
 
 test "a pass lasts for exactly the lifetime, and not if the clock is set back before it" {

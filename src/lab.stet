@@ -131,6 +131,22 @@ fn Entry.resolve(self, ids: Map<Text, Size>) -> Calibration {
   }
 }
 
+pub data UnknownPart { name: Text }
+
+// Returns the settings of these parts.
+pub fn Lab.settings_in(self, parts: [Text]) -> List<Size> {
+  for name in parts {
+    if not @settings.any(setting => setting.part == name) { fail UnknownPart { name } }
+  }
+
+  var ids = List<Size>()
+  for id, setting in @settings {
+    if parts.has(setting.part) { ids.push(id) }
+  }
+
+  ids
+}
+
 // Returns these settings and all that they depend on, directly or not, with prerequisites first.
 pub fn Lab.with_prerequisites(self, ids: [Size]) -> List<Size> {
   graph.reachable(ids, id => @settings[id].needs).keys().sorted()

@@ -33,11 +33,13 @@ pub data Record {
   suspicion: Suspicion? = none,
 }
 
-pub data Saved { step: Size = 0, settings: Map<Text, Record> = Map() }
+pub data Saved { step: Size, settings: Map<Text, Record> }
   where every _, record in settings { record.is_within(step) },
     "a record is ahead of the count of steps"
 
 pub Saved is Json { is_saved = true }
+
+pub fn Saved.empty() -> Saved { Saved { step: 0, settings: Map() } }
 
 fn Record.is_within(self, step: Int) -> Bool {
   @changed <= step and (@finding?.began else 0) <= step and (@suspicion?.step else 0) <= step

@@ -38,7 +38,7 @@ pub fn finish(edit book: Ledger, lab: Lab, id: Size, outcome: Outcome, now: Mome
 
 // A ledger in which every setting passed its check at `start`.
 pub fn all_passed(lab: Lab) -> Ledger {
-  var book = Ledger.open(lab, Saved {})
+  var book = Ledger.open(lab, Saved.empty())
   for id in 0..lab.settings.size { finish(edit book, lab, id, :checked(:pass)) }
   book
 }

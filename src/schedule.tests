@@ -7,7 +7,7 @@ fn due(lab: Lab, book: Ledger, now: Moment = start) -> List<Text> {
 
 test "work begins with the settings that need nothing" {
   lab = lab_of(chain() + [entry("other")])
-  expect due(lab, Ledger.open(lab, Saved {})) == ["check readout", "check other"]
+  expect due(lab, Ledger.open(lab, Saved.empty())) == ["check readout", "check other"]
   expect due(lab, all_passed(lab)).is_empty()
 }
 
