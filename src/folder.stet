@@ -3,11 +3,14 @@ import io
 import json
 import ./lab { InvalidLab, Lab }
 import ./ledger { Ledger, Saved }
+import ./status { Status }
 
 pub data LabFolder { top: Path }
 
 // A file that's there, but can't be used.
 pub data BadFile { name: Text, reason: Text }
+
+pub data KeeperIsRunning {}
 
 pub fn LabFolder.load_lab(self) -> Lab {
   lab.parse(io.read("{@top}/lab.json")) catch InvalidLab(e) {
@@ -26,4 +29,24 @@ pub fn LabFolder.load_ledger(self, lab: Lab) -> Ledger {
   }
 
   Ledger.open(lab, saved)
+}
+
+// The file is replaced whole, so after a crash a value and its version are both old or both new.
+pub fn LabFolder.save_ledger(self, lab: Lab, ledger: Ledger) {
+  io.save("{@top}/records.json", json.pretty(json.encode(ledger.to_saved(lab))) + "\n")
+}
+
+pub fn LabFolder.save_status(self, status: Status) {
+  io.save("{@top}/status.json", json.pretty(json.encode(status)) + "\n")
+}
+
+// Makes logs/ each time, in case someone has removed it to free some space.
+pub fn LabFolder.prepare_log(self, name: Str) -> Path {
+  io.make_folders("{@top}/logs")
+  "{@top}/logs/{name}"
+}
+
+// The system releases the lock however the keeper ends, so it's never left stale.
+pub fn LabFolder.lock_for_keeper(self) -> io.Lock {
+  io.lock("{@top}/", 0s) catch io.Error { reason: :busy, .. } { fail KeeperIsRunning {} }
 }

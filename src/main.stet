@@ -1,19 +1,33 @@
 // The command line, the messages for failures, and the exit codes.
 import cli
 import io
+import sockets
 import system
-import ./folder { BadFile, LabFolder }
+import tasks
+import ./commands
+import ./keeper
+import ./folder { BadFile, KeeperIsRunning, LabFolder }
 import ./lab { UnknownPart }
 import ./status { Status }
 
 // Keeps a lab's calibrations fresh. LAB is a folder that has a lab.json.
 type Calkeeper =
+  | run(lab: cli.File, Run)                   // check and tune the settings, until stopped
   | status(lab: cli.File, parts: List<Text>)  // say which parts are ready to use
 
+data Run {
+  once: Bool,  // exit when there's nothing left to do
+}
+
 Calkeeper is cli.Cli
+Run is cli.Cli
 
 const not_ready: u8 = 1
 const trouble: u8 = 2
+
+fn keep(folder: LabFolder, options: Run) -> u8 {
+  if keeper.run(folder, if options.once { :once } else { :until_stopped }) { 0 } else { not_ready }
+}
 
 fn show_status(folder: LabFolder, named_parts: [Text]) -> u8 {
   lab = folder.load_lab()
@@ -26,6 +40,7 @@ fn show_status(folder: LabFolder, named_parts: [Text]) -> u8 {
 
 fn perform(command: Calkeeper) -> u8 {
   match command {
+    :run(top, options) => keep(LabFolder { top: top.path() }, options)
     :status(top, parts) => show_status(LabFolder { top: top.path() }, parts)
   }
 }
@@ -34,13 +49,25 @@ fn report(exit_code: u8, message: Str) -> u8 {
   io.report(exit_code, "calkeeper: {system.unquoted_line(message)}")
 }
 
-fn main() -> u8 {
-  command = cli.read<Calkeeper>("calkeeper") catch e { return cli.report(e) }
+fn perform_and_report(command: Calkeeper) -> u8 {
   perform(command) catch failure {
+    // A signal also makes file calls fail, which isn't worth reporting.
+    if tasks.is_canceled() { return trouble }
     match failure {
       io.Error(e) => report(trouble, "{e.unquoted()}")
       BadFile(e) => report(trouble, "{e.name}: {e.reason}")
       UnknownPart(e) => report(trouble, "there's no part named {e.name}")
+      KeeperIsRunning(_) => report(trouble, "another keeper is running in this lab")
     }
   }
+}
+
+fn main() -> u8 {
+  command = cli.read<Calkeeper>("calkeeper") catch e { return cli.report(e) }
+
+  // A signal cancels the work, which then needs long enough to stop its commands.
+  (exit_code, received) =
+    sockets.until_signal([:int, :term, :hup], commands.grace * 2, () => perform_and_report(command))
+  if received is some(signal) { Signals.exit_with_signal(signal) }
+  exit_code
 }

@@ -1,0 +1,116 @@
+// Runs the lab's check and tuning commands, many at a time.
+import children
+import exec
+import system
+import ./answers { Stage }
+import ./folder { LabFolder }
+import ./lab { Calibration, Lab }
+import ./ledger { Ledger, Outcome }
+import ./schedule { Running }
+
+// How long a command has to put its equipment in a safe state, between SIGTERM and SIGKILL.
+pub const grace = 10s
+
+// `value` is the one that the command is given as the setting's own.
+type Attempt {
+  setting: Calibration,
+  stage: Stage,
+  value: Text,
+  prerequisites: List<exec.Variable>,
+  output: List<u8> = [],
+}
+
+// The running jobs' processes, by the position of their setting.
+pub type Commands {
+  folder: LabFolder,
+  processes: children.Children<Size>,
+  attempts: Map<Size, Attempt>,
+}
+
+pub fn Commands.new(folder: LabFolder) -> Commands {
+  // The commands aren't sent any input, so they need no room to queue it.
+  Commands { folder, processes: children.Children<Size>.new(0), attempts: Map() }
+}
+
+// Returns the variables that hold these settings' values.
+pub fn variables(lab: Lab, ledger: Ledger, ids: [Size]) -> List<exec.Variable> {
+  ids.map(id => variable(lab.settings[id].name, ledger.records[id].value))
+}
+
+// Settings have lower-case names, so they can't clash with CAL_SETTING or CAL_VALUE.
+fn variable(name: Str, value: Str) -> exec.Variable {
+  exec.Variable { name: system.any_setting("CAL_{name}"), value }
+}
+
+pub fn Commands.start(edit self, lab: Lab, ledger: Ledger, running: Running) {
+  id = running.job.id
+  @launch(id, Attempt {
+    setting: lab.settings[id],
+    stage: if running.job.action is :tune { :tuning } else { :checking },
+    value: ledger.records[id].value,
+    prerequisites: variables(lab, ledger, running.relies_on.filter(other => other != id)),
+  })
+}
+
+fn Commands.launch(edit self, id: Size, take attempt: Attempt) {
+  setting = attempt.setting
+  (step, log_kind) = if attempt.stage is :tuning {
+    (setting.tune, "tune")
+  } else {
+    (setting.check, "check")
+  }
+
+  own = [
+    variable("SETTING", setting.name),
+    variable("VALUE", attempt.value),
+    variable(setting.name, attempt.value),
+  ]
+  options = exec.Start {
+    folder: @folder.top,
+    output: :pipe,
+    error: :file(@folder.prepare_log("{setting.name}.{log_kind}.log"), :truncate),
+    env: attempt.prerequisites + own,
+    // Nothing that a command starts may go on using the equipment after the command has ended.
+    group: :tree(0s),
+  }
+
+  started = exec.start(exec.any_program("sh", ["-c", step.shell_line]), options)
+  if not @processes.add(id, started, step.timeout, exec.StopOptions { grace }) {
+    panic("a setting's equipment is never in two jobs")
+  }
+
+  @attempts[id] = attempt
+}
+
+// Waits until a command has printed something or ended.
+pub fn Commands.wait(edit self) { @processes.wait() }
+
+// Returns a job that has ended, if there is one, as its setting's position and its outcome.
+pub fn Commands.next_outcome(edit self) -> (Size, Outcome)? {
+  while @processes.next() is some(event) {
+    match event {
+      :output(id, bytes) => {
+        // Once there's too much, the rest makes no difference.
+        edit output = @attempts[id].output
+        if output.size <= answers.max_output_bytes { output.extend(bytes) }
+      }
+      :exited(id, ending) => {
+        attempt = @attempts.swap_remove(id) else panic("every process has an attempt")
+        match answers.interpret(attempt.stage, ending, attempt.output) {
+          :verify(value) =>
+            @launch(id, Attempt { ..attempt, stage: :verifying(value), value, output: [] })
+          :done(outcome) => return (id, outcome)
+        }
+      }
+      :error(_, _) | :writable(_) => panic("only a command's output is piped")
+    }
+  }
+
+  none
+}
+
+// Stops every command, and drops whatever it had printed.
+pub fn Commands.stop_all(edit self) {
+  @processes.stop_all()
+  @attempts.clear()
+}
