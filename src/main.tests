@@ -4,6 +4,7 @@ import json
 import server/scenarios {
   CommandResult, move_clock, read_file, run_command, start_command, wait, write_file,
 }
+import ./ledger { Saved }
 import ./samples { chain, entry, lab_file }
 
 with scenarios
@@ -111,5 +112,139 @@ test "a second keeper is refused" {
     _ = start_command("run lab")
     wait(1s)
     expect run_once() == refusal("another keeper is running in this lab")
+  })
+}
+
+test "damaged records stop the keeper, and aren't overwritten" {
+  with_lab(chain(), () => {
+    damaged = each(`{"step": 3, "sett`, `{}`)
+    write_file("lab/records.json", damaged)
+    result = run_once()
+    expect result.exit_code == 2 and result.stderr.starts_with("calkeeper: records.json: ")
+    expect read_file("lab/records.json") == damaged and commands_run().is_empty()
+  })
+}
+
+test "a command gets its own value and its prerequisites', and the last check gets the new value" {
+  with_lab(chain() + [entry("other")], () => {
+    answer("check readout", ["off"])
+    answer("tune readout", ["7.2"])
+    _ = run_once()
+    var given = List<Text>()
+    for index, words in Exec.calls {
+      variables = Exec.start_settings[index].env.map(variable => "{variable.name}={variable.value}")
+      if words[2] is "check readout" | "check gate" { given.push(variables.join(" ")) }
+    }
+
+    expect given == [
+      "CAL_SETTING=readout CAL_VALUE=0 CAL_readout=0",
+      "CAL_SETTING=readout CAL_VALUE=7.2 CAL_readout=7.2",
+      "CAL_readout=7.2 CAL_pulse=0 CAL_SETTING=gate CAL_VALUE=0 CAL_gate=0",
+    ]
+  })
+}
+
+test "work on separate equipment proceeds together, and on shared equipment in turn" {
+  with_lab([entry("a", on: ["awg"]), entry("b", on: ["awg", "adc"]), entry("c")], () => {
+    Exec.register("sh", says("pass", after: 10s))
+    keeper = start_command("run lab --once")
+    wait(5s)
+    expect commands_run() == ["check a", "check c"]
+    wait(10s)
+    expect commands_run() == ["check b"]
+    expect keeper.wait_for_exit(10s) == 0
+  })
+}
+
+test "a running keeper withdraws a setting when it expires, and checks it again" {
+  with_lab([entry("a", lifetime: "30s")], () => {
+    Exec.register("sh", says("pass", after: 10s))
+    _ = start_command("run lab")
+    wait(35s)
+    expect status_file().parts["a"].ready and commands_run() == ["check a"]
+    wait(10s)
+    expect status_file().parts["a"].reason == "a has outlived its last check"
+    wait(10s)
+    expect status_file().parts["a"].ready and commands_run() == ["check a"]
+  })
+}
+
+test "a failure holds up only what depends on it, and is retried later" {
+  with_lab([entry("a"), entry("b", ["a"]), entry("other")], () => {
+    Exec.register_once("sh", Script { code: 3 }, ["check a"])
+    _ = start_command("run lab")
+    wait(30s)
+    expect commands_run() == ["check a", "check other"] and status_file().parts["other"].ready
+    expect status_file().parts["b"].reason == "a failed: the check exited with code 3"
+    move_clock(15m)
+    wait(5s)
+    expect commands_run() == ["check a", "check b"] and status_file().parts["b"].ready
+  })
+}
+
+test "with --once, a failure isn't retried, however long the rest takes" {
+  with_lab([entry("a"), entry("slow")], () => {
+    Exec.register("sh", Script { code: 3 }, ["check a"])
+    Exec.register("sh", says("pass", after: 10s), ["check slow"])
+    keeper = start_command("run lab --once")
+    wait(5s)
+    move_clock(20m)
+    expect keeper.wait_for_exit(10s) == 1 and commands_run() == ["check a", "check slow"]
+  })
+}
+
+fn value_of(name: Str) -> (Text, Size) {
+  saved = json.decode<Saved>(read_file("lab/records.json") else "") catch e { panic("{e}") }
+  (saved.settings[name].value, saved.settings[name].version)
+}
+
+test "a tuning that crashes, hangs or gives a bad value changes nothing" {
+  with_lab([entry("a", more: `, "tune_timeout": "20s"`)], () => {
+    (tuning, verdict, reason) = each(
+      (Script { steps: [:stdout("9\n")], code: 1 }, "pass", "the tuning exited with code 1"),
+      (says("9", after: 1h), "pass", "the tuning took too long"),
+      (says("9"), "off", "tuning gave 9, but the check on that said off"),
+    )
+
+    answer("check a", ["off", verdict])
+    Exec.register("sh", tuning, ["tune a"])
+    expect run_once().exit_code == 1
+    expect value_of("a") == ("0", 0) and status_file().parts["a"].reason == "a failed: {reason}"
+  })
+}
+
+test "a keeper that's stopped during a tuning, or the check after it, keeps the earlier tuning's value" {
+  with_lab([entry("a")], () => {
+    answer("check a", ["off", "pass", "off"])
+    answer("tune a", ["5"])
+    _ = run_once()
+    move_clock(2h)
+
+    Exec.register("sh", says("9", after: 10s), ["tune a"])
+    Exec.register("sh", says("pass", after: 10s), ["check a"])
+    keeper = start_command("run lab")
+    wait(each(5s, 15s))
+    keeper.signal(each(:term, :int, :kill))
+    expect keeper.wait_for_exit(1m) is not none
+    expect value_of("a") == ("5", 1) and not status_file().parts["a"].ready
+
+    // The next run begins with the quick check, and that passes.
+    _ = commands_run()
+    expect run_once().exit_code == 0 and commands_run() == ["check a"] and value_of("a") == ("5", 1)
+  })
+}
+
+test "whatever fails, a value and its version change together, and the next run finishes the work" {
+  with_lab([entry("a"), entry("b", ["a"])], () => {
+    _ = run_once()
+    move_clock(2h)
+    answer("check a", ["off"])
+    Exec.register("sh", says("9"), ["tune a"])
+    _ = simulate(() => run_once())
+    expect value_of("a") == ("0", 0) or value_of("a") == ("9", 1)
+
+    // The status file may be behind the records, but never ahead of them.
+    expect status_file().settings["a"].version <= value_of("a").1
+    expect run_once().exit_code == 0 and value_of("b") == ("0", 0)
   })
 }
