@@ -1,5 +1,6 @@
 // The keeper's loop. It alone changes the ledger, while the commands that it starts run side by
 // side.
+import io
 import system
 import tasks
 import ./commands { Commands }
@@ -7,10 +8,11 @@ import ./folder { LabFolder }
 import ./freshness { Standing }
 import ./lab { Lab }
 import ./ledger { Ledger, Outcome, Record }
+import ./locks
 import ./schedule { Bench, Job }
 import ./status { Status }
 
-// How often the keeper looks for settings that have expired.
+// How often the keeper looks for settings that have expired, and equipment that has come free.
 pub const tick = 250ms
 
 pub type Mode = once | until_stopped
@@ -22,6 +24,8 @@ type Keeper {
   ledger: Ledger,
   bench: Bench,
   commands: Commands,
+  // The running jobs' locks, by the position of their setting.
+  held: Map<Size, List<io.Lock>> = Map(),
   // The ledger's step and the standings that the status file was last written from.
   published: (Size, List<Standing>)? = none,
 }
@@ -76,6 +80,7 @@ fn Keeper.work(edit self) -> Bool {
 
 fn Keeper.start_if_free(edit self, job: Job) {
   if not @bench.has_room(@lab, job) { return }
+  @held[job.id] = locks.try_take(@folder, locks.for_job(@lab, job)) else return
   running = @bench.start(@lab, job, @ledger.step)
   if job.action is :tune { log("{@lab.settings[job.id].name}: tuning") }
   @commands.start(@lab, @ledger, running)
@@ -83,15 +88,19 @@ fn Keeper.start_if_free(edit self, job: Job) {
 
 // Enters the outcomes of all the jobs that have ended, with one save.
 fn Keeper.finish_jobs(edit self) {
-  var news = List<Text>()
+  var ended = List<Size>(), news = List<Text>()
   while @commands.next_outcome() is some((id, outcome)) {
     @ledger.enter(@lab, id, @bench.finish(id).began, outcome, Clock.now())
+    ended.push(id)
     news.push(describe(@lab, id, @ledger.records[id], outcome))
   }
 
-  if news.is_empty() { return }
+  if ended.is_empty() { return }
   @folder.save_ledger(@lab, @ledger)
   for line in news { log(line) }
+
+  // This comes after the save, so that whoever gets the equipment next reads the new records.
+  for id in ended { _ = @held.swap_remove(id) }
 }
 
 fn Keeper.publish(edit self, standings: [Standing], now: Moment) {

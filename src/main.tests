@@ -1,5 +1,6 @@
 // These tests run the real main on a simulated machine.
 import exec { Script }
+import io
 import json
 import server/scenarios {
   CommandResult, move_clock, read_file, run_command, start_command, wait, write_file,
@@ -246,5 +247,17 @@ test "whatever fails, a value and its version change together, and the next run 
     // The status file may be behind the records, but never ahead of them.
     expect status_file().settings["a"].version <= value_of("a").1
     expect run_once().exit_code == 0 and value_of("b") == ("0", 0)
+  })
+}
+
+test "the keeper works around equipment that someone else has locked, until it's released" {
+  with_lab([entry("a"), entry("b")], () => {
+    io.make_folders("lab/locks/equipment/a")
+    lock = io.lock("lab/locks/equipment/a/")
+    keeper = start_command("run lab --once")
+    wait(10s)
+    expect commands_run() == ["check b"]
+    _ = take lock
+    expect keeper.wait_for_exit(10s) == 0 and commands_run() == ["check a"]
   })
 }
