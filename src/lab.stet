@@ -147,6 +147,10 @@ pub fn Lab.settings_in(self, parts: [Text]) -> List<Size> {
   ids
 }
 
+pub fn Lab.equipment_of(self, ids: [Size]) -> Set<Text> {
+  Set.of(ids.flat_map(id => @settings[id].equipment))
+}
+
 // Returns these settings and all that they depend on, directly or not, with prerequisites first.
 pub fn Lab.with_prerequisites(self, ids: [Size]) -> List<Size> {
   graph.reachable(ids, id => @settings[id].needs).keys().sorted()

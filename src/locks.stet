@@ -20,7 +20,7 @@ pub fn for_job(lab: Lab, job: Job) -> List<Need> {
 // Returns the locks for an experiment on these settings. A prerequisite on the experiment's own
 // equipment can't be tuned anyway, so it needs no lock, which saves an open file.
 pub fn for_experiment(lab: Lab, ids: [Size]) -> List<Need> {
-  equipment = Set.of(ids.flat_map(id => lab.settings[id].equipment))
+  equipment = lab.equipment_of(ids)
   var needs: List<Need> = equipment.keys().sorted().map(name => :equipment(name))
   for id in lab.with_prerequisites(ids) {
     setting = lab.settings[id]

@@ -1,10 +1,12 @@
 // The command line, the messages for failures, and the exit codes.
 import cli
+import exec
 import io
 import sockets
 import system
 import tasks
 import ./commands
+import ./experiment { GaveUp }
 import ./keeper
 import ./folder { BadFile, KeeperIsRunning, LabFolder }
 import ./lab { UnknownPart }
@@ -12,18 +14,28 @@ import ./status { Status }
 
 // Keeps a lab's calibrations fresh. LAB is a folder that has a lab.json.
 type Calkeeper =
-  | run(lab: cli.File, Run)                   // check and tune the settings, until stopped
+  | run(lab: cli.File, Run)  // check and tune the settings, until stopped
   | status(lab: cli.File, parts: List<Text>)  // say which parts are ready to use
+  | experiment(lab: cli.File, command: Words, Experiment)  // run a command once its parts are ready
 
 data Run {
   once: Bool,  // exit when there's nothing left to do
 }
 
+data Experiment {
+  parts: Words,     // a part that the command uses
+  wait: Duration?,  // give up if it can't start within this long
+}
+
+type Words = List<Text> where it.size > 0
+
 Calkeeper is cli.Cli
+Experiment is cli.Cli { parts as "-p --part PART", wait as "--wait DURATION" }
 Run is cli.Cli
 
 const not_ready: u8 = 1
 const trouble: u8 = 2
+const try_later: u8 = 75  // EX_TEMPFAIL, which an experiment's own command is unlikely to use.
 
 fn keep(folder: LabFolder, options: Run) -> u8 {
   if keeper.run(folder, if options.once { :once } else { :until_stopped }) { 0 } else { not_ready }
@@ -42,6 +54,8 @@ fn perform(command: Calkeeper) -> u8 {
   match command {
     :run(top, options) => keep(LabFolder { top: top.path() }, options)
     :status(top, parts) => show_status(LabFolder { top: top.path() }, parts)
+    :experiment(top, words, options) =>
+      experiment.run(LabFolder { top: top.path() }, options.parts, options.wait else forever, words)
   }
 }
 
@@ -58,6 +72,8 @@ fn perform_and_report(command: Calkeeper) -> u8 {
       BadFile(e) => report(trouble, "{e.name}: {e.reason}")
       UnknownPart(e) => report(trouble, "there's no part named {e.name}")
       KeeperIsRunning(_) => report(trouble, "another keeper is running in this lab")
+      GaveUp(e) => report(try_later, "the experiment didn't start: {e.reason}")
+      exec.RunError(e) => report(trouble, "{e}")
     }
   }
 }

@@ -3,7 +3,7 @@ import exec { Script }
 import io
 import json
 import server/scenarios {
-  CommandResult, move_clock, read_file, run_command, start_command, wait, write_file,
+  CommandResult, HostProcess, move_clock, read_file, run_command, start_command, wait, write_file,
 }
 import ./ledger { Saved }
 import ./samples { chain, entry, lab_file }
@@ -259,5 +259,93 @@ test "the keeper works around equipment that someone else has locked, until it's
     expect commands_run() == ["check b"]
     _ = take lock
     expect keeper.wait_for_exit(10s) == 0 and commands_run() == ["check a"]
+  })
+}
+
+// Starts an experiment that takes 20 s, and returns its process.
+fn start_experiment(options: Str) -> HostProcess {
+  Exec.register("sh", Script { steps: [:sleep(20s)], code: 7 }, ["measure"])
+  start_command("experiment lab {options} -- measure")
+}
+
+const measure = `exec "$@"`
+
+test "an experiment waits until its part is ready, gets the values, and passes on its exit code" {
+  with_lab(chain(), () => {
+    trial = start_experiment("--part pulse")
+    wait(10s)
+    expect commands_run().is_empty()
+    expect trial.stderr() == "calkeeper: waiting: readout hasn't been checked\n"
+
+    answer("check readout", ["off"])
+    answer("tune readout", ["7.2"])
+    _ = start_command("run lab")
+    expect trial.wait_for_exit(1m) == 7
+    start = Exec.start_settings.first_where(start => start.input is :inherit) else panic("it ran")
+    expect start.env.map(variable => "{variable.name}={variable.value}")
+      == ["CAL_readout=7.2", "CAL_pulse=0"]
+  })
+}
+
+test "an experiment gives up when its time to wait is over" {
+  with_lab(chain(), () => {
+    expect run_command("experiment lab -p gate --wait 0s -- measure") == CommandResult {
+      exit_code: 75,
+      stderr: "calkeeper: the experiment didn't start: readout hasn't been checked\n",
+    }
+
+    expect run_command("experiment lab -p qubit -- measure")
+      == refusal("there's no part named qubit")
+    expect commands_run().is_empty()
+  })
+}
+
+test "experiments take turns on equipment, and share a prerequisite" {
+  with_lab([entry("amplifier"), entry("a", ["amplifier"]), entry("b", ["amplifier"])], () => {
+    _ = run_once()
+    _ = commands_run()
+    trials = ["a", "a", "b"].map(part => start_experiment("-p {part}"))
+    wait(10s)
+    expect commands_run().size == 2 and trials[2].wait_for_exit(15s) == 7
+    expect trials.all(trial => trial.wait_for_exit(1m) == 7) and commands_run().size == 1
+  })
+}
+
+test "during an experiment, its equipment isn't checked and its prerequisites aren't tuned" {
+  with_lab(
+    [
+      entry("amplifier", lifetime: "10s"),
+      entry("a", ["amplifier"]),
+      entry("neighbor", on: ["a"], lifetime: "10s"),
+    ],
+    () => {
+      _ = run_once()
+      _ = commands_run()
+      answer("check amplifier", ["off"])
+      trial = start_experiment("-p a")
+      _ = start_command("run lab")
+      wait(19s)
+      expect commands_run() == [measure, "check amplifier"]
+      expect trial.wait_for_exit(5s) == 7
+      wait(500ms)
+      expect commands_run().sorted() == ["check neighbor", "tune amplifier"]
+    },
+  )
+}
+
+test "a check that's due runs between experiments, but they go on if there's no keeper" {
+  with_lab([entry("a"), entry("neighbor", on: ["a"], lifetime: "15s")], () => {
+    _ = run_once()
+    _ = commands_run()
+    has_keeper = each(true, false)
+    if has_keeper { _ = start_command("run lab") }
+    for _ in 0..2 { expect start_experiment("-p a").wait_for_exit(30s) == 7 }
+    expected: List<Text> = if has_keeper {
+      [measure, "check neighbor", measure]
+    } else {
+      [measure, measure]
+    }
+
+    expect commands_run().first_items(3) == expected
   })
 }

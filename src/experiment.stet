@@ -1,0 +1,109 @@
+// Runs a researcher's command once its parts are ready, and keeps the keeper off them meanwhile.
+import exec
+import io
+import net
+import sockets
+import system
+import tasks
+import ./commands
+import ./folder { LabFolder }
+import ./lab { Lab }
+import ./ledger { Ledger }
+import ./locks
+import ./schedule
+import ./status { Status }
+
+const poll_interval = 500ms
+
+// How long free equipment is left for the keeper, if it has work to do there. Without this pause,
+// back-to-back experiments would leave no gap for the checks of other parts on that equipment.
+const keepers_turn = 2s
+
+pub data GaveUp { reason: Text }
+
+// The locks that an experiment holds, and the values that were ready once it held them.
+type Booking { held: List<io.Lock>, variables: List<exec.Variable> }
+
+type Availability = booked(Booking) | not_ready(Text) | in_use | wanted_by_keeper
+
+// Returns the command's exit code.
+pub fn run(folder: LabFolder, parts: [Text], patience: Duration, words: [Text]) -> u8 {
+  booking = wait_for_booking(folder, parts, patience)
+
+  // The command gets the locks too, so they last for as long as anything that it started does.
+  var copies = List<net.Conn>()
+  for lock in booking.held {
+    match Exec.from_file(lock.file, 0) {
+      :ok(conn) => copies.push(conn)
+      :failed(cause) => fail GaveUp { reason: "a lock couldn't be passed on: {cause}" }
+    }
+  }
+
+  options = exec.Start {
+    input: :inherit,
+    output: :inherit,
+    error: :inherit,
+    group: :inherit,
+    env: booking.variables,
+    extra_fds: copies.map(conn => conn.id()),
+    input_permit: exec.any_input(),
+  }
+
+  // The shell looks the program up, and reports one that's missing. Ctrl-C is the command's to
+  // handle.
+  command = exec.any_program("sh", ["-c", `exec "$@"`, "calkeeper"] + words)
+  stop = exec.StopOptions { grace: commands.grace }
+  u8(sockets.ignore_signals([:int], () => exec.run(command, options, stop: stop)).code())
+}
+
+fn wait_for_booking(folder: LabFolder, parts: [Text], patience: Duration) -> Booking {
+  deadline = Clock.monotonic() + patience
+  var turn_ends = Clock.monotonic() + keepers_turn, told = ""
+  loop {
+    now = Clock.monotonic()
+    availability = try_to_book(folder, parts, gives_way: now < min(turn_ends, deadline))
+    if availability is not :wanted_by_keeper { turn_ends = now + poll_interval + keepers_turn }
+    reason: Text = match take availability {
+      :booked(booking) => return booking
+      :not_ready(why) => why
+      :in_use => "the equipment is in use"
+      :wanted_by_keeper => "the keeper has work to do on the equipment"
+    }
+
+    if now >= deadline { fail GaveUp { reason } }
+    if reason != told {
+      Log.line("calkeeper: waiting: {system.unquoted_line(reason)}")
+    }
+
+    if tasks.sleep(poll_interval) is not :woke { fail GaveUp { reason } }
+    told = reason
+  }
+}
+
+// The lab file is read each time, since mending it may be what the experiment is waiting for.
+fn try_to_book(folder: LabFolder, parts: [Text], gives_way: Bool) -> Availability {
+  lab = folder.load_lab()
+  ids = lab.settings_in(parts)
+
+  // Parts that aren't ready need the keeper, so their equipment is left alone.
+  if obstacle(lab, folder.load_ledger(lab), parts) is some(why) { return :not_ready(why) }
+  held = locks.try_take(folder, locks.for_experiment(lab, ids)) else return :in_use
+
+  // A job may have ended between that look and the locks, so only this one counts.
+  ledger = folder.load_ledger(lab)
+  if obstacle(lab, ledger, parts) is some(why) { return :not_ready(why) }
+  if gives_way and has_work_due(lab, ledger, ids) { return :wanted_by_keeper }
+  :booked(Booking { held, variables: commands.variables(lab, ledger, lab.with_prerequisites(ids)) })
+}
+
+fn obstacle(lab: Lab, ledger: Ledger, parts: [Text]) -> Text? {
+  status = Status.new(lab, ledger, Clock.now())
+  parts.filter_map(name => status.parts[name].reason).first()
+}
+
+// Says whether a job is due on any equipment that these settings use.
+fn has_work_due(lab: Lab, ledger: Ledger, ids: [Size]) -> Bool {
+  equipment = lab.equipment_of(ids)
+  schedule.due_jobs(lab, ledger, Clock.now())
+    .any(job => equipment.has_any(lab.equipment_of([job.id])))
+}
