@@ -1,7 +1,6 @@
 // Runs a researcher's command once its parts are ready, and keeps the keeper off them meanwhile.
 import exec
 import io
-import net
 import sockets
 import system
 import tasks
@@ -20,6 +19,7 @@ const poll_interval = 500ms
 const keepers_turn = 2s
 
 pub data GaveUp { reason: Text }
+pub data CannotSupervise { cause: system.FsError }
 
 // The locks that an experiment holds, and the values that were ready once it held them.
 type Booking { held: List<io.Lock>, variables: List<exec.Variable> }
@@ -30,22 +30,15 @@ type Availability = booked(Booking) | not_ready(Text) | in_use | wanted_by_keepe
 pub fn run(folder: LabFolder, parts: [Text], patience: Duration, words: [Text]) -> u8 {
   booking = wait_for_booking(folder, parts, patience)
 
-  // The command gets the locks too, so they last for as long as anything that it started does.
-  var copies = List<net.Conn>()
-  for lock in booking.held {
-    match Exec.from_file(lock.file, 0) {
-      :ok(conn) => copies.push(conn)
-      :failed(cause) => fail GaveUp { reason: "a lock couldn't be passed on: {cause}" }
-    }
-  }
-
+  // The command needs the terminal, so it can't have a process group of its own. This is the other
+  // way to find what it leaves running.
+  if Exec.adopt_orphans() is :failed(cause) { fail CannotSupervise { cause } }
   options = exec.Start {
     input: :inherit,
     output: :inherit,
     error: :inherit,
     group: :inherit,
     env: booking.variables,
-    extra_fds: copies.map(conn => conn.id()),
     input_permit: exec.any_input(),
   }
 
@@ -53,7 +46,20 @@ pub fn run(folder: LabFolder, parts: [Text], patience: Duration, words: [Text]) 
   // handle.
   command = exec.any_program("sh", ["-c", `exec "$@"`, "calkeeper"] + words)
   stop = exec.StopOptions { grace: commands.grace }
-  u8(sockets.ignore_signals([:int], () => exec.run(command, options, stop: stop)).code())
+  ending = sockets.ignore_signals([:int], () => exec.run(command, options, stop: stop)) catch e {
+    stop_leftovers()
+    fail e
+  }
+
+  stop_leftovers()
+  _ = take booking  // Only now is the equipment free.
+  u8(ending.code())
+}
+
+fn stop_leftovers() {
+  tasks.uncanceled(forever, () => exec.stop_adopted(:term, commands.grace)) catch cause {
+    fail CannotSupervise { cause }
+  }
 }
 
 fn wait_for_booking(folder: LabFolder, parts: [Text], patience: Duration) -> Booking {

@@ -6,7 +6,7 @@ import sockets
 import system
 import tasks
 import ./commands
-import ./experiment { GaveUp }
+import ./experiment { CannotSupervise, GaveUp }
 import ./keeper
 import ./folder { BadFile, KeeperIsRunning, LabFolder }
 import ./lab { UnknownPart }
@@ -73,6 +73,8 @@ fn perform_and_report(command: Calkeeper) -> u8 {
       UnknownPart(e) => report(trouble, "there's no part named {e.name}")
       KeeperIsRunning(_) => report(trouble, "another keeper is running in this lab")
       GaveUp(e) => report(try_later, "the experiment didn't start: {e.reason}")
+      CannotSupervise(e) =>
+        report(trouble, "can't stop what the experiment leaves running: {e.cause}")
       exec.RunError(e) => report(trouble, "{e}")
     }
   }
@@ -81,9 +83,10 @@ fn perform_and_report(command: Calkeeper) -> u8 {
 fn main() -> u8 {
   command = cli.read<Calkeeper>("calkeeper") catch e { return cli.report(e) }
 
-  // A signal cancels the work, which then needs long enough to stop its commands.
+  // A signal cancels the work, which then needs long enough to stop its commands, and what they
+  // left running.
   (exit_code, received) =
-    sockets.until_signal([:int, :term, :hup], commands.grace * 2, () => perform_and_report(command))
+    sockets.until_signal([:int, :term, :hup], commands.grace * 3, () => perform_and_report(command))
   if received is some(signal) { Signals.exit_with_signal(signal) }
   exit_code
 }

@@ -62,11 +62,16 @@ for experiment in $experiments; do wait "$experiment"; done
 kill $keeper
 expect_exit 143 wait $keeper
 
-# What an experiment leaves running keeps the equipment.
-"$PROGRAM" experiment lab -p q0 --wait 30s -- sh -c 'timeout 30 sh -c "until [ -e release ]; do sleep 0.1; done" &'
-expect_exit 75 "$PROGRAM" experiment lab -p q0 --wait 0s -- true
-touch release
-wait_for is_free lab/locks/equipment/drive0
+# Whether an experiment ends or is stopped, nothing that it started outlasts its locks.
+for ending in 'exit 0' 'kill -TERM $PPID; wait'; do
+  rm -f started
+  "$PROGRAM" experiment lab -p q0 --wait 30s -- sh -c "
+    flock running sh -c 'touch started; sleep 60' &
+    until [ -e started ]; do sleep 0.1; done
+    $ending" && code=0 || code=$?
+  case $ending in exit*) test $code = 0 ;; *) test $code = 143 ;; esac
+  is_free running
+done
 
 # This tuning prints a value at once, and even exits with 0 when it's told to stop.
 mkdir slow

@@ -1,0 +1,34 @@
+#!/bin/sh
+# Runs the built program, $PROGRAM, on a chip of 100 qubits, with 20 settings for each qubit and a
+# gate for each pair of neighbors. One setting in each qubit has drifted.
+set -eu
+
+awk 'function setting(name, part, needs, equipment, check) {
+  printf ",{\"name\":\"%s\",\"part\":\"%s\",\"needs\":[%s],\"equipment\":[%s],", name, part, needs, equipment
+  printf "\"lifetime\":\"1h\",\"initial\":\"0\",\"check\":\"%s\",\"tune\":\"echo 1\"}\n", check
+}
+function quoted(name) { return "\"" name "\"" }
+BEGIN {
+  drifted = "[ $CAL_VALUE = 1 ] && echo pass || echo off"
+  for (q = 0; q < 100; q++) {
+    for (s = 0; s < 20; s++) {
+      needs = s ? quoted("q" q "_" (s - 1)) : ""
+      setting("q" q "_" s, "q" q, needs, quoted("drive" q), s == q % 20 ? drifted : "echo pass")
+    }
+    if (q > 0) {
+      needs = quoted("q" q "_19") "," quoted("q" (q - 1) "_19")
+      setting("gate" q, "gate" q, needs, quoted("drive" q) "," quoted("drive" (q - 1)), "echo pass")
+    }
+  }
+}' | sed '1s/^,//' > settings
+mkdir lab
+echo "{\"settings\":[$(cat settings)]}" > lab/lab.json
+
+"$PROGRAM" run lab --once 2> log || { tail log; exit 1; }
+test "$(grep -c ': tuned to 1, version 1' log)" = 100
+test "$(grep -c ': pass' log)" = 1999
+"$PROGRAM" status lab > /dev/null
+
+# One experiment uses the whole chip.
+"$PROGRAM" experiment lab $(seq -f '--part q%g' 0 99) --wait 0s -- env > variables
+test "$(grep -c '^CAL_' variables)" = 2000
