@@ -13,3 +13,20 @@
 4. When a check returns nonsense, the setting isn't tuned until its prerequisites have been checked again.
 5. Two commands never use a piece of equipment at once, and work on separate equipment doesn't wait, unless one setting depends on the other.
 6. An experiment starts only when its parts are ready, and their values don't change while it runs.
+
+## Other rules
+- A setting is always checked before it's tuned, even in a new lab. Its lifetime counts from the end of the check.
+- Every adopted tuning is a new version and counts as a change, even if the value is the same.
+- A prerequisite that expires makes the settings above it unready. If it passes again unchanged, they need no new check.
+- A tuning waits for the running jobs and experiments that rely on its setting.
+- The setting whose last job began longest ago gets the equipment first. Idle equipment is never held back for a job that also needs a busy piece.
+- If lifetimes are so short that some check is always due, the keeper never catches up, and `run --once` doesn't end.
+- A failed setting is checked again after `retry_after`, when a prerequisite changes, or when the keeper restarts. `run --once` doesn't retry it merely because time has passed.
+- A restart keeps passing checks and forgets bad ones, so an interrupted tuning begins again with the quick check.
+- A check that's dated in the future, because the clock was set back, counts as expired.
+- Editing a setting's `check`, `needs` or `equipment` counts as a change to it, and so does editing `initial` before its first tuning. A tuned value is kept, even while its setting is missing from lab.json.
+- One keeper runs in a lab at a time. It stops if records.json is damaged or it can't write its files.
+- A command that's stopped gets SIGTERM, and SIGKILL 10 seconds later. A check or a tuning that leaves a process running has failed, and that process is killed.
+- If the keeper has work due on an experiment's equipment, the experiment gives it two seconds to start. Waiting experiments start in no set order.
+- An experiment isn't interrupted when a setting expires or is found to be off. It needs no keeper, so long as its parts are ready.
+- An experiment gets the values of its parts and their prerequisites in `CAL_` variables, and handles Ctrl-C itself. What it leaves running is stopped before its equipment is released, unless `calkeeper` itself gets SIGKILL.
