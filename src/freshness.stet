@@ -64,6 +64,7 @@ pub fn assess(lab: Lab, ledger: Ledger, now: Moment) -> List<Standing> {
 
   var standings = List<Standing>()
   for id, setting in lab.settings {
+    // The loop only looks at direct prerequisites. The lemma below extends that to any depth.
     invariant standings.size == id and follows_needs(lab.settings, ledger.records, standings)
 
     record = ledger.records[id]
