@@ -13,7 +13,7 @@ import ./schedule { Bench, Job }
 import ./status { Status }
 
 // How often the keeper looks for settings that have expired, and equipment that has come free.
-pub const tick = 250ms
+const tick = 250ms
 
 pub type Mode = once | until_stopped
 

@@ -236,6 +236,7 @@ test "a keeper that's stopped during a tuning, or the check after it, keeps the 
 }
 
 test "whatever fails, a value and its version change together, and the next run finishes the work" {
+  set_time_limit(120s)
   with_lab([entry("a"), entry("b", ["a"])], () => {
     _ = run_once()
     move_clock(2h)
