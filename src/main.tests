@@ -2,6 +2,7 @@
 import exec { Script }
 import io
 import json
+import sim
 import server/scenarios {
   CommandResult, HostProcess, move_clock, read_file, run_command, start_command, wait, write_file,
 }
@@ -50,6 +51,29 @@ test "nothing is ready in a new lab" {
 
         SETTING  VERSION  VALUE  READY
         gate     0        0      no: readout hasn't been checked
+
+        """,
+    }
+  })
+}
+
+test "status exits with 0 only if every part that was asked for is ready" {
+  with_lab([entry("a"), entry("broken"), entry("c")], () => {
+    Exec.register("sh", Script { code: 3 }, ["check broken"])
+    expect run_once().exit_code == 1
+    for parts in ["", "broken", "a broken", "broken a", "a broken c"] {
+      expect run_command("status lab {parts}").exit_code == 1
+    }
+
+    expect run_command("status lab c a") == CommandResult {
+      stdout: """
+        PART  READY
+        c     yes, for 59m59s
+        a     yes, for 59m59s
+
+        SETTING  VERSION  VALUE  READY
+        a        0        0      yes, for 59m59s
+        c        0        0      yes, for 59m59s
 
         """,
     }
@@ -106,6 +130,22 @@ test "nonsense is traced to the setting that drifted, and only that is tuned" {
         == [("7.2", 1), ("0", 0), ("0", 0)]
     },
   )
+}
+
+test "a check that was already running when the nonsense came doesn't vouch for its setting" {
+  with_lab([entry("a", lifetime: "1m"), entry("b", ["a"], lifetime: "30s")], () => {
+    _ = run_once()
+    _ = commands_run()
+
+    // The check of b runs from 30 s to 70 s, and that of a from 60 s to 80 s.
+    Exec.register_once("sh", says("nonsense", after: 40s), ["check b"])
+    Exec.register_once("sh", says("pass", after: 20s), ["check a"])
+    _ = start_command("run lab")
+    wait(65s)
+    expect commands_run() == ["check b", "check a"]
+    wait(25s)
+    expect commands_run() == ["check a", "tune b", "check b"]
+  })
 }
 
 test "a second keeper is refused" {
@@ -348,5 +388,91 @@ test "a check that's due runs between experiments, but they go on if there's no 
     }
 
     expect commands_run().first_items(3) == expected
+  })
+}
+
+test "an experiment doesn't start while any of its parts isn't ready" {
+  with_lab([entry("a"), entry("broken"), entry("c")], () => {
+    Exec.register("sh", Script { code: 3 }, ["check broken"])
+    _ = run_once()
+    _ = commands_run()
+    parts = each("-p a -p broken", "-p broken -p a", "-p a -p broken -p c")
+    expect run_command("experiment lab {parts} --wait 5s -- measure").exit_code == 75
+    expect commands_run().is_empty()
+    expect start_experiment("-p a -p c").wait_for_exit(30s) == 7
+  })
+}
+
+// Only `above` is ever due here, and its nonsense makes `a` unready.
+fn pair_on_shared_equipment() -> List<Text> {
+  [entry("a"), entry("above", ["a"], on: ["a"], lifetime: "1m")]
+}
+
+test "an experiment goes by the records as they are once it has the equipment" {
+  with_lab(pair_on_shared_equipment(), () => {
+    _ = run_once()
+    move_clock(2m)
+    answer("check above", ["nonsense"])
+    Exec.register("sh", Script { code: 3 }, ["check a"])
+    Exec.register("sh", Script { code: 7 }, ["measure"])
+    _ = commands_run()
+
+    // The keeper runs while the experiment is paused before one of its file operations.
+    operation = each(1..=40)
+    (trial, keeper) = sim.pause_at_file_operation(
+      operation,
+      1m,
+      () => run_command("experiment lab -p a --wait 0s -- measure"),
+      _ => start_command("run lab --once").wait_for_exit(10s),
+    )
+
+    if operation == 40 { expect keeper is none }  // So no operation was left out.
+    if keeper is some(some(_)) {
+      expect trial.exit_code == 75 and commands_run() == ["check above", "check a"]
+    } else {
+      expect trial.exit_code == 7 and commands_run().first() == measure
+    }
+  })
+}
+
+test "whoever gets the equipment after a job sees its result" {
+  with_lab(pair_on_shared_equipment(), () => {
+    _ = run_once()
+    move_clock(2m)
+    Exec.register_once("sh", says("nonsense", after: 10s), ["check above"])
+    Exec.register("sh", Script { code: 3 }, ["check a"])
+    keeper = start_command("run lab --once")
+    wait(5s)
+
+    // An experiment tries its luck before each of the keeper's file operations from here on.
+    operation = each(1..=80)
+    (_, trial) = sim.pause_at_file_operation(
+      operation,
+      1m,
+      () => keeper.wait_for_exit(2m),
+      _ => run_command("experiment lab -p a --wait 0s -- measure").exit_code,
+    )
+
+    if operation == 80 { expect trial is none }  // So no operation was left out.
+    expect (trial is none or trial == 75) and not commands_run().has(measure)
+  })
+}
+
+fn is_locked(equipment: Str) -> Bool {
+  _ = io.lock("lab/locks/equipment/{equipment}/", 0s) catch e { return e.reason is :busy }
+  false
+}
+
+test "a keeper that's stopped keeps the equipment locked until its commands have ended" {
+  names: List<Text> = ["a", "b", "c", "d", "e"]
+  with_lab(names.map(name => entry(name)), () => {
+    Exec.register("sh", Script { steps: [:sleep(1h)], ignores_signals: true })
+    keeper = start_command("run lab")
+    wait(5s)
+    keeper.signal(:term)
+    wait(9s)
+    expect names.all(name => is_locked(name))
+    expect keeper.wait_for_exit(2s) == 143
+    expect not names.any(name => is_locked(name))
   })
 }
