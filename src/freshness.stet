@@ -20,10 +20,43 @@ pub data Standing { condition: Condition, waits_for: Size?, latest_change: Size 
 
 pub fn Standing.is_ready(self) -> Bool { @condition is :fresh and @waits_for is none }
 
+// The setting passed its check within its lifetime, and nothing has put it in doubt since.
+pub spec fn has_valid_pass(record: Record, lifetime: Duration, now: Moment) -> Bool {
+  record.suspicion is none
+    and record.finding is some(finding)
+    and finding.conclusion is :passed
+    and finding.at <= now
+    and now - finding.at < lifetime
+}
+
+// That check also began after the latest change to every prerequisite.
+pub spec fn is_fresh_at(lab: Lab, records: [Record], id: Int, now: Moment) -> Bool {
+  0 <= id < lab.settings.size == records.size
+    and has_valid_pass(records[id], lab.settings[id].lifetime, now)
+    and every below in 0..id {
+      if depends_on(lab.settings, id, below) {
+        records[below].changed <= (records[id].finding?.began else 0)
+      }
+    }
+}
+
+// Rule 1: the setting is fresh, and so is everything below it. The claims about the status and
+// about experiments are all in these terms, which share no code with what they judge.
+pub spec fn is_ready_at(lab: Lab, records: [Record], id: Int, now: Moment) -> Bool {
+  is_fresh_at(lab, records, id, now) and every below in 0..id {
+    if depends_on(lab.settings, id, below) { is_fresh_at(lab, records, below, now) }
+  }
+}
+
 // Returns the standing of each setting, in the Lab's order.
 pub fn assess(lab: Lab, ledger: Ledger, now: Moment) -> List<Standing> {
   require ledger.records.size == lab.settings.size
   claim result.size == lab.settings.size
+
+  // A setting is ready exactly when rule 1 says so.
+  claim every id, standing in result {
+    standing.is_ready() == is_ready_at(lab, ledger.records, id, now)
+  }
 
   // A fresh setting passed its check within its lifetime, and nothing has put it in doubt.
   claim every id, standing in result {
@@ -66,6 +99,9 @@ pub fn assess(lab: Lab, ledger: Ledger, now: Moment) -> List<Standing> {
   for id, setting in lab.settings {
     // The loop only looks at direct prerequisites. The lemma below extends that to any depth.
     invariant standings.size == id and follows_needs(lab.settings, ledger.records, standings)
+    invariant every done, standing in standings {
+      is_exact(lab, ledger.records, done, now, standing)
+    }
 
     record = ledger.records[id]
     change_below = latest_change_among(standings, setting.needs)
@@ -85,6 +121,17 @@ pub fn assess(lab: Lab, ledger: Ledger, now: Moment) -> List<Standing> {
   }
 
   standings
+}
+
+// The standing neither invents a pass, nor holds anything against the setting that isn't so.
+spec fn is_exact(lab: Lab, records: [Record], id: Int, now: Moment, standing: Standing) -> Bool {
+  0 <= id < records.size == lab.settings.size
+    and (standing.condition is not :fresh
+      or has_valid_pass(records[id], lab.settings[id].lifetime, now))
+    and (standing.is_ready() or not is_ready_at(lab, records, id, now))
+    and (standing.latest_change == records[id].changed or any below in 0..id {
+      depends_on(lab.settings, id, below) and standing.latest_change == records[below].changed
+    })
 }
 
 // What each standing says about its direct prerequisites.
@@ -136,6 +183,7 @@ proof fn follows_all_the_way(
 
 fn latest_change_among(standings: [Standing], ids: [Size]) -> Size {
   claim every id in ids { standings[id].latest_change <= result }
+  claim result == 0 or any id in ids { standings[id].latest_change == result }
 
   var latest: Size = 0
   for id in ids { latest = max(latest, standings[id].latest_change) }

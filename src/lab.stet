@@ -73,6 +73,10 @@ pub type Lab { pub readonly settings: List<Calibration>, pub readonly retry_afte
   where every id, setting in settings {
     every need in setting.needs { need < id }
   }
+  // The records and the status file know a setting by its name, so no two may share one.
+  claim every id, setting in @settings {
+    every earlier in 0..id { @settings[earlier].name != setting.name }
+  }
 
 pub data InvalidLab { reason: Text }
 
@@ -81,7 +85,12 @@ pub fn parse(source: [u8]) -> Lab {
   if file.settings.is_empty() { fail InvalidLab { reason: "there are no settings" } }
   entries = prerequisites_first(file.settings)
   var ids = Map<Text, Size>()
-  for id, entry in entries { ids[entry.name] = id }
+  for id, entry in entries {
+    invariant every earlier in 0..id { ids.get(entries[earlier].name) == earlier }
+
+    if ids.has(entry.name) { panic("sorting doesn't repeat a setting") }
+    ids[entry.name] = id
+  }
 
   Lab {
     settings: entries.map(entry => entry.resolve(ids)),
