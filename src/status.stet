@@ -1,8 +1,10 @@
 // What researchers are told: which parts are ready to use, until when, and if not, why not.
+part proofs/status
+
 import json { Json }
 import time
 import unicode
-import ./freshness { Condition, Standing }
+import ./freshness { Condition, Standing, is_ready_at }
 import ./lab { Lab }
 import ./ledger { Ledger, Record }
 
@@ -28,42 +30,158 @@ pub data Status {
 
 pub Status is Json
 
+pub spec fn is_part_ready_at(lab: Lab, records: [Record], part: Str, now: Moment) -> Bool {
+  every id, setting in lab.settings {
+    if setting.part == part { is_ready_at(lab, records, id, now) }
+  }
+}
+
+// The entry says whether the setting is ready, and if nothing more is done, when that will end.
+pub spec fn is_true_of_setting(
+  entry: SettingStatus,
+  lab: Lab,
+  records: [Record],
+  id: Int,
+  now: Moment,
+) -> Bool {
+  entry.ready == is_ready_at(lab, records, id, now)
+    and entry.ready == (entry.reason is none)
+    and entry.ready == (entry.ready_until is not none)
+    and every later: Moment {
+      if entry.ready_until is some(until) and now <= later and later != until {
+        is_ready_at(lab, records, id, later) == (later < until)
+      }
+    }
+}
+
+// The same, of a part.
+pub spec fn is_true_of_part(
+  entry: PartStatus,
+  lab: Lab,
+  records: [Record],
+  part: Str,
+  now: Moment,
+) -> Bool {
+  entry.ready == is_part_ready_at(lab, records, part, now)
+    and entry.ready == (entry.reason is none)
+    and entry.ready == (entry.ready_until is not none)
+    and every later: Moment {
+      if entry.ready_until is some(until) and now <= later and later != until {
+        is_part_ready_at(lab, records, part, later) == (later < until)
+      }
+    }
+}
+
 pub fn Status.new(lab: Lab, ledger: Ledger, now: Moment) -> Status {
+  require ledger.records.size == lab.settings.size
+  claim result.updated_at == now
+
+  // Every setting is listed truthfully, with its value and its version.
+  claim every id, setting in lab.settings {
+    result.settings.get(setting.name) is some(entry)
+      and is_true_of_setting(entry, lab, ledger.records, id, now)
+      and entry.part == setting.part
+      and entry.value == ledger.records[id].value
+      and entry.version == ledger.records[id].version
+  }
+
+  // So is every part.
+  claim every setting in lab.settings { result.parts.has(setting.part) }
+  claim every name, entry in result.parts { is_true_of_part(entry, lab, ledger.records, name, now) }
+
+  entries = entries_of(lab, ledger, now)
+  var settings = Map<Text, SettingStatus>()
+  for id, entry in entries {
+    invariant every done in 0..id { settings.get(lab.settings[done].name) == entries[done] }
+
+    settings[lab.settings[id].name] = entry
+  }
+
+  parts = parts_of(entries)
+  prove every name, part in parts { is_true_of_part(part, lab, ledger.records, name, now) } by {
+    worst_speaks_for_part(part, entries, lab, ledger.records, name, now)
+  }
+
+  Status { updated_at: now, parts, settings }
+}
+
+// Returns each setting's entry, in the Lab's order.
+fn entries_of(lab: Lab, ledger: Ledger, now: Moment) -> List<SettingStatus> {
+  require ledger.records.size == lab.settings.size
+  claim result.size == lab.settings.size and are_true(result, lab, ledger.records, now)
+
   standings = freshness.assess(lab, ledger, now)
   var entries = List<SettingStatus>()
   for id, setting in lab.settings {
+    invariant entries.size == id and are_true(entries, lab, ledger.records, now)
+
     record = ledger.records[id]
     ready = standings[id].is_ready()
-    checked_at = record.finding?.at
-    var expiries = setting.needs.filter_map(need => entries[need].ready_until)
-    if checked_at is some(at) { expiries.push(at + setting.lifetime) }
     entries.push(SettingStatus {
       part: setting.part,
       ready,
-      ready_until: if ready { expiries.min() } else { none },
+      ready_until: if ready {
+        first_expiry(lab, ledger, entries, id, proof_only(now))
+      } else {
+        none
+      },
       reason: if ready { none } else { explain(lab, ledger, standings, id) },
       value: record.value,
       version: record.version,
-      checked_at,
+      checked_at: record.finding?.at,
     })
   }
 
-  var settings = Map<Text, SettingStatus>()
-  for id, entry in entries { settings[lab.settings[id].name] = entry }
-  Status { updated_at: now, parts: parts_of(settings), settings }
+  entries
+}
+
+// Returns when a setting that's ready, or anything below it, will expire.
+fn first_expiry(
+  lab: Lab,
+  ledger: Ledger,
+  earlier: [SettingStatus],
+  id: Size,
+  now: ProofOnly<Moment>,
+) -> Moment {
+  proved require is_ready_at(lab, ledger.records, id, now)
+  proved require earlier.size == id and are_true(earlier, lab, ledger.records, now)
+  claim every later: Moment {
+    if now <= later and later != result {
+      is_ready_at(lab, ledger.records, id, later) == (later < result)
+    }
+  }
+
+  setting = lab.settings[id]
+  finding = ledger.records[id].finding else panic("what's ready has been checked")
+  var first = finding.at + setting.lifetime
+  for at, need in setting.needs {
+    invariant first <= finding.at + setting.lifetime
+    invariant every done in setting.needs[..at] {
+      earlier[done].ready_until is some(until) and first <= until
+    }
+
+    invariant every later: Moment {
+      if now <= later and first < later { not is_ready_at(lab, ledger.records, id, later) }
+    }
+
+    first = min(first, earlier[need].ready_until else panic("what's ready rests on what's ready"))
+  }
+
+  first
 }
 
 // A part is ready when all its settings are. Otherwise the first that isn't gives the reason.
-fn parts_of(settings: Map<Text, SettingStatus>) -> Map<Text, PartStatus> {
-  var parts = Map<Text, PartStatus>()
-  for _, setting in settings {
-    own = PartStatus {
-      ready: setting.ready,
-      ready_until: setting.ready_until,
-      reason: setting.reason,
-    }
+fn parts_of(entries: [SettingStatus]) -> Map<Text, PartStatus> {
+  claim every entry in entries { result.has(entry.part) }
+  claim every name, part in result { is_worst_of(part, entries, name) }
 
-    edit part = parts.get_or_insert(setting.part, own)
+  var parts = Map<Text, PartStatus>()
+  for id, entry in entries {
+    invariant every done in entries[..id] { parts.has(done.part) }
+    invariant every name, part in parts { is_worst_of(part, entries[..id], name) }
+
+    own = PartStatus { ready: entry.ready, ready_until: entry.ready_until, reason: entry.reason }
+    edit part = parts.get_or_insert(entry.part, own)
     if own.is_worse_than(part) { part = own }
   }
 
