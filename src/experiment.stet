@@ -10,7 +10,7 @@ import ./lab { Lab }
 import ./ledger { Ledger }
 import ./locks
 import ./schedule
-import ./status { Status }
+import ./status { Status, are_parts_ready_at }
 
 const poll_interval = 500ms
 
@@ -26,8 +26,22 @@ type Booking { held: List<io.Lock>, variables: List<exec.Variable> }
 
 type Availability = booked(Booking) | not_ready(Text) | in_use | wanted_by_keeper
 
+// Every part was ready, by records that were read after the locks were taken, and by the clock
+// after that.
+spec fn is_cleared(parts: [Text]) -> Bool {
+  locks.try_take returned some(_)
+    and (after locks.try_take returned _ { LabFolder.load_ledger returned _ })
+    and (after LabFolder.load_ledger returned _ { Clock.now called })
+    and last LabFolder.load_lab returned lab
+    and last LabFolder.load_ledger returned ledger
+    and last Clock.now returned now
+    and are_parts_ready_at(lab, ledger.records, parts, now)
+}
+
 // Returns the command's exit code.
 pub fn run(folder: LabFolder, parts: [Text], patience: Duration, words: [Text]) -> u8 {
+  claim before exec.run { is_cleared(parts) }
+
   booking = wait_for_booking(folder, parts, patience)
 
   // The command needs the terminal, so it can't have a process group of its own. This is the other
@@ -63,6 +77,8 @@ fn stop_leftovers() {
 }
 
 fn wait_for_booking(folder: LabFolder, parts: [Text], patience: Duration) -> Booking {
+  claim if succeeds { is_cleared(parts) }
+
   deadline = Clock.monotonic() + patience
   var turn_ends = Clock.monotonic() + keepers_turn, told = ""
   loop {
@@ -88,28 +104,35 @@ fn wait_for_booking(folder: LabFolder, parts: [Text], patience: Duration) -> Boo
 
 // The lab file is read each time, since mending it may be what the experiment is waiting for.
 fn try_to_book(folder: LabFolder, parts: [Text], gives_way: Bool) -> Availability {
+  claim if succeeds and result is :booked(_) { is_cleared(parts) }
+
   lab = folder.load_lab()
   ids = lab.settings_in(parts)
 
   // Parts that aren't ready need the keeper, so their equipment is left alone.
-  if obstacle(lab, folder.load_ledger(lab), parts) is some(why) { return :not_ready(why) }
+  if obstacle(lab, folder.load_ledger(lab), parts, Clock.now()) is some(why) {
+    return :not_ready(why)
+  }
+
   held = locks.try_take(folder, locks.for_experiment(lab, ids)) else return :in_use
 
   // A job may have ended between that look and the locks, so only this one counts.
   ledger = folder.load_ledger(lab)
-  if obstacle(lab, ledger, parts) is some(why) { return :not_ready(why) }
-  if gives_way and has_work_due(lab, ledger, ids) { return :wanted_by_keeper }
+  now = Clock.now()
+  if obstacle(lab, ledger, parts, now) is some(why) { return :not_ready(why) }
+  if gives_way and has_work_due(lab, ledger, ids, now) { return :wanted_by_keeper }
   :booked(Booking { held, variables: commands.variables(lab, ledger, lab.with_prerequisites(ids)) })
 }
 
-fn obstacle(lab: Lab, ledger: Ledger, parts: [Text]) -> Text? {
-  status = Status.new(lab, ledger, Clock.now())
+fn obstacle(lab: Lab, ledger: Ledger, parts: [Text], now: Moment) -> Text? {
+  claim (result is none) == are_parts_ready_at(lab, ledger.records, parts, now)
+
+  status = Status.new(lab, ledger, now)
   parts.filter_map(name => status.parts[name].reason).first()
 }
 
 // Says whether a job is due on any equipment that these settings use.
-fn has_work_due(lab: Lab, ledger: Ledger, ids: [Size]) -> Bool {
+fn has_work_due(lab: Lab, ledger: Ledger, ids: [Size], now: Moment) -> Bool {
   equipment = lab.equipment_of(ids)
-  schedule.due_jobs(lab, ledger, Clock.now())
-    .any(job => equipment.has_any(lab.equipment_of([job.id])))
+  schedule.due_jobs(lab, ledger, now).any(job => equipment.has_any(lab.equipment_of([job.id])))
 }

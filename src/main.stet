@@ -9,6 +9,7 @@ import ./commands
 import ./experiment { CannotSupervise, GaveUp }
 import ./keeper
 import ./folder { BadFile, KeeperIsRunning, LabFolder }
+import ./freshness { is_ready_at }
 import ./lab { UnknownPart }
 import ./status { Status }
 
@@ -42,6 +43,18 @@ fn keep(folder: LabFolder, options: Run) -> u8 {
 }
 
 fn show_status(folder: LabFolder, named_parts: [Text]) -> u8 {
+  // It exits with 0 just when all that was asked about is ready, by the files and the clock.
+  claim if succeeds {
+    last LabFolder.load_lab returned lab
+      and last LabFolder.load_ledger returned ledger
+      and last Clock.now returned now
+      and (result == 0) == every id, setting in lab.settings {
+        if named_parts.is_empty() or named_parts.has(setting.part) {
+          is_ready_at(lab, ledger.records, id, now)
+        }
+      }
+  }
+
   lab = folder.load_lab()
   _ = lab.settings_in(named_parts)  // This refuses a part that isn't in the lab.
   status = Status.new(lab, folder.load_ledger(lab), Clock.now())

@@ -36,6 +36,10 @@ pub spec fn is_part_ready_at(lab: Lab, records: [Record], part: Str, now: Moment
   }
 }
 
+pub spec fn are_parts_ready_at(lab: Lab, records: [Record], parts: [Text], now: Moment) -> Bool {
+  every part in parts { is_part_ready_at(lab, records, part, now) }
+}
+
 // The entry says whether the setting is ready, and if nothing more is done, when that will end.
 pub spec fn is_true_of_setting(
   entry: SettingStatus,
