@@ -27,7 +27,7 @@ type Booking { held: List<io.Lock>, variables: List<exec.Variable> }
 type Availability = booked(Booking) | not_ready(Text) | in_use | wanted_by_keeper
 
 // Every part was ready, by records that were read after the locks were taken, and by the clock
-// after that.
+// after that. Those locks cover the parts' equipment, and every value that they rest on.
 spec fn is_cleared(parts: [Text]) -> Bool {
   locks.try_take returned some(_)
     and (after locks.try_take returned _ { LabFolder.load_ledger returned _ })
@@ -36,6 +36,10 @@ spec fn is_cleared(parts: [Text]) -> Bool {
     and last LabFolder.load_ledger returned ledger
     and last Clock.now returned now
     and are_parts_ready_at(lab, ledger.records, parts, now)
+    and last locks.try_take(_, needs) returned _
+    and every id, setting in lab.settings {
+      if parts.has(setting.part) { locks.protects(needs, lab, id) }
+    }
 }
 
 // Returns the command's exit code.

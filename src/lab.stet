@@ -144,6 +144,12 @@ pub data UnknownPart { name: Text }
 
 // Returns the settings of these parts.
 pub fn Lab.settings_in(self, parts: [Text]) -> List<Size> {
+  claim fails == any name in parts { not @settings.any(setting => setting.part == name) }
+  claim if succeeds {
+    (every id in result { id < @settings.size })
+      and every id, setting in @settings { result.has(id) == parts.has(setting.part) }
+  }
+
   for name in parts {
     if not @settings.any(setting => setting.part == name) { fail UnknownPart { name } }
   }
@@ -157,12 +163,70 @@ pub fn Lab.settings_in(self, parts: [Text]) -> List<Size> {
 }
 
 pub fn Lab.equipment_of(self, ids: [Size]) -> Set<Text> {
+  claim every id in ids {
+    every name in @settings[id].equipment { result.has(name) }
+  }
+
+  claim every name in result {
+    any id in ids { @settings[id].equipment.has(name) }
+  }
+
   Set.of(ids.flat_map(id => @settings[id].equipment))
 }
 
 // Returns these settings and all that they depend on, directly or not, with prerequisites first.
 pub fn Lab.with_prerequisites(self, ids: [Size]) -> List<Size> {
-  graph.reachable(ids, id => @settings[id].needs).keys().sorted()
+  claim every id in ids { result.has(id) }
+  claim every id in ids {
+    every below in 0..id {
+      if depends_on(@settings, id, below) { result.has(below) }
+    }
+  }
+
+  found = @reachable_from(ids).keys().sorted()
+  prove every id in ids {
+    every below in 0..id {
+      if depends_on(@settings, id, below) { found.has(below) }
+    }
+  } by {
+    has_all_below(@settings, found, id, below)
+  }
+
+  found
+}
+
+fn Lab.reachable_from(self, ids: [Size]) -> Set<Size> {
+  require every id in ids { id < @settings.size }
+  claim every id in ids { result.has(id) }
+  claim every id in result {
+    if id < @settings.size {
+      every need in @settings[id].needs { result.has(need) }
+    }
+  }
+
+  // Every id is in range, but the search's own proof needs a closure that can't panic.
+  graph.reachable(ids, id => if id < @settings.size { @settings[id].needs } else { [] })
+}
+
+// A list that has the direct prerequisites of all its settings has the indirect ones too.
+proof fn has_all_below(settings: [Calibration], found: [Size], id: Size, below: Size) {
+  require found.has(id)
+  require every member in found {
+    if member < settings.size {
+      every need in settings[member].needs { found.has(need) }
+    }
+  }
+
+  claim if depends_on(settings, id, below) { found.has(below) }
+  decreases id
+
+  if id < settings.size {
+    prove every need in settings[id].needs {
+      if need < id and depends_on(settings, need, below) { found.has(below) }
+    } by {
+      has_all_below(settings, found, need, below)
+    }
+  }
 }
 
 // Says whether `prerequisite` is below `id`, directly or through other settings.

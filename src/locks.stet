@@ -4,13 +4,66 @@
 // ends. Nobody waits while holding one, so there's no deadlock.
 import io
 import ./folder { LabFolder }
-import ./lab { Lab }
+import ./lab { Calibration, Lab, depends_on }
 import ./schedule { Job }
 
 // A value's lock is shared by the experiments that rely on it, and is a tuning's alone.
 pub type Need = equipment(Text) | reading(Text) | tuning(Text)
 
+// Says whether holding `held` keeps out someone who asks for `wanted`.
+pub spec fn keeps_out(held: [Need], wanted: [Need]) -> Bool {
+  any need in wanted {
+    match need {
+      :equipment(name) => held.has(:equipment(name))
+      :reading(name) => held.has(:tuning(name))
+      :tuning(name) => held.has(:tuning(name)) or held.has(:reading(name))
+    }
+  }
+}
+
+// The locks cover all of the setting's equipment.
+pub spec fn reserves(needs: [Need], setting: Calibration) -> Bool {
+  every name in setting.equipment { needs.has(:equipment(name)) }
+}
+
+// The locks include one that a tuning of the setting would have to take.
+pub spec fn pins(needs: [Need], setting: Calibration) -> Bool {
+  needs.has(:reading(setting.name)) or any name in setting.equipment { needs.has(:equipment(name)) }
+}
+
+// The locks cover this setting's equipment, and pin its value and all that it rests on.
+pub spec fn protects(needs: [Need], lab: Lab, id: Int) -> Bool {
+  0 <= id < lab.settings.size and reserves(needs, lab.settings[id]) and every other in 0..=id {
+    if other == id or depends_on(lab.settings, id, other) { pins(needs, lab.settings[other]) }
+  }
+}
+
+// Nobody can start to tune a pinned value, or start a job on reserved equipment.
+pub proof fn jobs_are_kept_out(held: [Need], lab: Lab, job: Job) {
+  require job.id < lab.settings.size
+
+  spec setting = lab.settings[job.id]
+  claim if for_job(lab, job) returns wanted {
+    (if job.action is :tune and pins(held, setting) { keeps_out(held, wanted) })
+      and every name in setting.equipment {
+        if held.has(:equipment(name)) { keeps_out(held, wanted) }
+      }
+  }
+}
+
 pub fn for_job(lab: Lab, job: Job) -> List<Need> {
+  claim reserves(result, lab.settings[job.id])
+  claim if job.action is :tune { result.has(:tuning(lab.settings[job.id].name)) }
+
+  // It takes nothing else, so it holds up no separate work.
+  claim every need in result {
+    match need {
+      :equipment(name) => lab.settings[job.id].equipment.has(name)
+      :tuning(name) => job.action is :tune and name == lab.settings[job.id].name
+      :reading(_) => false
+    }
+  }
+
   setting = lab.settings[job.id]
   var needs: List<Need> = setting.equipment.map(name => :equipment(name))
   if job.action is :tune { needs.push(:tuning(setting.name)) }
@@ -20,9 +73,15 @@ pub fn for_job(lab: Lab, job: Job) -> List<Need> {
 // Returns the locks for an experiment on these settings. A prerequisite on the experiment's own
 // equipment can't be tuned anyway, so it needs no lock, which saves an open file.
 pub fn for_experiment(lab: Lab, ids: [Size]) -> List<Need> {
+  claim every id in ids { protects(result, lab, id) }
+
   equipment = lab.equipment_of(ids)
   var needs: List<Need> = equipment.keys().sorted().map(name => :equipment(name))
-  for id in lab.with_prerequisites(ids) {
+  relied_on = lab.with_prerequisites(ids)
+  for at, id in relied_on {
+    invariant every name in equipment { needs.has(:equipment(name)) }
+    invariant every done in relied_on[..at] { pins(needs, lab.settings[done]) }
+
     setting = lab.settings[id]
     if not setting.equipment.any(name => equipment.has(name)) { needs.push(:reading(setting.name)) }
   }
