@@ -48,6 +48,14 @@ pub spec fn is_ready_at(lab: Lab, records: [Record], id: Int, now: Moment) -> Bo
   }
 }
 
+// The setting's latest job failed, too recently to try again.
+pub spec fn is_resting(record: Record, retry_after: Duration, now: Moment) -> Bool {
+  record.finding is some(finding)
+    and finding.conclusion is :failed(_)
+    and finding.at <= now
+    and now - finding.at < retry_after
+}
+
 // Returns the standing of each setting, in the Lab's order.
 pub fn assess(lab: Lab, ledger: Ledger, now: Moment) -> List<Standing> {
   require ledger.records.size == lab.settings.size
@@ -86,6 +94,17 @@ pub fn assess(lab: Lab, ledger: Ledger, now: Moment) -> List<Standing> {
         result[below].is_ready()
       }
     }
+  }
+
+  // A setting is held up only by a prerequisite that isn't ready, or by its own recent failure.
+  claim every id, standing in result {
+    if standing.waits_for is some(need) {
+      lab.settings[id].needs.has(need) and not is_ready_at(lab, ledger.records, need, now)
+    }
+  }
+
+  claim every id, standing in result {
+    if standing.condition is :failed { is_resting(ledger.records[id], lab.retry_after, now) }
   }
 
   // Only a check that said so makes a setting off or nonsense.

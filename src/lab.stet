@@ -183,16 +183,16 @@ pub fn Lab.with_prerequisites(self, ids: [Size]) -> List<Size> {
     }
   }
 
-  found = @reachable_from(ids).keys().sorted()
+  reached = @reachable_from(ids)
   prove every id in ids {
     every below in 0..id {
-      if depends_on(@settings, id, below) { found.has(below) }
+      if depends_on(@settings, id, below) { reached.has(below) }
     }
   } by {
-    has_all_below(@settings, found, id, below)
+    has_all_below(@settings, reached, id, below)
   }
 
-  found
+  reached.keys().sorted()
 }
 
 fn Lab.reachable_from(self, ids: [Size]) -> Set<Size> {
@@ -208,8 +208,8 @@ fn Lab.reachable_from(self, ids: [Size]) -> Set<Size> {
   graph.reachable(ids, id => if id < @settings.size { @settings[id].needs } else { [] })
 }
 
-// A list that has the direct prerequisites of all its settings has the indirect ones too.
-proof fn has_all_below(settings: [Calibration], found: [Size], id: Size, below: Size) {
+// A set that has the direct prerequisites of all its settings has the indirect ones too.
+proof fn has_all_below(settings: [Calibration], found: Set<Size>, id: Size, below: Size) {
   require found.has(id)
   require every member in found {
     if member < settings.size {

@@ -1,5 +1,5 @@
 // Decides what work is due, and which of it can run side by side.
-import ./freshness { Condition }
+import ./freshness { Condition, is_ready_at, is_resting }
 import ./lab { Lab, depends_on }
 import ./ledger { Ledger }
 
@@ -45,6 +45,19 @@ pub fn due_jobs(lab: Lab, ledger: Ledger, now: Moment) -> List<Job> {
     }
   }
 
+  // No work is overlooked. A setting that isn't ready gets a job once its prerequisites are, unless
+  // it has just failed.
+  claim every id, setting in lab.settings {
+    is_ready_at(lab, ledger.records, id, now)
+      or (any need in setting.needs { not is_ready_at(lab, ledger.records, need, now) })
+      or is_resting(ledger.records[id], lab.retry_after, now)
+      or any job in result { job.id == id }
+  }
+
+  // A setting that's ready is left alone, so researchers are never offered a value that's being
+  // tuned.
+  claim every job in result { not is_ready_at(lab, ledger.records, job.id, now) }
+
   var jobs = List<Job>()
   for id, standing in freshness.assess(lab, ledger, now) {
     if standing.waits_for is none and action_for(standing.condition) is some(action) {
@@ -71,6 +84,12 @@ pub fn Bench.new() -> Bench { Bench {} }
 
 // A job waits only for its equipment, or if it would change a value that a running job relies on.
 pub fn Bench.has_room(self, lab: Lab, job: Job) -> Bool {
+  require job.id < lab.settings.size
+  claim (not result) == any other in @running {
+    (any name in other.equipment { lab.settings[job.id].equipment.has(name) })
+      or (job.action is :tune and other.relies_on.has(job.id))
+  }
+
   @running.all(other => {
     lab.settings[job.id].equipment.all(name => not other.equipment.has(name))
       and not (job.action is :tune and other.relies_on.has(job.id))
@@ -80,7 +99,12 @@ pub fn Bench.has_room(self, lab: Lab, job: Job) -> Bool {
 pub fn Bench.start(edit self, lab: Lab, job: Job, began: Size) -> Running {
   require job.id < lab.settings.size, @has_room(lab, job)
   claim result.job == job and result.equipment == lab.settings[job.id].equipment
-  claim @running == old @running + [result]
+  claim result.began == began and @running == old @running + [result]
+
+  // The job is known to rely on everything below it, so none of that is tuned until it ends.
+  claim every below in 0..job.id {
+    if depends_on(lab.settings, job.id, below) { result.relies_on.has(below) }
+  }
 
   equipment = lab.settings[job.id].equipment
   started = Running { job, began, equipment, relies_on: lab.with_prerequisites([job.id]) }
@@ -89,6 +113,10 @@ pub fn Bench.start(edit self, lab: Lab, job: Job, began: Size) -> Running {
 }
 
 pub fn Bench.finish(edit self, id: Size) -> Running {
+  // It hands back the job as it was started, and leaves the others.
+  claim result.job.id == id
+    and any at, was in old @running { was == result and @running == (old @running).without(at) }
+
   position = @running.find_where(other => other.job.id == id) else panic("only a running job ends")
   @running.remove(position)
 }
