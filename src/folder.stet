@@ -18,8 +18,26 @@ pub fn LabFolder.load_lab(self) -> Lab {
   }
 }
 
+// These bytes are a records.json that holds `saved`.
+spec fn is_file_of(bytes: [u8], saved: Saved) -> Bool {
+  is_utf8(json.unmarked(bytes)) and json.means(json.unmarked(bytes), saved)
+}
+
 // Damaged records stop the program. Starting afresh would overwrite the tuned values in them.
 pub fn LabFolder.load_ledger(self, lab: Lab) -> Ledger {
+  claim if succeeds { result.records.size == lab.settings.size }
+
+  // It starts afresh only if there's no file. Otherwise it has what the file holds.
+  claim if succeeds {
+    io.read returned _ or io.read failed io.Error { reason: :missing, .. }
+  }
+
+  claim every io.read returned source {
+    every saved: Saved {
+      if is_file_of(source, saved) { succeeds and result.is_opened_from(lab, saved) }
+    }
+  }
+
   source = io.read("{@top}/records.json") catch io.Error { reason: :missing, .. } {
     return Ledger.open(lab, Saved.empty())
   }
@@ -33,6 +51,12 @@ pub fn LabFolder.load_ledger(self, lab: Lab) -> Ledger {
 
 // The file is replaced whole, so after a crash a value and its version are both old or both new.
 pub fn LabFolder.save_ledger(self, lab: Lab, ledger: Ledger) {
+  claim before io.save(_, text) {
+    any saved: Saved { is_file_of(text, saved) and ledger.is_saved_in(lab, saved) }
+  }
+
+  claim if succeeds { io.save returned _ }
+
   io.save("{@top}/records.json", json.pretty(json.encode(ledger.to_saved(lab))) + "\n")
 }
 

@@ -50,14 +50,90 @@ fn Record.is_within(self, step: Int) -> Bool {
 pub type Ledger {
   pub readonly records: List<Record>,
   pub readonly step: Size,
-  retired: Map<Text, Record>,
+  pub readonly retired: Map<Text, Record>,
 }
   claim every record in @records { record.is_within(@step) }
+  // Rule 3: nothing but a job's outcome changes a value or a version.
+  claim every method except [enter] { has_same_values(old self, self) }
+  claim every method { identical(@retired, old @retired) }
+
+pub spec fn has_same_values(was: Ledger, now: Ledger) -> Bool {
+  was.records.size == now.records.size and every id, record in now.records {
+    record.value == was.records[id].value and record.version == was.records[id].version
+  }
+}
+
+// The ledger has every tuned value that was saved, with its version, however the lab file has been
+// edited. A setting that was never tuned has its initial value.
+pub spec fn Ledger.is_opened_from(self, lab: Lab, saved: Saved) -> Bool {
+  @records.size == lab.settings.size
+    and (every id, setting in lab.settings {
+      if saved.settings.get(setting.name) is some(earlier) and earlier.version > 0 {
+        @records[id].value == earlier.value and @records[id].version == earlier.version
+      } else {
+        @records[id].value == setting.initial and @records[id].version == 0
+      }
+    })
+    and every name, earlier in saved.settings {
+      has_setting(lab, name) or @retired.get(name) == earlier
+    }
+}
+
+// `saved` has all of the ledger's records, each under its setting's name.
+pub spec fn Ledger.is_saved_in(self, lab: Lab, saved: Saved) -> Bool {
+  @records.size == lab.settings.size
+    and saved.step == @step
+    and (every id, setting in lab.settings { saved.settings.get(setting.name) == @records[id] })
+    and every name, record in @retired {
+      has_setting(lab, name) or saved.settings.get(name) == record
+    }
+}
+
+pub spec fn has_setting(lab: Lab, name: Str) -> Bool {
+  any setting in lab.settings { setting.name == name }
+}
+
+// A run that tunes nothing saves every tuned value and version that it found, whatever its lab
+// file.
+pub proof fn restart_keeps_tunings(
+  lab: Lab,
+  found: Saved,
+  opened: Ledger,
+  later: Ledger,
+  left: Saved,
+) {
+  require opened.is_opened_from(lab, found), later.is_saved_in(lab, left)
+  require has_same_values(opened, later), identical(opened.retired, later.retired)
+  claim every name, was in found.settings {
+    if was.version > 0 {
+      left.settings.get(name) is some(kept)
+        and kept.value == was.value
+        and kept.version == was.version
+    }
+  }
+}
 
 // Matches saved records with the lab file. A setting that's new, or whose definition was edited,
 // counts as changed.
 pub fn Ledger.open(lab: Lab, saved: Saved) -> Ledger {
-  claim result.records.size == lab.settings.size
+  claim result.is_opened_from(lab, saved)
+
+  claim every id, setting in lab.settings {
+    result.records[id].definition == definition_of(lab, setting)
+  }
+
+  // A record is kept whole if its check still means the same. Otherwise the setting has no finding,
+  // and has changed after every check that was saved.
+  claim every id, setting in lab.settings {
+    spec record = result.records[id]
+    if saved.settings.get(setting.name) is some(earlier)
+        and earlier.value == record.value
+        and earlier.definition == record.definition {
+      record == earlier
+    } else {
+      record.finding is none and record.changed > saved.step
+    }
+  }
 
   step = saved.step + 1
   var records = List<Record>(), retired = copy saved.settings
@@ -89,15 +165,43 @@ fn definition_of(lab: Lab, setting: Calibration) -> Definition {
 }
 
 pub fn Ledger.to_saved(self, lab: Lab) -> Saved {
+  require @records.size == lab.settings.size
+  claim @is_saved_in(lab, result)
+
   var settings = Map<Text, Record>()
-  for id, setting in lab.settings { settings[setting.name] = @records[id] }
-  for name, record in @retired { settings[name] = record }
+  for id, setting in lab.settings {
+    invariant every done in 0..id { settings.get(lab.settings[done].name) == @records[done] }
+    invariant every name, _ in settings { has_setting(lab, name) }
+
+    settings[setting.name] = @records[id]
+  }
+
+  for name, record in @retired {
+    invariant every id, setting in lab.settings { settings.get(setting.name) == @records[id] }
+    invariant every done, kept in @retired {
+      has_setting(lab, done)
+        or settings.get(done) == if _rest.has(done) { none } else { some(kept) }
+    }
+
+    _ = settings.get_or_insert(name, record)
+  }
+
   Saved { step: @step, settings }
 }
 
 // A bad result from an earlier run may be days old, or its cause may have been mended. Without it,
 // the setting gets a quick check before anything else is done to it.
 pub fn Ledger.forget_bad_findings(edit self) {
+  // That's all that it forgets. In particular, a doubt outlasts a restart.
+  claim @step == old @step and every id, was in old @records {
+    @records[id]
+      == if was.finding?.conclusion is some(:passed) {
+        was
+      } else {
+        Record { ..was, finding: none }
+      }
+  }
+
   for edit record in @records {
     if record.finding?.conclusion != :passed { record.finding = none }
   }

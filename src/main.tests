@@ -4,7 +4,8 @@ import io
 import json
 import sim
 import server/scenarios {
-  CommandResult, HostProcess, move_clock, read_file, run_command, start_command, wait, write_file,
+  CommandResult, HostProcess, move_clock, power_loss, read_file, run_command, start_command, wait,
+  write_file,
 }
 import ./ledger { Saved }
 import ./samples { chain, entry, lab_file }
@@ -272,6 +273,38 @@ test "a keeper that's stopped during a tuning, or the check after it, keeps the 
     // The next run begins with the quick check, and that passes.
     _ = commands_run()
     expect run_once().exit_code == 0 and commands_run() == ["check a"] and value_of("a") == ("5", 1)
+  })
+}
+
+test "a tuned value and its version outlast restarts, whatever is found and however the lab is edited" {
+  with_lab([entry("a"), entry("b")], () => {
+    answer("check a", ["off"])
+    answer("tune a", ["5"])
+    _ = run_once()
+    power_loss()
+    move_clock(2h)
+
+    edited = each(
+      entry("a"),
+      entry("a", ["b"]),
+      entry("a", on: ["awg"]),
+      entry("a").replace(`"0"`, `"3"`),
+      entry("renamed"),
+    )
+
+    write_file("lab/lab.json", lab_file([entry("b"), edited]))
+    Exec.register("sh", says(each("off", "nonsense", "garbage")), ["check a"])
+    Exec.register("sh", Script { code: 1 }, ["tune a"])
+    for _ in 0..2 {
+      _ = run_once()
+      expect value_of("a") == ("5", 1)
+    }
+
+    // The next tuning carries on the count.
+    write_file("lab/lab.json", lab_file([entry("a"), entry("b")]))
+    answer("check a", ["off", "pass"])
+    answer("tune a", ["6"])
+    expect run_once().exit_code == 0 and value_of("a") == ("6", 2)
   })
 }
 
