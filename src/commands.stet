@@ -43,6 +43,14 @@ fn variable(name: Str, value: Str) -> exec.Variable {
 }
 
 pub fn Commands.start(edit self, lab: Lab, ledger: Ledger, running: Running) {
+  // Rule 2: only a tuning job has a tuning stage.
+  claim before Commands.launch(_, id, attempt) {
+    id == running.job.id
+      and attempt.setting == lab.settings[id]
+      and attempt.value == ledger.records[id].value
+      and attempt.stage == if running.job.action is :tune { :tuning } else { :checking }
+  }
+
   id = running.job.id
   @launch(id, Attempt {
     setting: lab.settings[id],
@@ -87,6 +95,9 @@ pub fn Commands.wait(edit self) { @processes.wait() }
 
 // Returns a job that has ended, if there is one, as its setting's position and its outcome.
 pub fn Commands.next_outcome(edit self) -> (Size, Outcome)? {
+  // The only command that follows another is the check on a tuning's value.
+  claim before Commands.launch(_, _, next) { next.stage == :verifying(next.value) }
+
   while @processes.next() is some(event) {
     match event {
       :output(id, bytes) => {

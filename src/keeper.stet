@@ -5,9 +5,9 @@ import system
 import tasks
 import ./commands { Commands }
 import ./folder { LabFolder }
-import ./freshness { Standing }
+import ./freshness { Standing, is_ready_at }
 import ./lab { Lab }
-import ./ledger { Ledger, Outcome, Record }
+import ./ledger { Ledger, Outcome, Record, has_same_values }
 import ./locks
 import ./schedule { Bench, Job }
 import ./status { Status }
@@ -33,6 +33,16 @@ type Keeper {
 // Works until the task is canceled or, for `:once`, until there's nothing left to do. Returns
 // whether every setting is then ready.
 pub fn run(folder: LabFolder, mode: Mode) -> Bool {
+  // The records are read once, when no other keeper can be writing them.
+  claim LabFolder.load_ledger.calls.size <= 1
+  claim before LabFolder.load_ledger { LabFolder.lock_for_keeper returned _ }
+
+  // Rule 3: until a job's outcome is entered, what's saved has the values that were read.
+  claim before LabFolder.save_ledger(_, _, ledger) {
+    last LabFolder.load_ledger returned loaded
+      and (Ledger.enter called or has_same_values(loaded, ledger))
+  }
+
   lab = folder.load_lab()
   _lock = folder.lock_for_keeper()
   var ledger = folder.load_ledger(lab)
@@ -58,6 +68,30 @@ pub fn run(folder: LabFolder, mode: Mode) -> Bool {
 }
 
 fn Keeper.work(edit self) -> Bool {
+  // Rules 2 and 4: a job starts only if it's due by the ledger as it stands.
+  claim before Commands.start(_, lab, ledger, running) {
+    last schedule.due_jobs(judged_lab, judged, _) returned due
+      and identical(judged_lab, lab)
+      and identical(judged, ledger)
+      and due.has(running.job)
+  }
+
+  claim before schedule.due_jobs(_, _, now) { last Clock.now returned clock and clock == now }
+
+  // The status file is written from Status.new, as of the present.
+  claim before LabFolder.save_status(_, status) {
+    last Status.new(_, _, now) returned truth
+      and identical(status, truth)
+      and last Clock.now returned clock
+      and clock == now
+  }
+
+  // It reports success only if every setting is ready.
+  claim if succeeds and result {
+    last Clock.now returned now
+      and every id in 0..@lab.settings.size { is_ready_at(@lab, @ledger.records, id, now) }
+  }
+
   while not tasks.is_canceled() {
     @finish_jobs()
     now = Clock.now()
@@ -79,6 +113,13 @@ fn Keeper.work(edit self) -> Bool {
 }
 
 fn Keeper.start_if_free(edit self, job: Job) {
+  // A job is dated with the step of the values that it's given, and starts with its locks held.
+  claim before Commands.start(_, lab, ledger, running) {
+    running.job == job
+      and running.began == ledger.step
+      and any locks.try_take(_, needs) returned some(_) { needs == locks.for_job(lab, job) }
+  }
+
   if not @bench.has_room(@lab, job) { return }
   @held[job.id] = locks.try_take(@folder, locks.for_job(@lab, job)) else return
   running = @bench.start(@lab, job, @ledger.step)
@@ -88,6 +129,27 @@ fn Keeper.start_if_free(edit self, job: Job) {
 
 // Enters the outcomes of all the jobs that have ended, with one save.
 fn Keeper.finish_jobs(edit self) {
+  // An outcome is entered as the command gave it, for its own setting, and as of when its job
+  // began.
+  claim before Ledger.enter(_, _, id, began, outcome, now) {
+    last Commands.next_outcome returned some(ended)
+      and ended == (id, outcome)
+      and last Bench.finish returned running
+      and running.job.id == id
+      and running.began == began
+      and last Clock.now returned clock
+      and clock == now
+  }
+
+  // Every outcome is saved, and no lock is released unless that has succeeded.
+  claim if succeeds {
+    after Ledger.enter returned _ { LabFolder.save_ledger returned _ }
+  }
+
+  claim if fails {
+    every id: Size { @held.has(id) == old @held.has(id) }
+  }
+
   var ended = List<Size>(), news = List<Text>()
   while @commands.next_outcome() is some((id, outcome)) {
     @ledger.enter(@lab, id, @bench.finish(id).began, outcome, Clock.now())

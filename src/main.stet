@@ -11,6 +11,8 @@ import ./keeper
 import ./folder { BadFile, KeeperIsRunning, LabFolder }
 import ./freshness { is_ready_at }
 import ./lab { UnknownPart }
+import ./ledger { Ledger }
+import ./locks
 import ./status { Status }
 
 // Keeps a lab's calibrations fresh. LAB is a folder that has a lab.json.
@@ -33,6 +35,22 @@ type Words = List<Text> where it.size > 0
 Calkeeper is cli.Cli
 Experiment is cli.Cli { parts as "-p --part PART", wait as "--wait DURATION" }
 Run is cli.Cli
+
+// There's no way around the functions that carry the claims.
+claim never uses LabFolder.save_ledger except [keeper.run]
+claim never uses Ledger.enter except [keeper.Keeper.finish_jobs]
+claim never uses Ledger.open except [LabFolder.load_ledger]
+
+claim never uses files except [
+  files.read,
+  LabFolder.save_ledger,
+  LabFolder.save_status,
+  LabFolder.prepare_log,
+  LabFolder.lock_for_keeper,
+  locks.try_take,
+  exec.start,
+  exec.run,
+]
 
 const not_ready: u8 = 1
 const trouble: u8 = 2
