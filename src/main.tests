@@ -3,9 +3,10 @@ import exec { Script }
 import io
 import json
 import sim
+import unix
 import server/scenarios {
-  CommandResult, HostProcess, move_clock, power_loss, read_file, run_command, start_command, wait,
-  write_file,
+  CommandResult, HostProcess, move_clock, power_loss, read_file, run_command, set_disk_fault,
+  start_command, wait, write_file,
 }
 import ./ledger { Saved }
 import ./samples { chain, entry, lab_file }
@@ -496,16 +497,65 @@ fn is_locked(equipment: Str) -> Bool {
   false
 }
 
+test "the end of one job frees only its own equipment" {
+  with_lab([entry("quick"), entry("slow")], () => {
+    Exec.register("sh", says("pass", after: 20s), ["check slow"])
+    _ = start_command("run lab")
+    wait(10s)
+    expect not is_locked("quick") and is_locked("slow")
+  })
+}
+
+test "a keeper that can't save stops, and keeps the equipment until its commands have ended" {
+  with_lab([entry("a"), entry("b", ["a"]), entry("stubborn")], () => {
+    Exec.register("sh", says("pass", after: 10s), ["check a"])
+    Exec.register("sh", Script { steps: [:sleep(1h)], ignores_signals: true }, ["check stubborn"])
+    keeper = start_command("run lab")
+    wait(5s)
+    set_disk_fault(:full)
+    wait(10s)
+    expect is_locked("a") and is_locked("stubborn")
+    expect keeper.wait_for_exit(10s) == 2
+      and keeper.stderr().starts_with("calkeeper: lab/records.json")
+    expect commands_run() == ["check a", "check stubborn"] and not is_locked("stubborn")
+  })
+}
+
+test "an experiment that's stopped keeps the equipment until its command has ended" {
+  with_lab([entry("a")], () => {
+    _ = run_once()
+    Exec.register("sh", Script { steps: [:sleep(1h)], ignores_signals: true }, ["measure"])
+    trial = start_command("experiment lab -p a -- measure")
+    wait(5s)
+    trial.signal(each(:term, :hup))
+    wait(9s)
+    expect is_locked("a")
+    expect trial.wait_for_exit(2s) is not none and not is_locked("a")
+  })
+}
+
+test "an experiment doesn't wait for work that's due on other equipment" {
+  with_lab([entry("a"), entry("other", lifetime: "1m")], () => {
+    _ = run_once()
+    _ = commands_run()
+    move_clock(2m)
+    _ = start_experiment("-p a")
+    wait(1s)
+    expect commands_run() == [measure]
+  })
+}
+
 test "a keeper that's stopped keeps the equipment locked until its commands have ended" {
   names: List<Text> = ["a", "b", "c", "d", "e"]
   with_lab(names.map(name => entry(name)), () => {
     Exec.register("sh", Script { steps: [:sleep(1h)], ignores_signals: true })
     keeper = start_command("run lab")
     wait(5s)
-    keeper.signal(:term)
+    (signal, exit_code) = each((unix.SignalKind.term, 143), (:int, 130), (:hup, 129))
+    keeper.signal(signal)
     wait(9s)
     expect names.all(name => is_locked(name))
-    expect keeper.wait_for_exit(2s) == 143
+    expect keeper.wait_for_exit(2s) == exit_code
     expect not names.any(name => is_locked(name))
   })
 }

@@ -73,6 +73,18 @@ for ending in 'exit 0' 'kill -TERM $PPID; wait'; do
   is_free running
 done
 
+# What an experiment leaves running still has the equipment as it cleans up.
+cat > leftover.sh <<'END'
+trap 'sleep 0.3; flock -n lab/locks/equipment/drive0 true || touch kept; exit' TERM
+touch started
+for _ in $(seq 600); do sleep 0.1; done
+END
+rm started
+expect_exit 0 "$PROGRAM" experiment lab -p q0 --wait 30s -- sh -c '
+  sh leftover.sh &
+  until [ -e started ]; do sleep 0.1; done'
+test -e kept
+
 # This tuning prints a value at once, and even exits with 0 when it's told to stop.
 mkdir slow
 cat > slow/lab.json <<'END'
