@@ -56,7 +56,7 @@ test "a failure rests until it's time to retry, or a prerequisite changes" {
   var book = all_passed(lab)
   finish(edit book, lab, 1, :failed("killed"))
   expect conditions(lab, book, start + 14m)[1] == :failed
-  expect conditions(lab, book, start + 15m)[1] == :retry_due
+  expect conditions(lab, book, each(start + 15m, start - 1us))[1] == :retry_due
   finish(edit book, lab, 0, :tuned("7", :pass))
   expect conditions(lab, book)[1] == :outdated
 }

@@ -54,3 +54,10 @@ test "a damaged file is read or refused, without a panic" (position: u16, new_by
   source[Int(position) % source.size] = new_byte
   _ = parse(source) catch _ { return }
 }
+
+test "every prerequisite and every piece of equipment is kept" {
+  names: List<Text> = ["a", "b", "c", "d"]
+  lab = lab_of([entry("top", names, on: names)] + names.map(name => entry(name)))
+  top = lab.settings[4]
+  expect top.needs.map(need => lab.settings[need].name) == names and top.equipment == names
+}

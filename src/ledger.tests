@@ -90,3 +90,11 @@ test "only passing checks outlast a restart" {
   book.forget_bad_findings()
   expect book.records.map(record => record.finding is not none) == [true, false, true]
 }
+
+test "listing the same prerequisites and equipment in another order isn't a change" {
+  lab = lab_of([entry("a"), entry("b"), entry("c", ["a", "b"], on: ["awg", "adc"])])
+  book = all_passed(lab)
+  shuffled = lab_of([entry("b"), entry("a"), entry("c", ["b", "a"], on: ["adc", "awg"])])
+  expect Ledger.open(shuffled, book.to_saved(lab)).to_saved(shuffled).settings
+    == book.to_saved(lab).settings
+}

@@ -225,6 +225,19 @@ test "a failure holds up only what depends on it, and is retried later" {
   })
 }
 
+test "a check is stopped at its own time limit, and is retried after the lab's retry_after" {
+  with_lab([], () => {
+    source = lab_file([entry("a", more: `, "check_timeout": "20s", "tune_timeout": "1h"`)])
+    write_file("lab/lab.json", source.replace(`"settings"`, `"retry_after": "1m", "settings"`))
+    Exec.register_once("sh", says("pass", after: 30s))
+    _ = start_command("run lab")
+    wait(75s)
+    expect status_file().parts["a"].reason == "a failed: the check took too long"
+    wait(10s)
+    expect status_file().parts["a"].ready and commands_run() == ["check a", "check a"]
+  })
+}
+
 test "with --once, a failure isn't retried, however long the rest takes" {
   with_lab([entry("a"), entry("slow")], () => {
     Exec.register("sh", Script { code: 3 }, ["check a"])
@@ -253,6 +266,25 @@ test "a tuning that crashes, hangs or gives a bad value changes nothing" {
     Exec.register("sh", tuning, ["tune a"])
     expect run_once().exit_code == 1
     expect value_of("a") == ("0", 0) and status_file().parts["a"].reason == "a failed: {reason}"
+  })
+}
+
+test "a value that's printed in pieces is adopted whole" {
+  with_lab([entry("a")], () => {
+    answer("check a", ["off"])
+    Exec.register("sh", Script { steps: [:stdout("50"), :sleep(1s), :stdout("13\n")] }, ["tune a"])
+    expect run_once().exit_code == 0 and value_of("a") == ("5013", 1)
+  })
+}
+
+test "a keeper records an edit of the lab file as it starts, before any check ends" {
+  with_lab([entry("a")], () => {
+    _ = run_once()
+    write_file("lab/lab.json", lab_file([entry("a").replace(`"0"`, `"3"`)]))
+    Exec.register("sh", says("pass", after: 10s))
+    _ = start_command("run lab")
+    wait(5s)
+    expect value_of("a") == ("3", 0) and not status_file().parts["a"].ready
   })
 }
 

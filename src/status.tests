@@ -61,3 +61,34 @@ test "ready_until is exactly when a part stops being ready, if nothing more is d
     }
   }
 }
+
+test "the tables give each part and each setting its own readiness" {
+  lab = lab_of([
+    entry("a", more: in_qubit),
+    entry("b", more: in_qubit),
+    entry("other", lifetime: "2h"),
+  ])
+  var book = all_passed(lab)
+  finish(edit book, lab, 0, :tuned("7", :pass), start + 5m)
+  finish(edit book, lab, 1, :checked(:off))
+  status = Status.new(lab, book, start + 10m)
+  expect status.settings["a"].checked_at == start + 5m
+  expect status.tables(["other", "qubit"]) == """
+    PART   READY
+    other  yes, for 1h50m0s
+    qubit  no: b is off, and needs tuning
+
+    SETTING  VERSION  VALUE  READY
+    a        1        7      yes, for 55m0s
+    b        0        0      no: b is off, and needs tuning
+    other    0        0      yes, for 1h50m0s
+
+    """
+}
+
+test "a lifetime that outlasts the calendar is ready until its end, in a file that can be read" {
+  lab = lab_of([entry("a", lifetime: "30000y")])
+  status = Status.new(lab, all_passed(lab), start)
+  expect status.parts["a"].ready_until == Moment.checked_from_micros(1 << 59)
+  expect json.decode<Status>(json.encode(status)) == status
+}

@@ -7,6 +7,7 @@ import server/scenarios { HostProcess, becomes_true, read_file, run_command, sta
 import ./ledger { Saved }
 import ./main
 import ./samples { entry, lab_file }
+import ./status { Status }
 
 table Knob  | lifetime: Duration | check_time: Duration {
   amplifier | 50s                | 7s
@@ -38,7 +39,7 @@ data Check { knob: Knob, values: Values, began: Moment, ended: Moment, verdict: 
 port Instruments {
   check(knob: Knob, values: Values, began: Moment, now: Moment) -> Text
   begin_tuning(knob: Knob) -> Text
-  begin_experiment(values: Values, now: Moment)
+  rely_on(values: Values, now: Moment)
 }
 
 // Each drift adds one to the value that a setting should have.
@@ -77,7 +78,7 @@ Rig is Instruments {
   }
 
   // Rules 1 and 3: each value has passed a check lately, along with the values below it.
-  fn begin_experiment(edit self, values: Values, now: Moment) {
+  fn rely_on(edit self, values: Values, now: Moment) {
     for knob, _ in values {
       expect @checks.any(check => {
         check.knob == knob
@@ -129,13 +130,27 @@ fn shell() -> u8 {
       _ = tasks.sleep(10s)
     }
     else => {
-      Instruments.begin_experiment(values, began)
+      Instruments.rely_on(values, began)
       _ = tasks.sleep(35s)
       expect values.all((other, value) => saved_value(other) == value)  // Rule 6
     }
   }
 
   0
+}
+
+// Plays a researcher, who uses whatever the status file calls ready.
+fn trust_status_file() {
+  status = json.decode<Status>(read_file("lab/status.json") else "") catch e { panic("{e}") }
+  now = Clock.now()
+  for knob in Knob.all {
+    if status.parts[knob.name].ready_until is some(until) and now < until {
+      Instruments.rely_on(
+        Map.of(below(knob) + [knob], other => (other, status.settings[other.name].value)),
+        now,
+      )
+    }
+  }
 }
 
 type Action = drift(Knob) | experiment(Knob) | stop_keeper | kill_keeper
@@ -163,6 +178,7 @@ fn play(turns: [Turn]) {
       }
 
       wait(1s * (turn.then_seconds % 40))
+      trust_status_file()
     }
 
     // Every experiment gets its turn, and every drift is mended.
