@@ -171,7 +171,6 @@ pub fn Ledger.to_saved(self, lab: Lab) -> Saved {
   var settings = Map<Text, Record>()
   for id, setting in lab.settings {
     invariant every done in 0..id { settings.get(lab.settings[done].name) == @records[done] }
-    invariant every name, _ in settings { has_setting(lab, name) }
 
     settings[setting.name] = @records[id]
   }

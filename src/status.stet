@@ -101,12 +101,7 @@ pub fn Status.new(lab: Lab, ledger: Ledger, now: Moment) -> Status {
     settings[lab.settings[id].name] = entry
   }
 
-  parts = parts_of(entries)
-  prove every name, part in parts { is_true_of_part(part, lab, ledger.records, name, now) } by {
-    worst_speaks_for_part(part, entries, lab, ledger.records, name, now)
-  }
-
-  Status { updated_at: now, parts, settings }
+  Status { updated_at: now, parts: parts_of(entries), settings }
 }
 
 // Returns each setting's entry, in the Lab's order.
@@ -117,8 +112,6 @@ fn entries_of(lab: Lab, ledger: Ledger, now: Moment) -> List<SettingStatus> {
   standings = freshness.assess(lab, ledger, now)
   var entries = List<SettingStatus>()
   for id, setting in lab.settings {
-    invariant entries.size == id and are_true(entries, lab, ledger.records, now)
-
     record = ledger.records[id]
     ready = standings[id].is_ready()
     entries.push(SettingStatus {

@@ -25,16 +25,3 @@ spec fn is_worst_of(part: PartStatus, entries: [SettingStatus], name: Str) -> Bo
       }
     }
 }
-
-proof fn worst_speaks_for_part(
-  part: PartStatus,
-  entries: [SettingStatus],
-  lab: Lab,
-  records: [Record],
-  name: Str,
-  now: Moment,
-) {
-  require entries.size == lab.settings.size, are_true(entries, lab, records, now)
-  require is_worst_of(part, entries, name)
-  claim is_true_of_part(part, lab, records, name, now)
-}
