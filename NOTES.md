@@ -29,4 +29,5 @@
 - A command that's stopped gets SIGTERM, and SIGKILL 10 seconds later. A check or a tuning that leaves a process running has failed, and that process is killed.
 - If the keeper has work due on an experiment's equipment, the experiment gives it two seconds to start. Waiting experiments start in no set order.
 - An experiment isn't interrupted when a setting expires or is found to be off. It needs no keeper, so long as its parts are ready.
+- An experiment keeps a file open for each piece of its equipment and each setting that it relies on. If the hard limit on open files is lower than that, it exits with 2 and doesn't start.
 - An experiment gets the values of its parts and their prerequisites in `CAL_` variables, and handles Ctrl-C itself. What it leaves running is stopped before its equipment is released, unless `calkeeper` itself gets SIGKILL.

@@ -26,10 +26,8 @@ pub spec fn reserves(needs: [Need], setting: Calibration) -> Bool {
   every name in setting.equipment { needs.has(:equipment(name)) }
 }
 
-// The locks include one that a tuning of the setting would have to take.
-pub spec fn pins(needs: [Need], setting: Calibration) -> Bool {
-  needs.has(:reading(setting.name)) or any name in setting.equipment { needs.has(:equipment(name)) }
-}
+// The locks include the one that a tuning of the setting has to take, whatever its equipment.
+pub spec fn pins(needs: [Need], setting: Calibration) -> Bool { needs.has(:reading(setting.name)) }
 
 // The locks cover this setting's equipment, and pin its value and all that it rests on.
 pub spec fn protects(needs: [Need], lab: Lab, id: Int) -> Bool {
@@ -70,23 +68,14 @@ pub fn for_job(lab: Lab, job: Job) -> List<Need> {
   needs
 }
 
-// Returns the locks for an experiment on these settings. A prerequisite on the experiment's own
-// equipment can't be tuned anyway, so it needs no lock, which saves an open file.
+// Returns the locks for an experiment on these settings. Even a value on the experiment's own
+// equipment needs a lock, since a keeper may start with a lab file that puts it on other equipment.
 pub fn for_experiment(lab: Lab, ids: [Size]) -> List<Need> {
   claim every id in ids { protects(result, lab, id) }
 
-  equipment = lab.equipment_of(ids)
-  var needs: List<Need> = equipment.keys().sorted().map(name => :equipment(name))
-  relied_on = lab.with_prerequisites(ids)
-  for at, id in relied_on {
-    invariant every name in equipment { needs.has(:equipment(name)) }
-    invariant every done in relied_on[..at] { pins(needs, lab.settings[done]) }
-
-    setting = lab.settings[id]
-    if not setting.equipment.any(name => equipment.has(name)) { needs.push(:reading(setting.name)) }
-  }
-
-  needs
+  equipment: List<Need> = lab.equipment_of(ids).keys().sorted().map(name => :equipment(name))
+  values: List<Need> = lab.with_prerequisites(ids).map(id => :reading(lab.settings[id].name))
+  equipment + values
 }
 
 // Takes all of the locks, or none if one is busy.

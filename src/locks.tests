@@ -1,13 +1,19 @@
 import ./samples { entry, lab_of }
 
-test "an experiment locks its own equipment, and the values that it relies on elsewhere" {
+test "an experiment locks its own equipment, and every value that it relies on" {
   lab = lab_of([
     entry("amplifier"),
     entry("frequency", ["amplifier"], on: ["awg"]),
     entry("pulse", ["frequency"], on: ["awg", "adc"]),
     entry("other"),
   ])
-  expect for_experiment(lab, [2]) == [:equipment("adc"), :equipment("awg"), :reading("amplifier")]
+  expect for_experiment(lab, [2]) == [
+    :equipment("adc"),
+    :equipment("awg"),
+    :reading("amplifier"),
+    :reading("frequency"),
+    :reading("pulse"),
+  ]
 }
 
 test "a tuning also locks its value" {

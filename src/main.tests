@@ -440,6 +440,23 @@ test "during an experiment, its equipment isn't checked and its prerequisites ar
   )
 }
 
+test "an experiment's setting isn't tuned, even if the lab file moves it to other equipment" {
+  with_lab([entry("a")], () => {
+    _ = run_once()
+    _ = commands_run()
+    trial = start_experiment("-p a")
+    wait(1s)
+    write_file("lab/lab.json", lab_file([entry("a", on: ["spare"])]))
+    answer("check a", ["off"])
+    answer("tune a", ["5"])
+    keeper = start_command("run lab --once")
+    wait(15s)
+    expect commands_run() == [measure, "check a"] and value_of("a") == ("0", 0)
+    expect trial.wait_for_exit(10s) == 7 and keeper.wait_for_exit(10s) == 0
+    expect value_of("a") == ("5", 1)
+  })
+}
+
 test "a check that's due runs between experiments, but they go on if there's no keeper" {
   with_lab([entry("a"), entry("neighbor", on: ["a"], lifetime: "15s")], () => {
     _ = run_once()
