@@ -4,6 +4,7 @@
 - **What if a check returns nonsense, and every prerequisite passes its own check?** Then the setting itself is taken to be the one that drifted, and it's tuned. A prerequisite that passes vouches for the settings below it, so those aren't checked.
 - **Does "every prerequisite" include a prerequisite's prerequisites?** It's taken to, which is the stricter reading.
 - **When is a tuning finished?** When its new value has passed the quick check. Until then the previous value stands, so broken equipment can't replace a good value with garbage.
+- **Should an edit of `initial` wait for a running experiment?** It doesn't. If the setting was never tuned, a keeper that starts records the new value at once, although rule 6 says that values don't change. The experiment keeps the value that it was given. Waiting would hold up the keeper's whole start.
 - **What's a part?** A name that the lab file gives to a group of settings, such as a qubit or a coupler.
 
 ## Rules that must always hold
