@@ -166,6 +166,10 @@ fn Keeper.finish_jobs(edit self) {
 }
 
 fn Keeper.publish(edit self, standings: [Standing], now: Moment) {
+  claim before Status.new(lab, ledger, _) {
+    identical(lab, old @lab) and identical(ledger, old @ledger)
+  }
+
   if @published is some((step, shown)) and step == @ledger.step and shown == standings { return }
   @folder.save_status(Status.new(@lab, @ledger, now))
   @published = (@ledger.step, copy standings)

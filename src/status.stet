@@ -93,6 +93,15 @@ pub fn Status.new(lab: Lab, ledger: Ledger, now: Moment) -> Status {
   claim every setting in lab.settings { result.parts.has(setting.part) }
   claim every name, entry in result.parts { is_true_of_part(entry, lab, ledger.records, name, now) }
 
+  // Nothing else is listed.
+  claim every name, _ in result.settings {
+    any setting in lab.settings { setting.name == name }
+  }
+
+  claim every name, _ in result.parts {
+    any setting in lab.settings { setting.part == name }
+  }
+
   entries = entries_of(lab, ledger, now)
   var settings = Map<Text, SettingStatus>()
   for id, entry in entries {
