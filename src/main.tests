@@ -1,5 +1,5 @@
 // These tests run the real main on a simulated machine.
-import exec { Script }
+import exec { Orphan, Script }
 import io
 import json
 import sim
@@ -606,5 +606,48 @@ test "a keeper that's stopped keeps the equipment locked until its commands have
     expect names.all(name => is_locked(name))
     expect keeper.wait_for_exit(2s) == exit_code
     expect not names.any(name => is_locked(name))
+  })
+}
+
+// A process that calkeeper finds among its children, though it didn't start it. Either the
+// researcher's shell started it beforehand, or the experiment did.
+data Stray { is_the_experiments: Bool, ignores_signals: Bool }
+
+// Each stray's process ID is 1000 plus its position.
+fn add_strays(strays: [Stray], of_experiment: Bool) {
+  for index, stray in strays {
+    if stray.is_the_experiments != of_experiment { continue }
+    ignores_signals = stray.ignores_signals
+    Exec.orphans.push(Orphan { pid: 1000 + index, is_running: true, ignores_signals })
+  }
+}
+
+fn is_running(pid: Int) -> Bool {
+  Exec.orphans.any(orphan => orphan.pid == pid and orphan.is_running)
+}
+
+test "an experiment's end stops just what it started, before its equipment is free" (
+  strays: [Stray; 4],
+  is_stopped: Bool,
+) {
+  with_lab([entry("a")], () => {
+    _ = run_once()
+    add_strays(strays, of_experiment: false)
+    trial = start_experiment("-p a")
+    wait(5s)
+    add_strays(strays, of_experiment: true)
+    if is_stopped { trial.signal(:term) } else { wait(15s) }
+
+    // One that ignores SIGTERM has 10 seconds.
+    wait(9s)
+    for index, stray in strays {
+      expect is_running(1000 + index) == (not stray.is_the_experiments or stray.ignores_signals)
+    }
+
+    expect is_locked("a") == strays.any(stray => stray.is_the_experiments and stray.ignores_signals)
+    expect trial.wait_for_exit(2s) == if is_stopped { 143 } else { 7 }
+    for index, stray in strays {
+      expect is_running(1000 + index) == not stray.is_the_experiments
+    }
   })
 }
