@@ -32,3 +32,4 @@
 - An experiment isn't interrupted when a setting expires or is found to be off. It needs no keeper, so long as its parts are ready.
 - An experiment keeps a file open for each piece of its equipment and each setting that it relies on. If the hard limit on open files is lower than that, it exits with 2 and doesn't start.
 - An experiment gets the values of its parts and their prerequisites in `CAL_` variables, and handles Ctrl-C itself. What it leaves running is stopped before its equipment is released, unless `calkeeper` itself gets SIGKILL.
+- A process that calkeeper already had as a child, such as the gzip in `> >(gzip > data.gz)`, is left alone. But if it starts a daemon during the experiment, that's taken for the experiment's.

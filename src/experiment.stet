@@ -9,6 +9,7 @@ import ./folder { LabFolder }
 import ./lab { Lab }
 import ./ledger { Ledger }
 import ./locks
+import ./orphans { Orphans }
 import ./schedule
 import ./status { Status, are_parts_ready_at }
 
@@ -19,7 +20,6 @@ const poll_interval = 500ms
 const keepers_turn = 2s
 
 pub data GaveUp { reason: Text }
-pub data CannotSupervise { cause: system.FsError }
 
 // The locks that an experiment holds, and the values that were ready once it held them.
 type Booking { held: List<io.Lock>, variables: List<exec.Variable> }
@@ -47,10 +47,7 @@ pub fn run(folder: LabFolder, parts: [Text], patience: Duration, words: [Text]) 
   claim before exec.run { is_cleared(parts) }
 
   booking = wait_for_booking(folder, parts, patience)
-
-  // The command needs the terminal, so it can't have a process group of its own. This is the other
-  // way to find what it leaves running.
-  if Exec.adopt_orphans() is :failed(cause) { fail CannotSupervise { cause } }
+  var orphans = Orphans.adopt()
   options = exec.Start {
     input: :inherit,
     output: :inherit,
@@ -65,19 +62,13 @@ pub fn run(folder: LabFolder, parts: [Text], patience: Duration, words: [Text]) 
   command = exec.any_program("sh", ["-c", `exec "$@"`, "calkeeper"] + words)
   stop = exec.StopOptions { grace: commands.grace }
   ending = sockets.ignore_signals([:int], () => exec.run(command, options, stop: stop)) catch e {
-    stop_leftovers()
+    orphans.stop(commands.grace)
     fail e
   }
 
-  stop_leftovers()
+  orphans.stop(commands.grace)
   _ = take booking  // Only now is the equipment free.
   u8(ending.code())
-}
-
-fn stop_leftovers() {
-  tasks.uncanceled(forever, () => exec.stop_adopted(:term, commands.grace)) catch cause {
-    fail CannotSupervise { cause }
-  }
 }
 
 fn wait_for_booking(folder: LabFolder, parts: [Text], patience: Duration) -> Booking {

@@ -6,13 +6,14 @@ import sockets
 import system
 import tasks
 import ./commands
-import ./experiment { CannotSupervise, GaveUp }
+import ./experiment { GaveUp }
 import ./keeper
 import ./folder { BadFile, KeeperIsRunning, LabFolder }
 import ./freshness { is_ready_at }
 import ./lab { UnknownPart }
 import ./ledger { Ledger }
 import ./locks
+import ./orphans { CannotSupervise }
 import ./status { Status }
 
 // Keeps a lab's calibrations fresh. LAB is a folder that has a lab.json.

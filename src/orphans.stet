@@ -1,0 +1,67 @@
+// Looks after the processes that an experiment's command leaves without a parent.
+//
+// The command needs the terminal, so it can't have a process group of its own. Adopting its orphans
+// is the other way to find what it leaves running.
+import exec
+import system
+import tasks
+import unix
+
+const poll_interval = 20ms
+
+// How long a process may take to go after SIGKILL. One that runs as another user never does.
+const time_to_die = 5s
+
+pub data CannotSupervise { cause: system.FsError }
+
+// `bystanders` are the children that this process had before the command started, such as the gzip
+// in `calkeeper experiment … > >(gzip > data.gz)`. They're the researcher's, and are left alone.
+pub type Orphans { bystanders: Set<Int> }
+
+// Call this before the command starts.
+pub fn Orphans.adopt() -> Orphans {
+  if Exec.adopt_orphans() is :failed(cause) { fail CannotSupervise { cause } }
+  Orphans { bystanders: Set.of(running_children()) }
+}
+
+fn running_children() -> List<Int> {
+  match Exec.adopted() {
+    :ok(pids) => pids
+    :failed(cause) => fail CannotSupervise { cause }
+  }
+}
+
+// Collects the orphans that have ended, and says whether there were any.
+fn Orphans.reap(edit self) -> Bool {
+  var found = false
+  while Exec.reap() is :exited(pid, _) | :killed(pid, _) {
+    _ = @bystanders.swap_remove(pid)  // Its ID is free for another process now.
+    found = true
+  }
+
+  found
+}
+
+// Sends each orphan SIGTERM, and SIGKILL once `grace` is over. Returns when they're all gone, even
+// in a canceled task.
+pub fn Orphans.stop(edit self, grace: Duration) {
+  grace_ends = Clock.monotonic() + grace
+  var warned = Set<Int>()
+  loop {
+    leftovers = running_children().filter(pid => not @bystanders.has(pid))
+
+    // One that ended during that look may have left orphans of its own, which the look missed.
+    if not @reap() and leftovers.is_empty() { return }
+
+    now = Clock.monotonic()
+    if now >= grace_ends + time_to_die { fail CannotSupervise { cause: :busy } }
+    for pid in leftovers {
+      if now >= grace_ends { send(pid, :kill) } else if warned.add(pid) { send(pid, :term) }
+    }
+
+    _ = tasks.uncanceled(forever, () => tasks.sleep(poll_interval))
+  }
+}
+
+// If this fails, the process has either ended or will be found at the next look.
+fn send(pid: Int, signal: unix.SignalKind) { _ = Exec.signal_adopted(pid, signal) }
