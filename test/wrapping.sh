@@ -13,13 +13,22 @@ END
 printf '#!/bin/sh\nexec "$PROGRAM" experiment lab -p gain --wait 30s -- "$@"\n' > experiment
 chmod +x experiment
 
+# prints_with RUN EXPECTED LINE
+prints_with() {
+  printed=$(run=$1 timeout 60 bash -c "$3" || true)
+  [ "$printed" = "$2" ] || { echo "with $1, $3: expected $2, got $printed"; exit 1; }
+}
+
 # prints EXPECTED LINE: the line prints that, whether $run is `env` or an experiment.
 prints() {
-  for run in env ./experiment; do
-    printed=$(run=$run timeout 60 bash -c "$2" || true)
-    [ "$printed" = "$1" ] || { echo "with $run, $2: expected $1, got $printed"; exit 1; }
-  done
+  prints_with env "$@"
+  prints_with ./experiment "$@"
 }
 
 # The shell makes the process that takes the output a child of the program that it runs.
 prints 1000 '$run seq 1000 > >(sleep 1; wc -l)'
+
+# A script can wait for a daemon to go. Alone, that's up to the machine's first process.
+prints_with ./experiment gone '$run sh -c "
+  daemon=\$(sleep 0.3 > /dev/null & echo \$!)
+  for _ in \$(seq 100); do kill -0 \$daemon 2> /dev/null || exec echo gone; sleep 0.1; done"'
