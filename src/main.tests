@@ -651,3 +651,27 @@ test "an experiment's end stops just what it started, before its equipment is fr
     }
   })
 }
+
+test "whenever a stray process ends during an experiment, it's gone within a second" (
+  pauses: [u8; 4],
+  strays: [Stray; 4],
+) {
+  with_lab([entry("a")], () => {
+    _ = run_once()
+    add_strays(strays, of_experiment: false)
+    trial = start_experiment("-p a")
+    wait(1s)
+    add_strays(strays, of_experiment: true)
+    for index, pause in pauses {
+      wait(10ms * pause)
+      for edit orphan in Exec.orphans {
+        if orphan.pid == 1000 + index { orphan.is_running = false }
+      }
+
+      wait(1s)
+      expect Exec.orphans.size == 3 - index and Exec.orphans.all(orphan => orphan.is_running)
+    }
+
+    expect trial.wait_for_exit(20s) == 7
+  })
+}
