@@ -48,27 +48,34 @@ pub fn run(folder: LabFolder, parts: [Text], patience: Duration, words: [Text]) 
 
   booking = wait_for_booking(folder, parts, patience)
   var orphans = Orphans.adopt()
+  (_, ending) = sockets.ignore_signals([:int], () => {  // Ctrl-C is the command's to handle.
+    tasks.race(() => orphans.reap_until_canceled(), () => run_command(words, booking.variables))
+  })
+
+  orphans.stop(commands.grace)
+  _ = take booking  // Only now is the equipment free.
+  match take ending {
+    :ended(result) => u8(result.code())
+    :cut_short(e) => fail e
+  }
+}
+
+type Ending = ended(exec.RunResult) | cut_short(exec.RunError)
+
+fn run_command(words: [Text], variables: [exec.Variable]) -> Ending {
   options = exec.Start {
     input: :inherit,
     output: :inherit,
     error: :inherit,
     group: :inherit,
-    env: booking.variables,
+    env: variables,
     input_permit: exec.any_input(),
   }
 
-  // The shell looks the program up, and reports one that's missing. Ctrl-C is the command's to
-  // handle.
+  // The shell looks the program up, and reports one that's missing.
   command = exec.any_program("sh", ["-c", `exec "$@"`, "calkeeper"] + words)
   stop = exec.StopOptions { grace: commands.grace }
-  ending = sockets.ignore_signals([:int], () => exec.run(command, options, stop: stop)) catch e {
-    orphans.stop(commands.grace)
-    fail e
-  }
-
-  orphans.stop(commands.grace)
-  _ = take booking  // Only now is the equipment free.
-  u8(ending.code())
+  :ended(exec.run(command, options, stop: stop) catch e { return :cut_short(e) })
 }
 
 fn wait_for_booking(folder: LabFolder, parts: [Text], patience: Duration) -> Booking {

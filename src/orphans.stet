@@ -7,7 +7,8 @@ import system
 import tasks
 import unix
 
-const poll_interval = 20ms
+const reap_interval = 250ms
+const stop_interval = 20ms
 
 // How long a process may take to go after SIGKILL. One that runs as another user never does.
 const time_to_die = 5s
@@ -42,6 +43,11 @@ fn Orphans.reap(edit self) -> Bool {
   found
 }
 
+// An orphan that has ended keeps its process ID, and looks alive to a script, until it's collected.
+pub fn Orphans.reap_until_canceled(edit self) {
+  while tasks.sleep(reap_interval) is :woke { _ = @reap() }
+}
+
 // Sends each orphan SIGTERM, and SIGKILL once `grace` is over. Returns when they're all gone, even
 // in a canceled task.
 pub fn Orphans.stop(edit self, grace: Duration) {
@@ -59,7 +65,7 @@ pub fn Orphans.stop(edit self, grace: Duration) {
       if now >= grace_ends { send(pid, :kill) } else if warned.add(pid) { send(pid, :term) }
     }
 
-    _ = tasks.uncanceled(forever, () => tasks.sleep(poll_interval))
+    _ = tasks.uncanceled(forever, () => tasks.sleep(stop_interval))
   }
 }
 
