@@ -675,3 +675,32 @@ test "whenever a stray process ends during an experiment, it's gone within a sec
     expect trial.wait_for_exit(20s) == 7
   })
 }
+
+const stubborn_leftover = [Stray { is_the_experiments: true, ignores_signals: true }]
+
+test "an experiment handles Ctrl-\\ itself" {
+  with_lab([entry("a")], () => {
+    _ = run_once()
+    trial = start_experiment("-p a")
+    wait(5s)
+    trial.signal(:quit)
+    wait(5s)
+    expect is_locked("a") and trial.wait_for_exit(15s) == 7
+  })
+}
+
+test "pressing Ctrl-C again and again doesn't cut an experiment's cleanup short" {
+  with_lab([entry("a")], () => {
+    _ = run_once()
+    trial = start_experiment("-p a")
+    wait(5s)
+    add_strays(stubborn_leftover, of_experiment: true)
+    wait(16s)
+    for _ in 0..3 {
+      trial.signal(:int)
+      wait(1s)
+    }
+
+    expect is_locked("a") and trial.wait_for_exit(10s) == 7 and not is_running(1000)
+  })
+}
