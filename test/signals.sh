@@ -1,0 +1,50 @@
+#!/usr/bin/env bash
+# Sends the built program, $PROGRAM, each signal that would end it and that it can catch. None may
+# free the equipment before what's using it has had SIGTERM, and time to park it.
+set -eu
+ulimit -c 0
+
+cat > drive.sh <<'END'
+trap 'sleep 0.3; flock -n "$1/locks/equipment/amplifier" true || touch "$1/parked"; exit' TERM
+touch "$1/started"
+for _ in $(seq 300); do sleep 0.1; done
+END
+
+# A background job would otherwise start with SIGINT and SIGQUIT ignored.
+start() { env --default-signal "$PROGRAM" "$@" & }
+
+# try_signal USER SIGNAL: USER is what drives the equipment, a tuning or an experiment.
+try_signal() {
+  lab=$PWD/$1-$2
+  mkdir "$lab"
+  verdict=pass
+  [ "$1" = experiment ] || verdict=off
+  cat > "$lab/lab.json" <<END
+{"settings": [{
+  "name": "gain", "equipment": ["amplifier"], "lifetime": "1h", "initial": "20",
+  "check": "echo $verdict", "tune": "sh ../drive.sh . & wait"
+}]}
+END
+  if [ "$1" = experiment ]; then
+    "$PROGRAM" run "$lab" --once
+    start experiment "$lab" -p gain -- sh -c 'sh drive.sh "$0" & wait' "$lab"
+  else
+    start run "$lab"
+  fi
+
+  for _ in $(seq 600); do [ -e "$lab/started" ] && break || sleep 0.05; done
+  kill -"$2" $!
+  sleep 0.1
+  kill -TERM $! || true  # In case it's a signal that calkeeper ignores.
+  wait $! || true
+  [ -e "$lab/parked" ]
+}
+
+failures=
+for signal in HUP INT QUIT TERM XCPU USR1 USR2 ALRM VTALRM PROF IO PWR RTMIN RTMAX; do
+  for user in tuning experiment; do
+    try_signal $user $signal 2> log || failures="$failures $user/$signal"
+  done
+done
+
+[ -z "$failures" ] || { echo "the equipment wasn't parked:$failures"; exit 1; }
