@@ -27,9 +27,10 @@
 - A check that's dated in the future, because the clock was set back, counts as expired.
 - Editing a setting's `check`, `needs` or `equipment` counts as a change to it, and so does editing `initial` before its first tuning. A tuned value is kept, even while its setting is missing from lab.json.
 - One keeper runs in a lab at a time. It stops if records.json is damaged or it can't write its files.
+- SIGTERM, SIGHUP, SIGXCPU, Ctrl-C and Ctrl-\\ stop calkeeper in good order, and it ignores signals such as SIGUSR1. A second Ctrl-C, or SIGKILL, kills the keeper's commands with no time to clean up.
 - A command that's stopped gets SIGTERM, and SIGKILL 10 seconds later. A check or a tuning that leaves a process running has failed, and that process is killed.
 - If the keeper has work due on an experiment's equipment, the experiment gives it two seconds to start. Waiting experiments start in no set order.
 - An experiment isn't interrupted when a setting expires or is found to be off. It needs no keeper, so long as its parts are ready.
 - An experiment keeps a file open for each piece of its equipment and each setting that it relies on. If the hard limit on open files is lower than that, it exits with 2 and doesn't start.
-- An experiment gets the values of its parts and their prerequisites in `CAL_` variables, and handles Ctrl-C itself. What it leaves running is stopped before its equipment is released, unless `calkeeper` itself gets SIGKILL.
+- An experiment gets the values of its parts and their prerequisites in `CAL_` variables, and handles Ctrl-C and Ctrl-\\ itself. What it leaves running is stopped before its equipment is released, unless `calkeeper` itself gets SIGKILL or crashes.
 - A process that calkeeper already had as a child, such as the gzip in `> >(gzip > data.gz)`, is left alone. But if it starts a daemon during the experiment, that's taken for the experiment's.

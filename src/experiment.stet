@@ -47,19 +47,25 @@ pub fn run(folder: LabFolder, parts: [Text], patience: Duration, words: [Text]) 
   claim before exec.run { is_cleared(parts) }
 
   booking = wait_for_booking(folder, parts, patience)
-  var orphans = Orphans.adopt()
-  (_, ending) = sockets.ignore_signals([:int], () => {  // Ctrl-C is the command's to handle.
-    tasks.race(() => orphans.reap_until_canceled(), () => run_command(words, booking.variables))
-  })
 
-  orphans.stop(commands.grace)
+  // Ctrl-C and Ctrl-\ are the command's to handle, and don't cut the cleanup short either.
+  ending = sockets.ignore_signals([:int, :quit], () => supervise(words, booking.variables))
   _ = take booking  // Only now is the equipment free.
+  u8(ending.code())
+}
+
+// Returns when the command, and all that it started, have ended.
+fn supervise(words: [Text], variables: [exec.Variable]) -> exec.RunResult {
+  var orphans = Orphans.adopt()
+  (_, ending) = tasks.race(() => orphans.reap_until_canceled(), () => run_command(words, variables))
+  orphans.stop(commands.grace)
   match take ending {
-    :ended(result) => u8(result.code())
+    :ended(result) => result
     :cut_short(e) => fail e
   }
 }
 
+// A side of a race can't fail, so it returns its failure.
 type Ending = ended(exec.RunResult) | cut_short(exec.RunError)
 
 fn run_command(words: [Text], variables: [exec.Variable]) -> Ending {

@@ -5,6 +5,7 @@ import io
 import sockets
 import system
 import tasks
+import unix { SignalKind }
 import ./commands
 import ./experiment { GaveUp }
 import ./keeper
@@ -112,13 +113,23 @@ fn perform_and_report(command: Calkeeper) -> u8 {
   }
 }
 
+const stop_signals: List<SignalKind> = [:int, :term, :hup, :quit, :xcpu]
+const harmless_signals: List<SignalKind> = [:chld, :cont, :tstp, :urg, :winch]
+
+// Left alone, these would end the program at once, and free equipment that's still in use.
+const ignored_signals: List<SignalKind> = SignalKind.all.filter(signal => {
+  signal.can_be_received and not stop_signals.has(signal) and not harmless_signals.has(signal)
+})
+
 fn main() -> u8 {
   command = cli.read<Calkeeper>("calkeeper") catch e { return cli.report(e) }
 
-  // A signal cancels the work, which then needs long enough to stop its commands, and what they
-  // left running.
-  (exit_code, received) =
-    sockets.until_signal([:int, :term, :hup], commands.grace * 3, () => perform_and_report(command))
+  // A signal to stop cancels the work, which then needs long enough to stop its commands, and what
+  // they left running.
+  (exit_code, received) = sockets.receive_signals(ignored_signals, _ => {
+    sockets.until_signal(stop_signals, commands.grace * 3, () => perform_and_report(command))
+  })
+
   if received is some(signal) { Signals.exit_with_signal(signal) }
   exit_code
 }
