@@ -32,3 +32,10 @@ prints 1000 '$run seq 1000 > >(sleep 1; wc -l)'
 prints_with ./experiment gone '$run sh -c "
   daemon=\$(sleep 0.3 > /dev/null & echo \$!)
   for _ in \$(seq 100); do kill -0 \$daemon 2> /dev/null || exec echo gone; sleep 0.1; done"'
+
+# The command gets the files that the shell opened for it.
+prints pulses '$run cat <(echo pulses)'
+prints data '$run sh -c "echo data >&3" 3> saved; cat saved'
+
+# But it doesn't get the locks, which it could release, or pass on to a daemon.
+prints 0 '$run ls -l /proc/self/fd/ | grep -c locks/'
