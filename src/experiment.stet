@@ -74,6 +74,7 @@ fn run_command(words: [Text], variables: [exec.Variable]) -> Ending {
     output: :inherit,
     error: :inherit,
     group: :inherit,
+    passes_inherited_fds: true,
     env: variables,
     input_permit: exec.any_input(),
   }
