@@ -39,3 +39,9 @@ prints data '$run sh -c "echo data >&3" 3> saved; cat saved'
 
 # But it doesn't get the locks, which it could release, or pass on to a daemon.
 prints 0 '$run ls -l /proc/self/fd/ | grep -c locks/'
+
+# Ctrl-C stops a script of several experiments, unless the command handles it. `kill -INT 0` signals
+# the script and all that it runs, as the terminal would.
+batch='setsid -w env --default-signal bash -c '\''for n in 1 2; do echo $n; $run sh -c "$0"; done'\'
+prints 1 "$batch 'kill -INT 0'"
+prints $'1\n2' "$batch 'trap \"exit 130\" INT; kill -INT 0'"
