@@ -4,6 +4,7 @@ import io
 import sockets
 import system
 import tasks
+import unix { SignalKind }
 import ./commands
 import ./folder { LabFolder }
 import ./lab { Lab }
@@ -51,6 +52,9 @@ pub fn run(folder: LabFolder, parts: [Text], patience: Duration, words: [Text]) 
   // Ctrl-C and Ctrl-\ are the command's to handle, and don't cut the cleanup short either.
   ending = sockets.ignore_signals([:int, :quit], () => supervise(words, booking.variables))
   _ = take booking  // Only now is the equipment free.
+
+  // A shell script stops at Ctrl-C only if what it was running dies of it.
+  if ending.status == :killed(SignalKind.int.number) { Signals.exit_with_signal(:int) }
   u8(ending.code())
 }
 
