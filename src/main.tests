@@ -704,3 +704,18 @@ test "pressing Ctrl-C again and again doesn't cut an experiment's cleanup short"
     expect is_locked("a") and trial.wait_for_exit(10s) == 7 and not is_running(1000)
   })
 }
+
+test "a check's lifetime counts from its end, even if the keeper was suspended then" {
+  with_lab([entry("a", lifetime: "1m")], () => {
+    Exec.register("sh", says("pass", after: 10s))
+    keeper = start_command("run lab")
+    wait(5s)
+    keeper.signal(:stop)
+    wait(2m)
+    keeper.signal(:cont)
+    wait(1s)
+    expect run_command("status lab").exit_code == 1 and not status_file().parts["a"].ready
+    wait(10s)
+    expect run_command("status lab").exit_code == 0
+  })
+}
