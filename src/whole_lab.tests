@@ -139,7 +139,7 @@ fn shell() -> u8 {
   0
 }
 
-// Plays a researcher, who uses whatever the status file calls ready.
+// Plays a researcher, who uses whatever the status file calls ready, up to the last moment.
 fn trust_status_file() {
   status = json.decode<Status>(read_file("lab/status.json") else "") catch e { panic("{e}") }
   now = Clock.now()
@@ -147,13 +147,19 @@ fn trust_status_file() {
     if status.parts[knob.name].ready_until is some(until) and now < until {
       Instruments.rely_on(
         Map.of(below(knob) + [knob], other => (other, status.settings[other.name].value)),
-        now,
+        until,
       )
     }
   }
 }
 
-type Action = drift(Knob) | experiment(Knob) | stop_keeper | kill_keeper
+type Action =
+  | drift(Knob)
+  | experiment(Knob)
+  | stop_keeper
+  | kill_keeper
+  | suspend_keeper(seconds: u8)
+
 data Turn { action: Action, then_seconds: u8 }
 
 fn play(turns: [Turn]) {
@@ -175,6 +181,11 @@ fn play(turns: [Turn]) {
           expect keeper.wait_for_exit(1m) is not none
           keeper = start_command("run lab")
         }
+        :suspend_keeper(seconds) => {
+          keeper.signal(:stop)
+          wait(1s * seconds)
+          keeper.signal(:cont)
+        }
       }
 
       wait(1s * (turn.then_seconds % 40))
@@ -190,7 +201,7 @@ fn play(turns: [Turn]) {
   })
 }
 
-test "the rules hold while settings drift, experiments compete and the keeper is killed" (
+test "the rules hold while settings drift, experiments compete and the keeper is killed or suspended" (
   turns: [Turn; 10],
 ) {
   set_time_limit(120s)
