@@ -16,7 +16,7 @@
 6. An experiment starts only when its parts are ready, and their values don't change while it runs.
 
 ## Other rules
-- A setting is always checked before it's tuned, even in a new lab. Its lifetime counts from the end of the check.
+- A setting is always checked before it's tuned, even in a new lab. Its lifetime counts from when the keeper last saw the check running. That's up to a quarter of a second before its end, or more if the keeper was suspended or busy.
 - Every adopted tuning is a new version and counts as a change, even if the value is the same.
 - A prerequisite that expires makes the settings above it unready. If it passes again unchanged, they need no new check.
 - A tuning waits for the running jobs and experiments that rely on its setting.

@@ -11,14 +11,20 @@ import ./schedule { Running }
 // How long a command has to put its equipment in a safe state, between SIGTERM and SIGKILL.
 pub const grace = 10s
 
-// `value` is the one that the command is given as the setting's own.
+// `value` is the one that the command is given as the setting's own. `last_seen` is a time at which
+// it hadn't yet ended.
 type Attempt {
   setting: Calibration,
   stage: Stage,
   value: Text,
   prerequisites: List<exec.Variable>,
+  last_seen: Moment,
   output: List<u8> = [],
 }
+
+// A job on the setting at position `id` that has ended. `at` is when it was last seen running. It
+// can't be when its end was noticed, since the keeper may have been suspended for hours by then.
+pub data Ended { id: Size, outcome: Outcome, at: Moment }
 
 // The running jobs' processes, by the position of their setting.
 pub type Commands {
@@ -57,6 +63,7 @@ pub fn Commands.start(edit self, lab: Lab, ledger: Ledger, running: Running) {
     stage: if running.job.action is :tune { :tuning } else { :checking },
     value: ledger.records[id].value,
     prerequisites: variables(lab, ledger, running.relies_on.filter(other => other != id)),
+    last_seen: Clock.now(),
   })
 }
 
@@ -91,10 +98,17 @@ fn Commands.launch(edit self, id: Size, take attempt: Attempt) {
 }
 
 // Waits until a command has printed something or ended.
-pub fn Commands.wait(edit self) { @processes.wait() }
+pub fn Commands.wait(edit self) {
+  now = Clock.now()
+  for id, edit attempt in @attempts {
+    if @processes.child(id) is some(child) and not Exec.has_ended(child) { attempt.last_seen = now }
+  }
 
-// Returns a job that has ended, if there is one, as its setting's position and its outcome.
-pub fn Commands.next_outcome(edit self) -> (Size, Outcome)? {
+  @processes.wait()
+}
+
+// Returns a job that has ended, if there is one.
+pub fn Commands.next_outcome(edit self) -> Ended? {
   // The only command that follows another is the check on a tuning's value.
   claim before Commands.launch(_, _, next) { next.stage == :verifying(next.value) }
 
@@ -108,9 +122,14 @@ pub fn Commands.next_outcome(edit self) -> (Size, Outcome)? {
       :exited(id, ending) => {
         attempt = @attempts.swap_remove(id) else panic("every process has an attempt")
         match answers.interpret(attempt.stage, ending, attempt.output) {
-          :verify(value) =>
-            @launch(id, Attempt { ..attempt, stage: :verifying(value), value, output: [] })
-          :done(outcome) => return (id, outcome)
+          :verify(value) => @launch(id, Attempt {
+            ..attempt,
+            stage: :verifying(value),
+            value,
+            last_seen: Clock.now(),
+            output: [],
+          })
+          :done(outcome) => return Ended { id, outcome, at: attempt.last_seen }
         }
       }
       :error(_, _) | :writable(_) => panic("only a command's output is piped")

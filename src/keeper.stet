@@ -3,7 +3,7 @@
 import io
 import system
 import tasks
-import ./commands { Commands }
+import ./commands { Commands, Ended }
 import ./folder { LabFolder }
 import ./freshness { Standing, is_ready_at }
 import ./lab { Lab }
@@ -129,16 +129,14 @@ fn Keeper.start_if_free(edit self, job: Job) {
 
 // Enters the outcomes of all the jobs that have ended, with one save.
 fn Keeper.finish_jobs(edit self) {
-  // An outcome is entered as the command gave it, for its own setting, and as of when its job
-  // began.
-  claim before Ledger.enter(_, _, id, began, outcome, now) {
+  // An outcome is entered as the command gave it, for its own setting, with the step at which its
+  // job began and the time at which it was last seen running.
+  claim before Ledger.enter(_, _, id, began, outcome, at) {
     last Commands.next_outcome returned some(ended)
-      and ended == (id, outcome)
+      and ended == Ended { id, outcome, at }
       and last Bench.finish returned running
       and running.job.id == id
       and running.began == began
-      and last Clock.now returned clock
-      and clock == now
   }
 
   // Every outcome is saved, and no lock is released unless that has succeeded.
@@ -151,8 +149,8 @@ fn Keeper.finish_jobs(edit self) {
   }
 
   var ended = List<Size>(), news = List<Text>()
-  while @commands.next_outcome() is some((id, outcome)) {
-    @ledger.enter(@lab, id, @bench.finish(id).began, outcome, Clock.now())
+  while @commands.next_outcome() is some(Ended { id, outcome, at }) {
+    @ledger.enter(@lab, id, @bench.finish(id).began, outcome, at)
     ended.push(id)
     news.push(describe(@lab, id, @ledger.records[id], outcome))
   }

@@ -206,8 +206,8 @@ pub fn Ledger.forget_bad_findings(edit self) {
   }
 }
 
-// Enters the outcome of a job on setting `id`, which started at step `began`.
-pub fn Ledger.enter(edit self, lab: Lab, id: Size, began: Size, outcome: Outcome, now: Moment) {
+// Enters the outcome of a job on setting `id`, which started at step `began` and ran until `at`.
+pub fn Ledger.enter(edit self, lab: Lab, id: Size, began: Size, outcome: Outcome, at: Moment) {
   require id < lab.settings.size == @records.size, began <= @step
   claim @records.size == (old @records).size and @step == old @step + 1
 
@@ -226,7 +226,7 @@ pub fn Ledger.enter(edit self, lab: Lab, id: Size, began: Size, outcome: Outcome
   // The setting gets a finding that says what happened, and no other finding changes.
   claim @records[id].finding is some(finding)
     and finding.began == began
-    and finding.at == now
+    and finding.at == at
     and (finding.conclusion is :passed) == (outcome is :checked(:pass) | :tuned(_, :pass))
     and (finding.conclusion is :off) == (outcome is :checked(:off))
     and (finding.conclusion is :nonsense) == (outcome is :checked(:nonsense))
@@ -251,7 +251,7 @@ pub fn Ledger.enter(edit self, lab: Lab, id: Size, began: Size, outcome: Outcome
   edit record = @records[id]
   traced_from = record.traced_from()
   if record.suspicion is some(suspicion) and suspicion.step <= began { record.suspicion = none }
-  record.finding = Finding { conclusion: conclude(outcome), at: now, began, traced_from }
+  record.finding = Finding { conclusion: conclude(outcome), at, began, traced_from }
   if outcome is :tuned(value, :pass) {
     record.value = value
     record.version += 1
