@@ -719,3 +719,16 @@ test "a check's lifetime counts from its end, even if the keeper was suspended t
     expect run_command("status lab").exit_code == 0
   })
 }
+
+test "equipment that was locked by hand before the keeper ever used it is used once it's free" {
+  with_lab([entry("a")], () => {
+    _ = run_once()
+    _ = commands_run()
+    write_file("lab/lab.json", lab_file([entry("a"), entry("new")]))
+    lock = io.lock("lab/locks/equipment/new")  // As with flock(1), this makes a plain file.
+    keeper = start_command("run lab --once")
+    expect keeper.wait_for_exit(10s) is none and commands_run().is_empty()
+    _ = take lock
+    expect keeper.wait_for_exit(10s) == 0 and commands_run() == ["check new"]
+  })
+}
