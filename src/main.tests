@@ -732,3 +732,24 @@ test "equipment that was locked by hand before the keeper ever used it is used o
     expect keeper.wait_for_exit(10s) == 0 and commands_run() == ["check new"]
   })
 }
+
+test "a lock keeps out a tuning, and then lets it and an experiment in, whatever is at its path" {
+  with_lab([entry("a")], () => {
+    path: Path = "lab/locks/{each("equipment", "values")}/a"
+    io.make_folders("lab/locks/equipment")
+    io.make_folders("lab/locks/values")
+    if each(true, false) { io.make_folders(path) }
+    lock = io.lock(path)  // If there's no folder, this makes a file.
+    answer("check a", ["off"])
+    answer("tune a", ["5"])
+    keeper = start_command("run lab --once")
+    expect keeper.wait_for_exit(10s) is none and not commands_run().has("tune a")
+    _ = take lock
+    expect keeper.wait_for_exit(10s) == 0 and value_of("a") == ("5", 1)
+
+    trial = start_experiment("-p a")
+    wait(1s)
+    expect io.lock(path, 0s) fails io.Error { reason: :busy, .. }
+    expect trial.wait_for_exit(30s) == 7
+  })
+}
