@@ -78,21 +78,24 @@ pub fn for_experiment(lab: Lab, ids: [Size]) -> List<Need> {
   equipment + values
 }
 
+// Returns the lock's path, having made a folder there if there was nothing. If someone got there
+// first with flock(1), it's a file, which serves as well.
+fn prepare(folder: LabFolder, need: Need) -> Path {
+  path: Path = match need {
+    :equipment(name) => "{folder.top}/locks/equipment/{name}"
+    :reading(name) | :tuning(name) => "{folder.top}/locks/values/{name}"
+  }
+
+  io.make_folders(path, durable: false) catch io.Error { reason: :not_folder, .. } {}
+  path
+}
+
 // Takes all of the locks, or none if one is busy.
 pub fn try_take(folder: LabFolder, needs: [Need]) -> List<io.Lock>? {
   var held = List<io.Lock>()
   for need in needs {
-    path: Path = match need {
-      :equipment(name) => "{folder.top}/locks/equipment/{name}"
-      :reading(name) | :tuning(name) => "{folder.top}/locks/values/{name}"
-    }
-
-    io.make_folders(path, durable: false)
-    lock = io.lock(
-      "{path}/",
-      0s,
-      shared: need is :reading(_),
-    ) catch io.Error { reason: :busy, .. } {
+    path = prepare(folder, need)
+    lock = io.lock(path, 0s, shared: need is :reading(_)) catch io.Error { reason: :busy, .. } {
       return none
     }
 
