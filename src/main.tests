@@ -1,5 +1,6 @@
 // These tests run the real main on a simulated machine.
 import exec { Orphan, Script }
+import file_details
 import io
 import json
 import sim
@@ -751,5 +752,13 @@ test "a lock keeps out a tuning, and then lets it and an experiment in, whatever
     wait(1s)
     expect io.lock(path, 0s) fails io.Error { reason: :busy, .. }
     expect trial.wait_for_exit(30s) == 7
+  })
+}
+
+test "a researcher who may only read the keeper's files can run an experiment" {
+  with_lab([entry("a")], () => {
+    _ = run_once()
+    file_details.chmod("lab/locks", 0o555)
+    expect start_experiment("-p a").wait_for_exit(30s) == 7
   })
 }
