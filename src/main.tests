@@ -762,3 +762,20 @@ test "a researcher who may only read the keeper's files can run an experiment" {
     expect start_experiment("-p a").wait_for_exit(30s) == 7
   })
 }
+
+test "once a keeper has run, researchers need to write nothing in the lab, whatever was tuned" {
+  with_lab(chain(), () => {
+    for name in ["readout", "pulse", "gate"] {
+      if each(true, false) {
+        answer("check {name}", ["off"])
+        answer("tune {name}", ["5"])
+      }
+    }
+
+    expect run_once().exit_code == 0
+    for below in io.walk("lab", _ => true) { file_details.chmod(below.path, 0o555) }
+    file_details.chmod("lab", 0o555)
+    expect run_command("status lab").exit_code == 0
+    expect start_experiment("-p readout -p pulse -p gate").wait_for_exit(30s) == 7
+  })
+}
