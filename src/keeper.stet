@@ -46,6 +46,7 @@ pub fn run(folder: LabFolder, mode: Mode) -> Bool {
   lab = folder.load_lab()
   _lock = folder.lock_for_keeper()
   var ledger = folder.load_ledger(lab)
+  locks.prepare_all(folder, lab)
   ledger.forget_bad_findings()
   folder.save_ledger(lab, ledger)
 

@@ -90,6 +90,13 @@ fn prepare(folder: LabFolder, need: Need) -> Path {
   path
 }
 
+// Makes all of the lab's locks, since a researcher may not be allowed to.
+pub fn prepare_all(folder: LabFolder, lab: Lab) {
+  for need in for_experiment(lab, List.filled_by(lab.settings.size, id => id)) {
+    _ = prepare(folder, need)
+  }
+}
+
 // Takes all of the locks, or none if one is busy.
 pub fn try_take(folder: LabFolder, needs: [Need]) -> List<io.Lock>? {
   var held = List<io.Lock>()

@@ -49,6 +49,7 @@ claim never uses files except [
   LabFolder.save_status,
   LabFolder.prepare_log,
   LabFolder.lock_for_keeper,
+  locks.prepare_all,
   locks.try_take,
   exec.start,
   exec.run,
