@@ -779,3 +779,17 @@ test "once a keeper has run, researchers need to write nothing in the lab, whate
     expect start_experiment("-p readout -p pulse -p gate").wait_for_exit(30s) == 7
   })
 }
+
+test "an experiment that's being stopped can still wait for a daemon to go" {
+  with_lab([entry("a")], () => {
+    _ = run_once()
+    Exec.register("sh", Script { steps: [:sleep(1h)], ignores_signals: true }, ["measure"])
+    trial = start_command("experiment lab -p a -- measure")
+    wait(5s)
+    trial.signal(:term)
+    wait(each(1s, 8s))
+    Exec.orphans.push(Orphan { pid: 1000 })
+    wait(1s)
+    expect Exec.orphans.is_empty() and trial.wait_for_exit(10s) == 143
+  })
+}
