@@ -10,7 +10,7 @@ import ./folder { LabFolder }
 import ./lab { Lab }
 import ./ledger { Ledger }
 import ./locks
-import ./orphans { Orphans }
+import ./orphans { CannotSupervise, Orphans }
 import ./schedule
 import ./status { Status, are_parts_ready_at }
 
@@ -21,6 +21,7 @@ const poll_interval = 500ms
 const keepers_turn = 2s
 
 pub data GaveUp { reason: Text }
+pub data CannotStart { reason: Text }
 
 // The locks that an experiment holds, and the values that were ready once it held them.
 type Booking { held: List<io.Lock>, variables: List<exec.Variable> }
@@ -45,34 +46,43 @@ spec fn is_cleared(parts: [Text]) -> Bool {
 
 // Returns the command's exit code.
 pub fn run(folder: LabFolder, parts: [Text], patience: Duration, words: [Text]) -> u8 {
-  claim before exec.run { is_cleared(parts) }
+  claim before exec.start { is_cleared(parts) }
 
   booking = wait_for_booking(folder, parts, patience)
 
   // Ctrl-C and Ctrl-\ are the command's to handle, and don't cut the cleanup short either.
   ending = sockets.ignore_signals([:int, :quit], () => supervise(words, booking.variables))
   _ = take booking  // Only now is the equipment free.
-
-  // A shell script stops at Ctrl-C only if what it was running dies of it.
-  if ending.status == :killed(SignalKind.int.number) { Signals.exit_with_signal(:int) }
-  u8(ending.code())
-}
-
-// Returns when the command, and all that it started, have ended.
-fn supervise(words: [Text], variables: [exec.Variable]) -> exec.RunResult {
-  var orphans = Orphans.adopt()
-  (_, ending) = tasks.race(() => orphans.reap_until_canceled(), () => run_command(words, variables))
-  orphans.stop(commands.grace)
-  match take ending {
-    :ended(result) => result
-    :cut_short(e) => fail e
+  match ending {
+    :exited(code) => u8(code)
+    :killed(signal) => {
+      // A shell script stops at Ctrl-C only if what it was running dies of it.
+      if signal == SignalKind.int.number { Signals.exit_with_signal(:int) }
+      u8(128 + signal)
+    }
+    :timed_out => fail CannotSupervise { cause: :busy }
+    :gone => panic("the command is waited for only until it ends")
   }
 }
 
-// A side of a race can't fail, so it returns its failure.
-type Ending = ended(exec.RunResult) | cut_short(exec.RunError)
+// Returns when the command, and all that it started, have ended.
+fn supervise(words: [Text], variables: [exec.Variable]) -> exec.StopResult {
+  var orphans = Orphans.adopt()
+  command = start(words, variables)
+  var ending = orphans.reap_until_end(command)
 
-fn run_command(words: [Text], variables: [exec.Variable]) -> Ending {
+  // It's still running only if calkeeper has been told to stop.
+  if ending is :timed_out {
+    _ = Exec.signal(command, :term, group: false)
+    ending = tasks.uncanceled(commands.grace, () => orphans.reap_until_end(command))
+  }
+
+  if ending is :timed_out { ending = exec.stop(command, :kill, 0s) }
+  orphans.stop(commands.grace)
+  ending
+}
+
+fn start(words: [Text], variables: [exec.Variable]) -> exec.Child {
   options = exec.Start {
     input: :inherit,
     output: :inherit,
@@ -84,9 +94,11 @@ fn run_command(words: [Text], variables: [exec.Variable]) -> Ending {
   }
 
   // The shell looks the program up, and reports one that's missing.
-  command = exec.any_program("sh", ["-c", `exec "$@"`, "calkeeper"] + words)
-  stop = exec.StopOptions { grace: commands.grace }
-  :ended(exec.run(command, options, stop: stop) catch e { return :cut_short(e) })
+  match exec.start(exec.any_program("sh", ["-c", `exec "$@"`, "calkeeper"] + words), options) {
+    :started(command) => command
+    :not_runnable => fail CannotStart { reason: "sh isn't a program" }
+    :failed(cause) => fail CannotStart { reason: "{cause}" }
+  }
 }
 
 fn wait_for_booking(folder: LabFolder, parts: [Text], patience: Duration) -> Booking {

@@ -7,7 +7,7 @@ import system
 import tasks
 import unix { SignalKind }
 import ./commands
-import ./experiment { GaveUp }
+import ./experiment { CannotStart, GaveUp }
 import ./keeper
 import ./folder { BadFile, KeeperIsRunning, LabFolder }
 import ./freshness { is_ready_at }
@@ -52,7 +52,6 @@ claim never uses files except [
   locks.prepare_all,
   locks.try_take,
   exec.start,
-  exec.run,
 ]
 
 const not_ready: u8 = 1
@@ -109,7 +108,7 @@ fn perform_and_report(command: Calkeeper) -> u8 {
       GaveUp(e) => report(try_later, "the experiment didn't start: {e.reason}")
       CannotSupervise(e) =>
         report(trouble, "can't stop what the experiment leaves running: {e.cause}")
-      exec.RunError(e) => report(trouble, "{e}")
+      CannotStart(e) => report(trouble, "the experiment's shell couldn't be started: {e.reason}")
     }
   }
 }

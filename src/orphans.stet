@@ -43,9 +43,14 @@ fn Orphans.reap(edit self) -> Bool {
   found
 }
 
-// An orphan that has ended keeps its process ID, and looks alive to a script, until it's collected.
-pub fn Orphans.reap_until_canceled(edit self) {
-  while tasks.sleep(reap_interval) is :woke { _ = @reap() }
+// Waits as exec.wait_for_end does, and collects orphans meanwhile. One that has ended keeps its
+// process ID, and looks alive to a script, until it's collected.
+pub fn Orphans.reap_until_end(edit self, command: exec.Child) -> exec.StopResult {
+  loop {
+    ending = tasks.limit_waits(reap_interval, () => exec.wait_for_end(command))
+    if ending is not :timed_out or tasks.is_canceled() { return ending }
+    _ = @reap()
+  }
 }
 
 // Sends each orphan SIGTERM, and SIGKILL once `grace` is over. Returns when they're all gone, even

@@ -45,3 +45,5 @@ prints 0 '$run ls -l /proc/self/fd/ | grep -c locks/'
 batch='setsid -w env --default-signal bash -c '\''for n in 1 2; do echo $n; $run sh -c "$0"; done'\'
 prints 1 "$batch 'kill -INT 0'"
 prints $'1\n2' "$batch 'trap \"exit 130\" INT; kill -INT 0'"
+
+prints 137 '$run sh -c "kill -KILL \$\$"; echo $?'
