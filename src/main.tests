@@ -793,3 +793,17 @@ test "an experiment that's being stopped can still wait for a daemon to go" {
     expect Exec.orphans.is_empty() and trial.wait_for_exit(10s) == 143
   })
 }
+
+test "the status file has the latest reason, even if a setting stands as it did" {
+  with_lab([], () => {
+    source = lab_file([entry("a")]).replace(`"settings"`, `"retry_after": "1us", "settings"`)
+    write_file("lab/lab.json", source)
+    for code in [3, 4, 5] {
+      Exec.register_once("sh", Script { steps: [:sleep(10s)], code })
+    }
+
+    _ = start_command("run lab")
+    wait(25s)
+    expect status_file().parts["a"].reason == "a failed: the check exited with code 4"
+  })
+}
