@@ -99,6 +99,12 @@ pub fn prepare_all(folder: LabFolder, lab: Lab) {
 
 // Takes all of the locks, or none if one is busy.
 pub fn try_take(folder: LabFolder, needs: [Need]) -> List<io.Lock>? {
+  // It leaves none out, and shares a lock only to read a value.
+  claim if succeeds and result is some(locks) { locks.size == needs.size }
+  claim before io.lock(_, _, shared) {
+    last prepare(_, need) returned _ and shared == (need is :reading(_))
+  }
+
   var held = List<io.Lock>()
   for need in needs {
     path = prepare(folder, need)
