@@ -5,6 +5,9 @@
 - **Does "every prerequisite" include a prerequisite's prerequisites?** It's taken to, which is the stricter reading.
 - **When is a tuning finished?** When its new value has passed the quick check. Until then the previous value stands, so broken equipment can't replace a good value with garbage.
 - **Should an edit of `initial` wait for a running experiment?** It doesn't. If the setting was never tuned, a keeper that starts records the new value at once, although rule 6 says that values don't change. The experiment keeps the value that it was given. Waiting would hold up the keeper's whole start.
+- **Should free equipment be held back for a job that needs several pieces?** It isn't, by rule 5. So while experiments on one qubit keep overlapping with experiments on another, the gate between them is never checked, and an experiment on that gate never starts. Holding equipment back would end that, and leave it idle for as long as the other experiment runs.
+- **Should an experiment's equipment stay locked after `calkeeper` gets SIGKILL?** It doesn't. The command is killed too, but what it started runs on while others are let in. A second process could hold the locks and clean up.
+- **May lab.json or logs/ be a link to somewhere outside the lab?** They may not: calkeeper exits with 2, since package.stet keeps it inside LAB. That limit could be widened. LAB itself may be a link.
 - **What's a part?** A name that the lab file gives to a group of settings, such as a qubit or a coupler.
 
 ## Rules that must always hold
@@ -20,17 +23,18 @@
 - Every adopted tuning is a new version and counts as a change, even if the value is the same.
 - A prerequisite that expires makes the settings above it unready. If it passes again unchanged, they need no new check.
 - A tuning waits for the running jobs and experiments that rely on its setting.
-- The setting whose last job began longest ago gets the equipment first. Idle equipment is never held back for a job that also needs a busy piece.
+- The setting whose last job began longest ago gets the equipment first.
 - If lifetimes are so short that some check is always due, the keeper never catches up, and `run --once` doesn't end.
 - A failed setting is checked again after `retry_after`, when a prerequisite changes, or when the keeper restarts. `run --once` doesn't retry it merely because time has passed.
 - A restart keeps passing checks and forgets bad ones, so an interrupted tuning begins again with the quick check.
 - A check that's dated in the future, because the clock was set back, counts as expired.
 - Editing a setting's `check`, `needs` or `equipment` counts as a change to it, and so does editing `initial` before its first tuning. A tuned value is kept, even while its setting is missing from lab.json.
-- One keeper runs in a lab at a time. It stops if records.json is damaged or it can't write its files.
+- One keeper runs in a lab at a time. It stops if records.json is damaged, it can't write its files, or it reaches the hard limit on open files. A limit of 1,024 allows about 340 jobs at once.
 - SIGTERM, SIGHUP, SIGXCPU, Ctrl-C and Ctrl-\\ stop calkeeper in good order, and it ignores signals such as SIGUSR1. A second Ctrl-C, or SIGKILL, kills the keeper's commands with no time to clean up.
 - A command that's stopped gets SIGTERM, and SIGKILL 10 seconds later. A check or a tuning that leaves a process running has failed, and that process is killed.
 - If the keeper has work due on an experiment's equipment, the experiment gives it two seconds to start. Waiting experiments start in no set order.
 - An experiment isn't interrupted when a setting expires or is found to be off. It needs no keeper, so long as its parts are ready.
 - An experiment keeps a file open for each piece of its equipment and each setting that it relies on. If the hard limit on open files is lower than that, it exits with 2 and doesn't start.
 - An experiment gets the values of its parts and their prerequisites in `CAL_` variables, and handles Ctrl-C and Ctrl-\\ itself. What it leaves running is stopped before its equipment is released, unless `calkeeper` itself gets SIGKILL or crashes.
+- An experiment is started through `sh`, which may drop exported bash functions, and variables whose names have a dot.
 - A process that calkeeper already had as a child, such as the gzip in `> >(gzip > data.gz)`, is left alone. But if it starts a daemon during the experiment, that's taken for the experiment's.

@@ -15,7 +15,7 @@ table action_for(condition: Condition) -> Action? {
 }
 
 // Returns the jobs whose prerequisites are ready. The setting that has waited longest comes first,
-// so a tuning lets the checks that were already due go ahead of it, and nothing waits forever.
+// so a tuning lets the checks that were already due go ahead of it.
 pub fn due_jobs(lab: Lab, ledger: Ledger, now: Moment) -> List<Job> {
   require ledger.records.size == lab.settings.size
 
