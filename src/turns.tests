@@ -123,3 +123,95 @@ test "an experiment on a gate between two busy qubits waits only for those alrea
     )
   })
 }
+
+// An experiment on the qubits whose bits are set. The times are in twentieths of a second.
+data Arrival { qubits: Qubits, length: u8, patience: u8?, gap: u8 }
+
+type Qubits = Int where 1 <= it <= 7
+
+// An experiment or a check. It waited from `came` to `waited_until`, and then ran until `left`.
+data Visit {
+  qubits: Qubits,
+  is_check: Bool,
+  has_run: Bool,
+  came: Moment,
+  waited_until: Moment,
+  left: Moment,
+}
+
+const short_lifetime = 8s
+
+// Plays the arrivals, and returns what became of them and of the gate's checks.
+fn visits_of(arrivals: [Arrival]) -> List<Visit> {
+  var due = Clock.now() + short_lifetime, trials = List<(Moment, HostProcess)>()
+  for index, arrival in arrivals {
+    parts = [0, 1, 2].filter(n => (arrival.qubits >> n) % 2 == 1).map(n => "-p q{n}").join(" ")
+    limit = if arrival.patience is some(patience) { "--wait {50ms * patience}" } else { "" }
+    trials.push((Clock.now(), start("e{index}", "{parts} {limit}", 50ms * arrival.length)))
+    wait(100ms + 10ms * arrival.gap)
+  }
+
+  var visits = List<Visit>()
+  for index, (came, trial) in trials {
+    has_run = trial.wait_for_exit(5m) == 0
+    (began, ended) = if Logbook.runs.first_where(run => run.label == "e{index}") is some(run) {
+      (run.began, run.ended)
+    } else {
+      patience = arrivals[index].patience else panic("one with no limit has to run")
+      (came + 50ms * patience, came + 50ms * patience)
+    }
+
+    expect has_run == Logbook.runs.any(run => run.label == "e{index}")
+    qubits = arrivals[index].qubits
+    visits.push(Visit { qubits, is_check: false, has_run, came, waited_until: began, left: ended })
+  }
+
+  wait(1s)
+  for Run { label, began, ended } in Logbook.runs {
+    if label != "cz" { continue }
+    visits.push(Visit {
+      qubits: 3,
+      is_check: true,
+      has_run: true,
+      came: due,
+      waited_until: began,
+      left: ended,
+    })
+
+    due = ended + short_lifetime
+  }
+
+  visits
+}
+
+test "work waits for the work that was there before it, and not for later experiments" (
+  arrivals: [Arrival; 6],
+  has_keeper: Bool,
+) {
+  set_time_limit(120s)
+  with_chip("{short_lifetime}", () => {
+    if has_keeper { _ = start_command("run lab") }
+    visits = visits_of(arrivals)
+    for visit in visits {
+      rivals = visits.filter(other => other != visit and (other.qubits & visit.qubits) != 0)
+      for other in rivals {
+        // Two commands never share equipment.
+        if visit.has_run and other.has_run {
+          expect visit.left <= other.waited_until or other.left <= visit.waited_until
+        }
+
+        // No experiment passes work that came first. The keeper takes a moment to see what's due.
+        notice = if other.is_check { 300ms } else { 0s }
+        if visit.has_run and not visit.is_check and other.came + notice < visit.came {
+          expect other.waited_until <= visit.waited_until
+        }
+      }
+
+      // It waited only while its equipment was in use or held back, give or take a second.
+      lately = visit.waited_until - 1.2s
+      expect lately <= visit.came or rivals.any(other => {
+        other.left >= lately and (other.is_check or other.came < visit.came + 300ms)
+      })
+    }
+  })
+}
