@@ -5,7 +5,6 @@
 - **Does "every prerequisite" include a prerequisite's prerequisites?** It's taken to, which is the stricter reading.
 - **When is a tuning finished?** When its new value has passed the quick check. Until then the previous value stands, so broken equipment can't replace a good value with garbage.
 - **Should an edit of `initial` wait for a running experiment?** It doesn't. If the setting was never tuned, a keeper that starts records the new value at once, although rule 6 says that values don't change. The experiment keeps the value that it was given. Waiting would hold up the keeper's whole start.
-- **Should free equipment be held back for a job that needs several pieces?** It isn't, by rule 5. So while experiments on one qubit keep overlapping with experiments on another, the gate between them is never checked, and an experiment on that gate never starts. Holding equipment back would end that, and leave it idle for as long as the other experiment runs.
 - **Should an experiment's equipment stay locked after `calkeeper` gets SIGKILL?** It doesn't. The command is killed too, but what it started runs on while others are let in. A second process could hold the locks and clean up.
 - **May lab.json or logs/ be a link to somewhere outside the lab?** They may not: calkeeper exits with 2, since package.stet keeps it inside LAB. That limit could be widened. LAB itself may be a link.
 - **What's a part?** A name that the lab file gives to a group of settings, such as a qubit or a coupler.
@@ -15,7 +14,7 @@
 2. A passing check never triggers tuning.
 3. An interrupted or failed tuning leaves the previous value and its version number untouched.
 4. When a check returns nonsense, the setting isn't tuned until its prerequisites have been checked again.
-5. Two commands never use a piece of equipment at once, and work on separate equipment doesn't wait, unless one setting depends on the other.
+5. Two commands never use a piece of equipment at once. Later experiments can't keep waiting work from its equipment for ever, and work whose equipment is neither in use nor held back doesn't wait for equipment.
 6. An experiment starts only when its parts are ready, and their values don't change while it runs.
 
 ## Other rules
@@ -32,7 +31,8 @@
 - One keeper runs in a lab at a time. It stops if records.json is damaged, it can't write its files, or it reaches the hard limit on open files. A limit of 1,024 allows about 340 jobs at once.
 - SIGTERM, SIGHUP, SIGXCPU, Ctrl-C and Ctrl-\\ stop calkeeper in good order, and it ignores signals such as SIGUSR1. A second Ctrl-C, or SIGKILL, kills the keeper's commands with no time to clean up.
 - A command that's stopped gets SIGTERM, and SIGKILL 10 seconds later. A check or a tuning that leaves a process running has failed, and that process is killed.
-- If the keeper has work due on an experiment's equipment, the experiment gives it two seconds to start. Waiting experiments start in no set order.
+- The keeper's waiting jobs go before all experiments, and ready experiments go in the order in which they came. It can take half a second for equipment to be held back, or let go, once a setting expires or a lock by hand begins or ends.
+- A tuning holds nothing back while it waits for those that rely on its setting. A suspended keeper or experiment holds nothing back after three seconds, and has its place again when it's resumed.
 - An experiment isn't interrupted when a setting expires or is found to be off. It needs no keeper, so long as its parts are ready.
 - An experiment keeps a file open for each piece of its equipment and each setting that it relies on. If the hard limit on open files is lower than that, it exits with 2 and doesn't start.
 - An experiment gets the values of its parts and their prerequisites in `CAL_` variables, and handles Ctrl-C and Ctrl-\\ itself. What it leaves running is stopped before its equipment is released, unless `calkeeper` itself gets SIGKILL or crashes.

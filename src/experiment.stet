@@ -9,16 +9,12 @@ import ./commands
 import ./folder { LabFolder }
 import ./lab { Lab }
 import ./ledger { Ledger }
+import ./line { Place }
 import ./locks
 import ./orphans { CannotSupervise, Orphans }
-import ./schedule
 import ./status { Status, are_parts_ready_at }
 
 const poll_interval = 500ms
-
-// How long free equipment is left for the keeper, if it has work to do there. Without this pause,
-// back-to-back experiments would leave no gap for the checks of other parts on that equipment.
-const keepers_turn = 2s
 
 pub data GaveUp { reason: Text }
 pub data CannotStart { reason: Text }
@@ -26,7 +22,21 @@ pub data CannotStart { reason: Text }
 // The locks that an experiment holds, and the values that were ready once it held them.
 type Booking { held: List<io.Lock>, variables: List<exec.Variable> }
 
-type Availability = booked(Booking) | not_ready(Text) | in_use | wanted_by_keeper
+type Delay = not_ready(Text) | locked_by_hand | in_use | held_back
+
+type Availability = booked(Booking) | delayed(Delay, equipment: Set<Text>)
+
+table reason_for(delay: Delay) -> Text {
+  :not_ready(why)            => why
+  :locked_by_hand or :in_use => "the equipment is in use"
+  :held_back                 => "the equipment is held back for waiting work"
+}
+
+// An experiment holds its equipment back only while that's all that it waits for.
+table holds_back(delay: Delay) -> Bool {
+  :not_ready(_) or :locked_by_hand => false
+  :in_use or :held_back            => true
+}
 
 // Every part was ready, by records that were read after the locks were taken, and by the clock
 // after that. Those locks cover the parts' equipment, and every value that they rest on.
@@ -105,19 +115,17 @@ fn wait_for_booking(folder: LabFolder, parts: [Text], patience: Duration) -> Boo
   claim if succeeds { is_cleared(parts) }
 
   deadline = Clock.monotonic() + patience
-  var turn_ends = Clock.monotonic() + keepers_turn, told = ""
+  var place = Place.for_experiment(folder), told = ""
   loop {
     now = Clock.monotonic()
-    availability = try_to_book(folder, parts, gives_way: now < min(turn_ends, deadline))
-    if availability is not :wanted_by_keeper { turn_ends = now + poll_interval + keepers_turn }
-    reason: Text = match take availability {
+    (delay, equipment) = match try_to_book(folder, parts, place) {
       :booked(booking) => return booking
-      :not_ready(why) => why
-      :in_use => "the equipment is in use"
-      :wanted_by_keeper => "the keeper has work to do on the equipment"
+      :delayed(delay, equipment) => (delay, equipment)
     }
 
+    reason = reason_for(delay)
     if now >= deadline { fail GaveUp { reason } }
+    place.hold_back(if holds_back(delay) { equipment } else { Set() })
     if reason != told {
       Log.line("calkeeper: waiting: {system.unquoted_line(reason)}")
     }
@@ -128,24 +136,31 @@ fn wait_for_booking(folder: LabFolder, parts: [Text], patience: Duration) -> Boo
 }
 
 // The lab file is read each time, since mending it may be what the experiment is waiting for.
-fn try_to_book(folder: LabFolder, parts: [Text], gives_way: Bool) -> Availability {
+fn try_to_book(folder: LabFolder, parts: [Text], place: Place) -> Availability {
   claim if succeeds and result is :booked(_) { is_cleared(parts) }
 
   lab = folder.load_lab()
   ids = lab.settings_in(parts)
+  equipment = lab.equipment_of(ids)
 
   // Parts that aren't ready need the keeper, so their equipment is left alone.
   if obstacle(lab, folder.load_ledger(lab), parts, Clock.now()) is some(why) {
-    return :not_ready(why)
+    return :delayed(:not_ready(why), equipment)
   }
 
-  held = locks.try_take(folder, locks.for_experiment(lab, ids)) else return :in_use
+  usages = equipment.map(name => locks.usage(folder, :equipment(name)))
+  if usages.has(:locked_by_hand) { return :delayed(:locked_by_hand, equipment) }
+  if usages.has(:in_use) { return :delayed(:in_use, equipment) }
 
-  // A job may have ended between that look and the locks, so only this one counts.
+  // The keeper holds equipment back before it frees it, so this has to come after that look.
+  if place.is_behind(equipment) { return :delayed(:held_back, equipment) }
+  held =
+    locks.try_take(folder, locks.for_experiment(lab, ids)) else return :delayed(:in_use, equipment)
+
+  // A job may have ended since the records were read, so only this look at them counts.
   ledger = folder.load_ledger(lab)
   now = Clock.now()
-  if obstacle(lab, ledger, parts, now) is some(why) { return :not_ready(why) }
-  if gives_way and has_work_due(lab, ledger, ids, now) { return :wanted_by_keeper }
+  if obstacle(lab, ledger, parts, now) is some(why) { return :delayed(:not_ready(why), equipment) }
   :booked(Booking { held, variables: commands.variables(lab, ledger, lab.with_prerequisites(ids)) })
 }
 
@@ -154,10 +169,4 @@ fn obstacle(lab: Lab, ledger: Ledger, parts: [Text], now: Moment) -> Text? {
 
   status = Status.new(lab, ledger, now)
   parts.filter_map(name => status.parts[name].reason).first()
-}
-
-// Says whether a job is due on any equipment that these settings use.
-fn has_work_due(lab: Lab, ledger: Ledger, ids: [Size], now: Moment) -> Bool {
-  equipment = lab.equipment_of(ids)
-  schedule.due_jobs(lab, ledger, now).any(job => equipment.has_any(lab.equipment_of([job.id])))
 }

@@ -8,6 +8,7 @@ import ./folder { LabFolder }
 import ./freshness { Standing, is_ready_at }
 import ./lab { Lab }
 import ./ledger { Ledger, Outcome, Record, has_same_values }
+import ./line { Place }
 import ./locks
 import ./schedule { Bench, Job }
 import ./status { Status }
@@ -93,27 +94,52 @@ fn Keeper.work(edit self) -> Bool {
       and every id in 0..@lab.settings.size { is_ready_at(@lab, @ledger.records, id, now) }
   }
 
+  // This goes when the work ends, so nothing is held back while the commands are being stopped.
+  var place = Place.for_keeper(@folder)
   while not tasks.is_canceled() {
-    @finish_jobs()
+    @finish_jobs(edit place)
     now = Clock.now()
     standings = freshness.assess(@lab, @ledger, now)
     @publish(standings, now)
 
-    // With retries, a run over broken equipment might never end.
-    jobs = schedule.due_jobs(@lab, @ledger, now)
-      .filter(job => @mode is :until_stopped or not job.is_retry)
+    jobs = @due_jobs(now)
     if @mode is :once and jobs.is_empty() and @bench.running.is_empty() {
       return standings.all(standing => standing.is_ready())
     }
 
-    for job in jobs { @start_if_free(job) }
+    for job in jobs { @start_if_free(job, edit place) }
+    place.hold_back(@equipment_awaited_by(jobs))
     tasks.limit_waits(tick, () => @commands.wait())
   }
 
   false
 }
 
-fn Keeper.start_if_free(edit self, job: Job) {
+// With retries, a run over broken equipment might never end.
+fn Keeper.due_jobs(self, now: Moment) -> List<Job> {
+  schedule.due_jobs(@lab, @ledger, now).filter(job => @mode is :until_stopped or not job.is_retry)
+}
+
+// Returns the equipment of those jobs that wait only for equipment, none of which is locked by
+// hand. It leaves out what the running jobs have, to spare open files.
+fn Keeper.equipment_awaited_by(self, jobs: [Job]) -> Set<Text> {
+  running = Set.of(@bench.running.map(other => other.job.id))
+  waiting =
+    jobs.filter(job => not running.has(job.id) and not @waits_for_value(job)).map(job => job.id)
+  wanted = @lab.equipment_of(waiting).difference(@lab.equipment_of(running.keys()))
+  by_hand = wanted.filter(name => locks.usage(@folder, :equipment(name)) is :locked_by_hand)
+  unhindered = waiting.filter(id => not @lab.settings[id].equipment.any(name => by_hand.has(name)))
+  @lab.equipment_of(unhindered).intersection(wanted)
+}
+
+// Says whether this is a tuning of a value that a running job or experiment relies on.
+fn Keeper.waits_for_value(self, job: Job) -> Bool {
+  job.action is :tune
+    and (@bench.running.any(other => other.relies_on.has(job.id))
+      or locks.usage(@folder, :tuning(@lab.settings[job.id].name)) is not :free)
+}
+
+fn Keeper.start_if_free(edit self, job: Job, edit place: Place) {
   // A job is dated with the step of the values that it's given, and starts with its locks held.
   claim before Commands.start(_, lab, ledger, running) {
     running.job == job
@@ -124,12 +150,13 @@ fn Keeper.start_if_free(edit self, job: Job) {
   if not @bench.has_room(@lab, job) { return }
   @held[job.id] = locks.try_take(@folder, locks.for_job(@lab, job)) else return
   running = @bench.start(@lab, job, @ledger.step)
+  place.leave(running.equipment)
   if job.action is :tune { log("{@lab.settings[job.id].name}: tuning") }
   @commands.start(@lab, @ledger, running)
 }
 
 // Enters the outcomes of all the jobs that have ended, with one save.
-fn Keeper.finish_jobs(edit self) {
+fn Keeper.finish_jobs(edit self, edit place: Place) {
   // An outcome is entered as the command gave it, for its own setting, with the step at which its
   // job began and the time at which it was last seen running.
   claim before Ledger.enter(_, _, id, began, outcome, at) {
@@ -160,7 +187,9 @@ fn Keeper.finish_jobs(edit self) {
   @folder.save_ledger(@lab, @ledger)
   for line in news { log(line) }
 
-  // This comes after the save, so that whoever gets the equipment next reads the new records.
+  // The locks go last, so that whoever gets the equipment next reads the new records, and can't
+  // pass the jobs that are now due.
+  place.hold_back(@equipment_awaited_by(@due_jobs(Clock.now())))
   for id in ended { _ = @held.swap_remove(id) }
 }
 

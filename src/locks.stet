@@ -3,6 +3,7 @@
 // Each is a flock on a folder, so several users can share it, and it's released however its holder
 // ends. Nobody waits while holding one, so there's no deadlock.
 import io
+import system { Disk }
 import ./folder { LabFolder }
 import ./lab { Calibration, Lab, depends_on }
 import ./schedule { Job }
@@ -78,14 +79,17 @@ pub fn for_experiment(lab: Lab, ids: [Size]) -> List<Need> {
   equipment + values
 }
 
-// Returns the lock's path, having made a folder there if there was nothing. If someone got there
-// first with flock(1), it's a file, which serves as well.
-fn prepare(folder: LabFolder, need: Need) -> Path {
-  path: Path = match need {
+fn path_of(folder: LabFolder, need: Need) -> Path {
+  match need {
     :equipment(name) => "{folder.top}/locks/equipment/{name}"
     :reading(name) | :tuning(name) => "{folder.top}/locks/values/{name}"
   }
+}
 
+// Returns the lock's path, having made a folder there if there was nothing. If someone got there
+// first with flock(1), it's a file, which serves as well.
+fn prepare(folder: LabFolder, need: Need) -> Path {
+  path = path_of(folder, need)
   io.make_folders(path, durable: false) catch io.Error { reason: :not_folder, .. } {}
   path
 }
@@ -112,8 +116,46 @@ pub fn try_take(folder: LabFolder, needs: [Need]) -> List<io.Lock>? {
       return none
     }
 
+    mark(lock.file, "{path}", signature)
     held.push(lock)
   }
 
   held
+}
+
+// calkeeper marks this byte of each lock that it takes, which flock(1) doesn't.
+const signature = 0
+
+pub type Usage = free | in_use | locked_by_hand
+
+pub fn usage(folder: LabFolder, need: Need) -> Usage {
+  file = io.open(prepare(folder, need))
+  if is_marked(file, signature, 1) { return :in_use }
+
+  // A flock can only be seen by trying it. This one is shared, so that two who look at once don't
+  // see each other.
+  file.lock(0s, shared: true) catch io.Error { reason: :busy, .. } {
+    return if is_marked(file, signature, 1) { :in_use } else { :locked_by_hand }
+  }
+
+  :free
+}
+
+// Opens a lock without taking it. Returns none if nobody has made it yet.
+pub fn find(folder: LabFolder, need: Need) -> io.File? {
+  io.open(path_of(folder, need)) catch io.Error { reason: :missing, .. } { return none }
+}
+
+// Leaves a mark on a lock, until the file is closed.
+pub fn mark(file: system.OpenFile, name: Str, at: Size) {
+  if Disk.lock(file, at, 1, :shared) is :failed(reason) { fail io.Error { path: name, reason } }
+}
+
+// Says whether anyone else has a mark among `count` bytes.
+pub fn is_marked(file: io.File, from: Size, count: Size) -> Bool {
+  match Disk.is_locked(file.handle, from, count) {
+    :locked => true
+    :unlocked => false
+    :failed(reason) => fail file.error(reason)
+  }
 }

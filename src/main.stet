@@ -51,6 +51,8 @@ claim never uses files except [
   LabFolder.lock_for_keeper,
   locks.prepare_all,
   locks.try_take,
+  locks.usage,
+  locks.mark,
   exec.start,
 ]
 

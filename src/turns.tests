@@ -1,5 +1,4 @@
 // Runs experiments and a keeper that compete for equipment, and looks at who gets it when.
-import io
 import tasks
 import server/scenarios {
   CommandResult, HostProcess, move_clock, run_command, start_command, wait, write_file,
