@@ -807,3 +807,33 @@ test "the status file has the latest reason, even if a setting stands as it did"
     expect status_file().parts["a"].reason == "a failed: the check exited with code 4"
   })
 }
+
+test "a tuning holds nothing back while it waits for an experiment that relies on its value" {
+  with_lab(
+    [entry("bias", lifetime: "5s"), entry("a", ["bias"]), entry("neighbor", on: ["bias"])],
+    () => {
+      _ = run_once()
+      _ = start_experiment("-p a")
+      answer("check bias", ["off"])
+      _ = start_command("run lab")
+      wait(10s)
+      expect status_file().parts["bias"].reason == "bias is off, and needs tuning"
+      expect start_experiment("-p neighbor --wait 0s").wait_for_exit(30s) == 7
+    },
+  )
+}
+
+test "a keeper holds nothing back while it's stopping its commands" {
+  with_lab([entry("a"), entry("b")], () => {
+    _ = run_once()
+    slow = [entry("stubborn", on: ["a"]), entry("both", on: ["a", "b"])]
+    write_file("lab/lab.json", lab_file([entry("a"), entry("b")] + slow))
+    Exec.register("sh", Script { steps: [:sleep(1h)], ignores_signals: true }, ["check stubborn"])
+    keeper = start_command("run lab")
+    wait(1s)
+    expect start_experiment("-p b --wait 0s").wait_for_exit(1s) == 75
+    keeper.signal(:term)
+    wait(500ms)
+    expect is_locked("a") and start_experiment("-p b --wait 0s").wait_for_exit(30s) == 7
+  })
+}

@@ -1,5 +1,9 @@
 // Runs experiments and a keeper that compete for equipment, and looks at who gets it when.
+import file_details
+import io
+import sim
 import tasks
+import unix
 import server/scenarios {
   CommandResult, HostProcess, move_clock, run_command, start_command, wait, write_file,
 }
@@ -37,10 +41,15 @@ fn shell() -> u8 {
   0
 }
 
-// Three qubits and a gate between the first two, all just checked. No keeper is running.
-fn with_chip(gate_lifetime: Str, scene: fn()) {
+// Three qubits, and a gate between the first two.
+fn chip(gate_lifetime: Str) -> List<Text> {
   qubits = [0, 1, 2].map(n => entry("q{n}", on: ["d{n}"]))
-  source = lab_file(qubits + [entry("cz", ["q0", "q1"], ["d0", "d1"], gate_lifetime)])
+  qubits + [entry("cz", ["q0", "q1"], ["d0", "d1"], gate_lifetime)]
+}
+
+// The scene begins with the chip just checked, and no keeper running.
+fn with_chip(gate_lifetime: Str, scene: fn()) {
+  source = lab_file(chip(gate_lifetime))
   files: [(Str, [u8])] = [("lab/lab.json", source.bytes)]
   scenarios.run(main.main, autostart: false, files: files, other_programs: _ => shell(), () => {
     expect run_command("run lab --once").exit_code == 0
@@ -70,13 +79,18 @@ const held_back = CommandResult {
 // What waits for both d0 and d1.
 type Waiter = keeper | experiment
 
+fn start_waiter(waiter: Waiter) -> HostProcess {
+  if waiter is :experiment { return start("cz", "-p cz", 1s) }
+  move_clock(10m)
+  start_command("run lab")
+}
+
 // Starts an experiment of 30 s on q0, and then work on the gate, which has to wait for it.
 fn with_waiter(waiter: Waiter, scene: fn(HostProcess)) {
   with_chip("10m", () => {
     _ = start("first", "-p q0", 30s)
     wait(1s)
-    if waiter is :keeper { move_clock(10m) }
-    process = if waiter is :keeper { start_command("run lab") } else { start("cz", "-p cz", 1s) }
+    process = start_waiter(waiter)
     wait(1s)
     scene(process)
   })
@@ -88,6 +102,107 @@ test "waiting work holds its free equipment back and goes first, and other equip
     later = start("later", "-p q1", 1s)
     expect later.wait_for_exit(40s) == 0 and labels() == ["first", "cz", "later"]
     expect later.stderr().starts_with("calkeeper: waiting: the equipment is held back")
+  })
+}
+
+test "nothing is held back for work that has ended, however it ended" {
+  with_waiter(each(Waiter.all), waiter => {
+    waiter.signal(each(unix.SignalKind.term, :int, :hup, :kill))
+    expect waiter.wait_for_exit(1s) is not none and try_now("q1").exit_code == 0
+  })
+}
+
+test "nothing is held back for suspended work, until it's resumed" {
+  with_waiter(each(Waiter.all), waiter => {
+    waiter.signal(:stop)
+    wait(3s)
+    expect try_now("q1").exit_code == 0
+    waiter.signal(:cont)
+    wait(1s)
+    expect try_now("q1") == held_back
+  })
+}
+
+test "nothing is held back for an experiment once it has given up, or is no longer ready" {
+  with_chip("5s", () => {
+    _ = start("first", "-p q0", 30s)
+    wait(1s)
+    _ = start("both", each("-p cz", "-p q0 -p q1 --wait 4s"), 1s)
+    wait(3s)
+    expect try_now("q1") == held_back
+    wait(2s)
+    expect try_now("q1").exit_code == 0
+  })
+}
+
+test "setting the clock doesn't change whose turn it is" {
+  with_chip("1h", () => {
+    move_clock(20m)
+    _ = start("first", "-p q0", 30s)
+    wait(1s)
+    _ = start("cz", "-p cz", 1s)
+    wait(1s)
+    move_clock(each(-10m, 10m))
+    expect try_now("q1") == held_back
+  })
+}
+
+test "work that needs a piece which is locked by hand holds nothing back while that lasts" {
+  with_chip("10m", () => {
+    repair = io.lock("lab/locks/equipment/d0")
+    _ = start_waiter(each(Waiter.all))
+    wait(1s)
+    expect try_now("q1").exit_code == 0
+    _ = start("first", "-p q1", 30s)
+    wait(1s)
+    _ = take repair
+    wait(1s)
+    expect try_now("q0") == held_back
+  })
+}
+
+test "the keeper's jobs use equipment that's held back for an experiment" {
+  with_waiter(:experiment, _ => {
+    write_file("lab/lab.json", lab_file(chip("10m") + [entry("new", on: ["d1"])]))
+    expect run_command("run lab --once").exit_code == 0 and labels() == ["first", "new"]
+    expect try_now("q1") == held_back
+  })
+}
+
+test "no experiment slips in between a check and the one that it makes due" {
+  with_chip("1h", () => {
+    move_clock(1h)
+    write_file("lab/lab.json", lab_file(chip("1h").map(line => {
+      if line.contains("check q1") { line.replace("1h", "9h") } else { line }
+    })))
+
+    keeper = start_command("run lab --once")
+    wait(900ms)
+
+    // An experiment tries its luck before each of the keeper's file operations from here on.
+    operation = each(1..=100)
+    (_, trial) = sim.pause_at_file_operation(
+      operation,
+      1m,
+      () => keeper.wait_for_exit(600ms),
+      _ => try_now("q0").exit_code,
+    )
+
+    if operation == 100 { expect trial is none }  // So no operation was left out.
+    expect trial is none or trial == 75
+  })
+}
+
+test "researchers who may only read the lab take turns, and can wait for a new part" {
+  with_chip("1h", () => {
+    write_file("lab/lab.json", lab_file(chip("1h") + [entry("new")]))
+    for below in io.walk("lab", _ => true) { file_details.chmod(below.path, 0o555) }
+    file_details.chmod("lab", 0o555)
+    _ = start("first", "-p q0", 5s)
+    wait(1s)
+    gate = start("cz", "-p cz", 1s)
+    expect start("new", "-p new --wait 1s", 1s).wait_for_exit(2s) == 75
+    expect try_now("q1") == held_back and gate.wait_for_exit(10s) == 0
   })
 }
 
