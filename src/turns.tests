@@ -238,6 +238,44 @@ test "an experiment on a gate between two busy qubits waits only for those alrea
   })
 }
 
+test "an experiment that waited for a check isn't passed by one that comes just after it" {
+  with_chip("10m", () => {
+    move_clock(10m)
+    gate = start("gate", "-p cz", 1s)
+    wait(100ms * each(1..=5))
+    expect run_command("run lab --once").exit_code == 0
+    expect try_now("q1").exit_code == 75 and gate.wait_for_exit(5s) == 0
+  })
+}
+
+test "an experiment that still isn't ready after a check doesn't keep a later one out" {
+  with_chip("10m", () => {
+    move_clock(10m)
+    write_file("lab/lab.json", lab_file(chip("10m") + [entry("broken")]))
+    io.make_folders("lab/locks/equipment/broken")
+    _repair = io.lock("lab/locks/equipment/broken")
+    _ = start("unready", "-p cz -p broken", 1s)
+    _ = start_command("run lab")
+    wait(1.5s)
+    expect start("soon", "-p q1 --wait 0s", 0s).wait_for_exit(1s) == 0
+    wait(2s)
+    expect start("later", "-p q1 --wait 0s", 0s).wait_for_exit(200ms) == 0
+  })
+}
+
+test "an experiment on a short-lived gate between two busy qubits gets its turn" {
+  with_chip("3s", () => {
+    _ = start_command("run lab")
+    _ = tasks.all(
+      () => keep_busy([7s, 9s], 15s),
+      () => {
+        wait(100ms * each(5..10))
+        expect start("gate", "-p cz --wait 11s", 1s).wait_for_exit(14s) == 0
+      },
+    )
+  })
+}
+
 // An experiment on the qubits whose bits are set. The times are in twentieths of a second.
 data Arrival { qubits: Qubits, length: u8, patience: u8?, gap: u8 }
 
