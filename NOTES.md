@@ -32,6 +32,7 @@
 - SIGTERM, SIGHUP, SIGXCPU, Ctrl-C and Ctrl-\\ stop calkeeper in good order, and it ignores signals such as SIGUSR1. A second Ctrl-C, or SIGKILL, kills the keeper's commands with no time to clean up.
 - A command that's stopped gets SIGTERM, and SIGKILL 10 seconds later. A check or a tuning that leaves a process running has failed, and that process is killed.
 - The keeper's waiting jobs go before all experiments, and ready experiments go in the order in which they came. It can take half a second for equipment to be held back, or let go, once a setting expires or a lock by hand begins or ends.
+- In the two seconds after a check, an experiment that's free to start first gives earlier ones on its equipment 0.75 s to see whether they're now ready. It does so even with `--wait 0s`, and exits with 75 only if one is.
 - A tuning holds nothing back while it waits for those that rely on its setting. A suspended keeper or experiment holds nothing back after three seconds, and has its place again when it's resumed.
 - An experiment isn't interrupted when a setting expires or is found to be off. It needs no keeper, so long as its parts are ready.
 - An experiment keeps a file open for each piece of its equipment and each setting that it relies on. If the hard limit on open files is lower than that, it exits with 2 and doesn't start.

@@ -16,26 +16,25 @@ import ./status { Status, are_parts_ready_at }
 
 const poll_interval = 500ms
 
+// An experiment that's standing by takes up to one poll to see that a check has made it ready. So
+// just after a check, a later one gives it this long. It might otherwise be passed after each one.
+const time_to_notice = 750ms
+const just_checked = 2s
+
 pub data GaveUp { reason: Text }
 pub data CannotStart { reason: Text }
 
 // The locks that an experiment holds, and the values that were ready once it held them.
 type Booking { held: List<io.Lock>, variables: List<exec.Variable> }
 
-type Delay = not_ready(Text) | locked_by_hand | in_use | held_back
+type Delay = not_ready(Text) | locked_by_hand | in_use | held_back | giving_way
 
 type Availability = booked(Booking) | delayed(Delay, equipment: Set<Text>)
 
 table reason_for(delay: Delay) -> Text {
   :not_ready(why)            => why
   :locked_by_hand or :in_use => "the equipment is in use"
-  :held_back                 => "the equipment is held back for waiting work"
-}
-
-// An experiment holds its equipment back only while that's all that it waits for.
-table holds_back(delay: Delay) -> Bool {
-  :not_ready(_) or :locked_by_hand => false
-  :in_use or :held_back            => true
+  :held_back or :giving_way  => "the equipment is held back for waiting work"
 }
 
 // Every part was ready, by records that were read after the locks were taken, and by the clock
@@ -115,28 +114,37 @@ fn wait_for_booking(folder: LabFolder, parts: [Text], patience: Duration) -> Boo
   claim if succeeds { is_cleared(parts) }
 
   deadline = Clock.monotonic() + patience
-  var place = Place.for_experiment(folder), told = ""
+  var place = Place.for_experiment(folder), gives_way = true, told = ""
   loop {
     now = Clock.monotonic()
-    (delay, equipment) = match try_to_book(folder, parts, place) {
+    (delay, equipment) = match try_to_book(folder, parts, place, gives_way) {
       :booked(booking) => return booking
       :delayed(delay, equipment) => (delay, equipment)
     }
 
+    // Giving way is no reason to give up, and isn't done twice running.
     reason = reason_for(delay)
-    if now >= deadline { fail GaveUp { reason } }
-    place.hold_back(if holds_back(delay) { equipment } else { Set() })
-    if reason != told {
-      Log.line("calkeeper: waiting: {system.unquoted_line(reason)}")
+    gives_way = delay is not :giving_way
+    if delay is not :giving_way and now >= deadline { fail GaveUp { reason } }
+
+    // It holds its equipment back only while that's all that it waits for.
+    match delay {
+      :in_use | :held_back | :giving_way => place.stand(:holding_back, equipment)
+      :not_ready(_) | :locked_by_hand => place.stand(:standing_by, equipment)
     }
 
-    if tasks.sleep(poll_interval) is not :woke { fail GaveUp { reason } }
-    told = reason
+    if delay is not :giving_way and reason != told {
+      Log.line("calkeeper: waiting: {system.unquoted_line(reason)}")
+      told = reason
+    }
+
+    pause = if delay is :giving_way { time_to_notice } else { poll_interval }
+    if tasks.sleep(pause) is not :woke { fail GaveUp { reason } }
   }
 }
 
 // The lab file is read each time, since mending it may be what the experiment is waiting for.
-fn try_to_book(folder: LabFolder, parts: [Text], place: Place) -> Availability {
+fn try_to_book(folder: LabFolder, parts: [Text], place: Place, gives_way: Bool) -> Availability {
   claim if succeeds and result is :booked(_) { is_cleared(parts) }
 
   lab = folder.load_lab()
@@ -153,7 +161,7 @@ fn try_to_book(folder: LabFolder, parts: [Text], place: Place) -> Availability {
   if usages.has(:in_use) { return :delayed(:in_use, equipment) }
 
   // The keeper holds equipment back before it frees it, so this has to come after that look.
-  if place.is_behind(equipment) { return :delayed(:held_back, equipment) }
+  if place.is_behind(:holding_back, equipment) { return :delayed(:held_back, equipment) }
   held =
     locks.try_take(folder, locks.for_experiment(lab, ids)) else return :delayed(:in_use, equipment)
 
@@ -161,6 +169,10 @@ fn try_to_book(folder: LabFolder, parts: [Text], place: Place) -> Availability {
   ledger = folder.load_ledger(lab)
   now = Clock.now()
   if obstacle(lab, ledger, parts, now) is some(why) { return :delayed(:not_ready(why), equipment) }
+  if gives_way and was_just_checked(ledger, now) and place.is_behind(:standing_by, equipment) {
+    return :delayed(:giving_way, equipment)
+  }
+
   :booked(Booking { held, variables: commands.variables(lab, ledger, lab.with_prerequisites(ids)) })
 }
 
@@ -169,4 +181,8 @@ fn obstacle(lab: Lab, ledger: Ledger, parts: [Text], now: Moment) -> Text? {
 
   status = Status.new(lab, ledger, now)
   parts.filter_map(name => status.parts[name].reason).first()
+}
+
+fn was_just_checked(ledger: Ledger, now: Moment) -> Bool {
+  ledger.records.any(record => record.finding is some(finding) and now - finding.at < just_checked)
 }

@@ -108,7 +108,7 @@ fn Keeper.work(edit self) -> Bool {
     }
 
     for job in jobs { @start_if_free(job, edit place) }
-    place.hold_back(@equipment_awaited_by(jobs))
+    place.stand(:holding_back, @equipment_awaited_by(jobs))
     tasks.limit_waits(tick, () => @commands.wait())
   }
 
@@ -189,7 +189,7 @@ fn Keeper.finish_jobs(edit self, edit place: Place) {
 
   // The locks go last, so that whoever gets the equipment next reads the new records, and can't
   // pass the jobs that are now due.
-  place.hold_back(@equipment_awaited_by(@due_jobs(Clock.now())))
+  place.stand(:holding_back, @equipment_awaited_by(@due_jobs(Clock.now())))
   for id in ended { _ = @held.swap_remove(id) }
 }
 

@@ -147,12 +147,12 @@ pub fn find(folder: LabFolder, need: Need) -> io.File? {
 }
 
 // Leaves a mark on a lock, until the file is closed.
-pub fn mark(file: system.OpenFile, name: Str, at: Size) {
+pub fn mark(file: system.OpenFile, name: Str, at: Int) {
   if Disk.lock(file, at, 1, :shared) is :failed(reason) { fail io.Error { path: name, reason } }
 }
 
 // Says whether anyone else has a mark among `count` bytes.
-pub fn is_marked(file: io.File, from: Size, count: Size) -> Bool {
+pub fn is_marked(file: io.File, from: Int, count: Size) -> Bool {
   match Disk.is_locked(file.handle, from, count) {
     :locked => true
     :unlocked => false
