@@ -542,8 +542,8 @@ test "whoever gets the equipment after a job sees its result" {
   })
 }
 
-fn is_locked(equipment: Str) -> Bool {
-  _ = io.lock("lab/locks/equipment/{equipment}/", 0s) catch e { return e.reason is :busy }
+fn is_locked(name: Str, kind: Str = "equipment") -> Bool {
+  _ = io.lock("lab/locks/{kind}/{name}/", 0s) catch e { return e.reason is :busy }
   false
 }
 
@@ -627,9 +627,15 @@ fn is_running(pid: Int) -> Bool {
   Exec.orphans.any(orphan => orphan.pid == pid and orphan.is_running)
 }
 
-test "an experiment's end stops just what it started, before its equipment is free" (
+table Ending | signal: unix.SignalKind? | exit_code: Int {
+  finished   | none                     | 7
+  stopped    | :term                    | 143
+  killed     | :kill                    | 137
+}
+
+test "however an experiment ends, just what it started is stopped, before its locks are free" (
   strays: [Stray; 4],
-  is_stopped: Bool,
+  ending: Ending,
 ) {
   with_lab([entry("a")], () => {
     _ = run_once()
@@ -637,7 +643,7 @@ test "an experiment's end stops just what it started, before its equipment is fr
     trial = start_experiment("-p a")
     wait(5s)
     add_strays(strays, of_experiment: true)
-    if is_stopped { trial.signal(:term) } else { wait(15s) }
+    if ending.signal is some(signal) { trial.signal(signal) } else { wait(15s) }
 
     // One that ignores SIGTERM has 10 seconds.
     wait(9s)
@@ -645,8 +651,11 @@ test "an experiment's end stops just what it started, before its equipment is fr
       expect is_running(1000 + index) == (not stray.is_the_experiments or stray.ignores_signals)
     }
 
-    expect is_locked("a") == strays.any(stray => stray.is_the_experiments and stray.ignores_signals)
-    expect trial.wait_for_exit(2s) == if is_stopped { 143 } else { 7 }
+    is_driven = strays.any(stray => stray.is_the_experiments and stray.ignores_signals)
+    expect is_locked("a") == is_driven and is_locked("a", kind: "values") == is_driven
+    wait(2s)
+    expect trial.exit_code() == ending.exit_code
+    expect not is_locked("a") and not is_locked("a", kind: "values")
     for index, stray in strays {
       expect is_running(1000 + index) == not stray.is_the_experiments
     }

@@ -35,3 +35,21 @@ expect_alone() {
 
 kill_during 'bash driver.sh & wait'
 expect_alone "the ticket's case"
+
+# This one needs time to park the equipment, and looks at whether it's still reserved then.
+cat > parking.sh <<'END'
+is_held() { ! flock -n "lab/locks/$1" true; }
+trap 'sleep 0.5; is_held equipment/d0 && is_held values/q0 && touch parked; exit' TERM
+touch began
+for _ in $(seq 300); do sleep 0.1; done
+END
+
+# The driver is the command itself, its child, or a daemon. Under nohup, SIGHUP can't be caught.
+for line in 'exec sh parking.sh' 'sh parking.sh & wait' 'setsid -f sh parking.sh; sleep 30'; do
+  for wrapper in env nohup; do
+    rm -f parked
+    kill_during "$line" $wrapper
+    "$PROGRAM" experiment lab --part q0 --wait 40s -- test -e parked \
+      || { echo "the equipment wasn't kept until it was parked: $wrapper, $line"; exit 1; }
+  done
+done
