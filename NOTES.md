@@ -5,7 +5,6 @@
 - **Does "every prerequisite" include a prerequisite's prerequisites?** It's taken to, which is the stricter reading.
 - **When is a tuning finished?** When its new value has passed the quick check. Until then the previous value stands, so broken equipment can't replace a good value with garbage.
 - **Should an edit of `initial` wait for a running experiment?** It doesn't. If the setting was never tuned, a keeper that starts records the new value at once, although rule 6 says that values don't change. The experiment keeps the value that it was given. Waiting would hold up the keeper's whole start.
-- **Should an experiment's equipment stay locked after `calkeeper` gets SIGKILL?** It doesn't. The command is killed too, but what it started runs on while others are let in. A second process could hold the locks and clean up.
 - **May lab.json or logs/ be a link to somewhere outside the lab?** They may not: calkeeper exits with 2, since package.stet keeps it inside LAB. That limit could be widened. LAB itself may be a link.
 - **What's a part?** A name that the lab file gives to a group of settings, such as a qubit or a coupler.
 
@@ -29,13 +28,13 @@
 - A check that's dated in the future, because the clock was set back, counts as expired.
 - Editing a setting's `check`, `needs` or `equipment` counts as a change to it, and so does editing `initial` before its first tuning. A tuned value is kept, even while its setting is missing from lab.json.
 - One keeper runs in a lab at a time. It stops if records.json is damaged, it can't write its files, or it reaches the hard limit on open files. A limit of 1,024 allows about 340 jobs at once.
-- SIGTERM, SIGHUP, SIGXCPU, Ctrl-C and Ctrl-\\ stop calkeeper in good order, and it ignores signals such as SIGUSR1. A second Ctrl-C, or SIGKILL, kills the keeper's commands with no time to clean up.
+- SIGTERM, SIGHUP, SIGXCPU, Ctrl-C and Ctrl-\\ stop calkeeper in good order, and it ignores signals such as SIGUSR1. A second Ctrl-C, or SIGKILL of the keeper, kills its commands with no time to clean up.
 - A command that's stopped gets SIGTERM, and SIGKILL 10 seconds later. A check or a tuning that leaves a process running has failed, and that process is killed.
 - The keeper's waiting jobs go before all experiments, and ready experiments go in the order in which they came. It can take half a second for equipment to be held back, or let go, once a setting expires or a lock by hand begins or ends.
-- In the two seconds after a check, an experiment that's free to start first gives earlier ones on its equipment 0.75 s to see whether they're now ready. It does so even with `--wait 0s`, and exits with 75 only if one is.
+- In the two seconds after a check, an experiment that's free to start first gives earlier ones on its equipment 0.75 s to see whether they're now ready. It does so even with `--wait 0s`, and exits with 75 only if one is. One whose wait ends on held-back equipment looks once more, 0.2 s later.
 - A tuning holds nothing back while it waits for those that rely on its setting. A suspended keeper or experiment holds nothing back after three seconds, and has its place again when it's resumed.
 - An experiment isn't interrupted when a setting expires or is found to be off. It needs no keeper, so long as its parts are ready.
 - An experiment keeps a file open for each piece of its equipment and each setting that it relies on. If the hard limit on open files is lower than that, it exits with 2 and doesn't start.
-- An experiment gets the values of its parts and their prerequisites in `CAL_` variables, and handles Ctrl-C and Ctrl-\\ itself. What it leaves running is stopped before its equipment is released, unless `calkeeper` itself gets SIGKILL or crashes.
+- An experiment gets the values of its parts and their prerequisites in `CAL_` variables, and handles Ctrl-C and Ctrl-\\ itself. What it leaves running is stopped before its equipment is released. SIGKILL of `calkeeper experiment` stops it as SIGTERM does.
 - An experiment is started through `sh`, which may drop exported bash functions, and variables whose names have a dot.
 - A process that calkeeper already had as a child, such as the gzip in `> >(gzip > data.gz)`, is left alone. But if it starts a daemon during the experiment, that's taken for the experiment's.

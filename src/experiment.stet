@@ -7,6 +7,7 @@ import tasks
 import unix { SignalKind }
 import ./commands
 import ./folder { LabFolder }
+import ./guardian
 import ./lab { Lab }
 import ./ledger { Ledger }
 import ./line { Place }
@@ -58,6 +59,7 @@ pub fn run(folder: LabFolder, parts: [Text], patience: Duration, words: [Text]) 
   claim before exec.start { is_cleared(parts) }
 
   booking = wait_for_booking(folder, parts, patience)
+  if guardian.is_abandoned() { fail GaveUp { reason: "calkeeper was killed" } }
 
   // Ctrl-C and Ctrl-\ are the command's to handle, and don't cut the cleanup short either.
   ending = sockets.ignore_signals([:int, :quit], () => supervise(words, booking.variables))
@@ -99,6 +101,7 @@ fn start(words: [Text], variables: [exec.Variable]) -> exec.Child {
     group: :inherit,
     passes_inherited_fds: true,
     env: variables,
+    settings: [guardian.hide_parent()],
     input_permit: exec.any_input(),
   }
 
@@ -114,7 +117,7 @@ fn wait_for_booking(folder: LabFolder, parts: [Text], patience: Duration) -> Boo
   claim if succeeds { is_cleared(parts) }
 
   deadline = Clock.monotonic() + patience
-  var place = Place.for_experiment(folder), gives_way = true, told = ""
+  var place = Place.for_experiment(folder), gives_way = true, is_last_look = false, told = ""
   loop {
     now = Clock.monotonic()
     (delay, equipment) = match try_to_book(folder, parts, place, gives_way) {
@@ -125,7 +128,14 @@ fn wait_for_booking(folder: LabFolder, parts: [Text], patience: Duration) -> Boo
     // Giving way is no reason to give up, and isn't done twice running.
     reason = reason_for(delay)
     gives_way = delay is not :giving_way
-    if delay is not :giving_way and now >= deadline { fail GaveUp { reason } }
+    if delay is not :giving_way and now >= deadline {
+      if delay is not :held_back or is_last_look { fail GaveUp { reason } }
+
+      // The work that's ahead may have just been killed.
+      is_last_look = true
+      if tasks.sleep(guardian.time_to_leave) is :woke { continue }
+      fail GaveUp { reason }
+    }
 
     // It holds its equipment back only while that's all that it waits for.
     match delay {

@@ -11,6 +11,7 @@ import ./experiment { CannotStart, GaveUp }
 import ./keeper
 import ./folder { BadFile, KeeperIsRunning, LabFolder }
 import ./freshness { is_ready_at }
+import ./guardian { CannotStartGuardian }
 import ./lab { UnknownPart }
 import ./ledger { Ledger }
 import ./locks
@@ -42,6 +43,7 @@ Run is cli.Cli
 claim never uses LabFolder.save_ledger except [keeper.run]
 claim never uses Ledger.enter except [keeper.Keeper.finish_jobs]
 claim never uses Ledger.open except [LabFolder.load_ledger]
+claim never uses exec.start_detached except [guardian.delegate]
 
 claim never uses files except [
   files.read,
@@ -54,6 +56,7 @@ claim never uses files except [
   locks.usage,
   locks.mark,
   exec.start,
+  exec.start_detached,
 ]
 
 const not_ready: u8 = 1
@@ -126,12 +129,20 @@ const ignored_signals: List<SignalKind> = SignalKind.all.filter(signal => {
 fn main() -> u8 {
   command = cli.read<Calkeeper>("calkeeper") catch e { return cli.report(e) }
 
-  // A signal to stop cancels the work, which then needs long enough to stop its commands, and what
-  // they left running.
-  (exit_code, received) = sockets.receive_signals(ignored_signals, _ => {
-    sockets.until_signal(stop_signals, commands.grace * 3, () => perform_and_report(command))
-  })
+  sockets.receive_signals(ignored_signals, _ => {
+    if command is :experiment(_, _, _) and not guardian.is_guardian() {
+      return guardian.delegate(stop_signals) catch CannotStartGuardian(e) {
+        report(trouble, "the experiment's guardian couldn't be started: {e.reason}")
+      }
+    }
 
-  if received is some(signal) { Signals.exit_with_signal(signal) }
-  exit_code
+    // A signal to stop cancels the work, which then needs long enough to stop its commands, and
+    // what they left running.
+    (exit_code, received) = sockets.until_signal(stop_signals, commands.grace * 3, () => {
+      guardian.until_abandoned(() => perform_and_report(command))
+    })
+
+    if received is some(signal) { Signals.exit_with_signal(signal) }
+    exit_code
+  })
 }

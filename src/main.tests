@@ -16,7 +16,10 @@ with scenarios
 
 fn with_lab(entries: [Text], scene: fn()) {
   source = lab_file(entries)
-  scenarios.run(main, autostart: false, files: [("lab/lab.json", source.bytes)], () => {
+  files: [(Str, [u8])] = [("lab/lab.json", source.bytes)]
+
+  // An experiment starts a second copy of calkeeper.
+  scenarios.run(main, autostart: false, files: files, other_programs: _ => main(), () => {
     Exec.register("sh", says("pass"))
     scene()
   })
@@ -33,7 +36,7 @@ fn answer(command: Str, lines: [Text]) {
 
 // Returns the commands that have been started since the last call.
 fn commands_run() -> List<Text> {
-  lines = Exec.calls.map(words => words[2])
+  lines = Exec.calls.filter(words => words[0] == "sh").map(words => words[2])
   Exec.calls.clear()
   lines
 }
@@ -389,7 +392,7 @@ test "an experiment waits until its part is ready, gets the values, and passes o
     answer("tune readout", ["7.2"])
     _ = start_command("run lab")
     expect trial.wait_for_exit(1m) == 7
-    start = Exec.start_settings.first_where(start => start.input is :inherit) else panic("it ran")
+    start = Exec.start_settings.last_where(start => start.input is :inherit) else panic("it ran")
     expect start.env.map(variable => "{variable.name}={variable.value}")
       == ["CAL_readout=7.2", "CAL_pulse=0"]
   })

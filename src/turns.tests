@@ -41,6 +41,10 @@ fn shell() -> u8 {
   0
 }
 
+fn program(name: Str) -> u8 {
+  if name == "sh" { shell() } else { main.main() }
+}
+
 // Three qubits, and a gate between the first two.
 fn chip(gate_lifetime: Str) -> List<Text> {
   qubits = [0, 1, 2].map(n => entry("q{n}", on: ["d{n}"]))
@@ -51,7 +55,7 @@ fn chip(gate_lifetime: Str) -> List<Text> {
 fn with_chip(gate_lifetime: Str, scene: fn()) {
   source = lab_file(chip(gate_lifetime))
   files: [(Str, [u8])] = [("lab/lab.json", source.bytes)]
-  scenarios.run(main.main, autostart: false, files: files, other_programs: _ => shell(), () => {
+  scenarios.run(main.main, autostart: false, files: files, other_programs: program, () => {
     expect run_command("run lab --once").exit_code == 0
     Logbook.runs.clear()
     scene()
@@ -113,11 +117,15 @@ test "nothing is held back for work that has ended, however it ended" {
 }
 
 test "nothing is held back for suspended work, until it's resumed" {
-  with_waiter(each(Waiter.all), waiter => {
-    waiter.signal(:stop)
+  kind = each(Waiter.all)
+  with_waiter(kind, waiter => {
+    // Ctrl-Z also reaches an experiment's guardian, which is the process that was started next.
+    var group: List<HostProcess> = [waiter]
+    if kind is :experiment { group.push(HostProcess { n: waiter.n + 1 }) }
+    for process in group { process.signal(:stop) }
     wait(3s)
     expect try_now("q1").exit_code == 0
-    waiter.signal(:cont)
+    for process in group { process.signal(:cont) }
     wait(1s)
     expect try_now("q1") == held_back
   })

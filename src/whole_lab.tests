@@ -139,6 +139,10 @@ fn shell() -> u8 {
   0
 }
 
+fn program(name: Str) -> u8 {
+  if name == "sh" { shell() } else { main.main() }
+}
+
 // Plays a researcher, who uses whatever the status file calls ready, up to the last moment.
 fn trust_status_file() {
   status = json.decode<Status>(read_file("lab/status.json") else "") catch e { panic("{e}") }
@@ -168,7 +172,7 @@ fn play(turns: [Turn]) {
   })).replace(`{"settings"`, `{"retry_after": "10s", "settings"`)
 
   files: [(Str, [u8])] = [("lab/lab.json", source.bytes)]
-  scenarios.run(main.main, autostart: false, files: files, other_programs: _ => shell(), () => {
+  scenarios.run(main.main, autostart: false, files: files, other_programs: program, () => {
     expect run_command("run lab --once").exit_code == 0
     var keeper = start_command("run lab"), trials = List<HostProcess>()
     for turn in turns {
