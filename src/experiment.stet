@@ -12,7 +12,7 @@ import ./lab { Lab }
 import ./ledger { Ledger }
 import ./line { Place }
 import ./locks
-import ./orphans { CannotSupervise, Orphans }
+import ./orphans { CannotSupervise }
 import ./status { Status, are_parts_ready_at }
 
 const poll_interval = 500ms
@@ -78,7 +78,7 @@ pub fn run(folder: LabFolder, parts: [Text], patience: Duration, words: [Text]) 
 
 // Returns when the command, and all that it started, have ended.
 fn supervise(words: [Text], variables: [exec.Variable]) -> exec.StopResult {
-  var orphans = Orphans.adopt()
+  orphans.adopt()
   command = start(words, variables)
   var ending = orphans.reap_until_end(command)
 

@@ -613,15 +613,12 @@ test "a keeper that's stopped keeps the equipment locked until its commands have
   })
 }
 
-// A process that calkeeper finds among its children, though it didn't start it. Either the
-// researcher's shell started it beforehand, or the experiment did.
-data Stray { is_the_experiments: Bool, ignores_signals: Bool }
+// A process that the experiment has left without a parent.
+data Stray { ignores_signals: Bool }
 
 // Each stray's process ID is 1000 plus its position.
-fn add_strays(strays: [Stray], of_experiment: Bool) {
-  for index, stray in strays {
-    if stray.is_the_experiments != of_experiment { continue }
-    ignores_signals = stray.ignores_signals
+fn add_strays(strays: [Stray]) {
+  for index, Stray { ignores_signals } in strays {
     Exec.orphans.push(Orphan { pid: 1000 + index, is_running: true, ignores_signals })
   }
 }
@@ -636,32 +633,27 @@ table Ending | signal: unix.SignalKind? | exit_code: Int {
   killed     | :kill                    | 137
 }
 
-test "however an experiment ends, just what it started is stopped, before its locks are free" (
+test "however an experiment ends, what it started is stopped, before its locks are free" (
   strays: [Stray; 4],
   ending: Ending,
 ) {
   with_lab([entry("a")], () => {
     _ = run_once()
-    add_strays(strays, of_experiment: false)
     trial = start_experiment("-p a")
     wait(5s)
-    add_strays(strays, of_experiment: true)
+    add_strays(strays)
     if ending.signal is some(signal) { trial.signal(signal) } else { wait(15s) }
 
     // One that ignores SIGTERM has 10 seconds.
     wait(9s)
-    for index, stray in strays {
-      expect is_running(1000 + index) == (not stray.is_the_experiments or stray.ignores_signals)
-    }
+    for index, stray in strays { expect is_running(1000 + index) == stray.ignores_signals }
 
-    is_driven = strays.any(stray => stray.is_the_experiments and stray.ignores_signals)
+    is_driven = strays.any(stray => stray.ignores_signals)
     expect is_locked("a") == is_driven and is_locked("a", kind: "values") == is_driven
     wait(2s)
     expect trial.exit_code() == ending.exit_code
     expect not is_locked("a") and not is_locked("a", kind: "values")
-    for index, stray in strays {
-      expect is_running(1000 + index) == not stray.is_the_experiments
-    }
+    expect Exec.orphans.is_empty()
   })
 }
 
@@ -671,10 +663,9 @@ test "whenever a stray process ends during an experiment, it's gone within a sec
 ) {
   with_lab([entry("a")], () => {
     _ = run_once()
-    add_strays(strays, of_experiment: false)
     trial = start_experiment("-p a")
     wait(1s)
-    add_strays(strays, of_experiment: true)
+    add_strays(strays)
     for index, pause in pauses {
       wait(10ms * pause)
       for edit orphan in Exec.orphans {
@@ -689,7 +680,7 @@ test "whenever a stray process ends during an experiment, it's gone within a sec
   })
 }
 
-const stubborn_leftover = [Stray { is_the_experiments: true, ignores_signals: true }]
+const stubborn_leftover = [Stray { ignores_signals: true }]
 
 test "an experiment handles Ctrl-\\ itself" {
   with_lab([entry("a")], () => {
@@ -707,7 +698,7 @@ test "pressing Ctrl-C again and again doesn't cut an experiment's cleanup short"
     _ = run_once()
     trial = start_experiment("-p a")
     wait(5s)
-    add_strays(stubborn_leftover, of_experiment: true)
+    add_strays(stubborn_leftover)
     wait(16s)
     for _ in 0..3 {
       trial.signal(:int)

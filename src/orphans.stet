@@ -15,14 +15,10 @@ const time_to_die = 5s
 
 pub data CannotSupervise { cause: system.FsError }
 
-// `bystanders` are the children that this process had before the command started, such as the gzip
-// in `calkeeper experiment … > >(gzip > data.gz)`. They're the researcher's, and are left alone.
-pub type Orphans { bystanders: Set<Int> }
-
-// Call this before the command starts.
-pub fn Orphans.adopt() -> Orphans {
+// Call this before the command starts. A guardian has no other children, so every orphan that it
+// finds is the experiment's.
+pub fn adopt() {
   if Exec.adopt_orphans() is :failed(cause) { fail CannotSupervise { cause } }
-  Orphans { bystanders: Set.of(running_children()) }
 }
 
 fn running_children() -> List<Int> {
@@ -33,36 +29,32 @@ fn running_children() -> List<Int> {
 }
 
 // Collects the orphans that have ended, and says whether there were any.
-fn Orphans.reap(edit self) -> Bool {
+fn reap() -> Bool {
   var found = false
-  while Exec.reap() is :exited(pid, _) | :killed(pid, _) {
-    _ = @bystanders.swap_remove(pid)  // Its ID is free for another process now.
-    found = true
-  }
-
+  while Exec.reap() is :exited(_, _) | :killed(_, _) { found = true }
   found
 }
 
 // Waits as exec.wait_for_end does, and collects orphans meanwhile. One that has ended keeps its
 // process ID, and looks alive to a script, until it's collected.
-pub fn Orphans.reap_until_end(edit self, command: exec.Child) -> exec.StopResult {
+pub fn reap_until_end(command: exec.Child) -> exec.StopResult {
   loop {
     ending = tasks.limit_waits(reap_interval, () => exec.wait_for_end(command))
     if ending is not :timed_out or tasks.is_canceled() { return ending }
-    _ = @reap()
+    _ = reap()
   }
 }
 
 // Sends each orphan SIGTERM, and SIGKILL once `grace` is over. Returns when they're all gone, even
 // in a canceled task.
-pub fn Orphans.stop(edit self, grace: Duration) {
+pub fn stop(grace: Duration) {
   grace_ends = Clock.monotonic() + grace
   var warned = Set<Int>()
   loop {
-    leftovers = running_children().filter(pid => not @bystanders.has(pid))
+    leftovers = running_children()
 
     // One that ended during that look may have left orphans of its own, which the look missed.
-    if not @reap() and leftovers.is_empty() { return }
+    if not reap() and leftovers.is_empty() { return }
 
     now = Clock.monotonic()
     if now >= grace_ends + time_to_die { fail CannotSupervise { cause: :busy } }

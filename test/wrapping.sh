@@ -28,6 +28,9 @@ prints() {
 # The shell makes the process that takes the output a child of the program that it runs.
 prints 1000 '$run seq 1000 > >(sleep 1; wc -l)'
 
+# That process is the researcher's, and so is a daemon that it starts during the experiment.
+prints alive '$run sleep 1 > >(sleep 0.3; setsid -f sh -c "sleep 2; echo alive")'
+
 # A script can wait for a daemon to go. Alone, that's up to the machine's first process.
 prints_with ./experiment gone '$run sh -c "
   daemon=\$(sleep 0.3 > /dev/null & echo \$!)
