@@ -840,3 +840,21 @@ test "a keeper holds nothing back while it's stopping its commands" {
     expect is_locked("a") and start_experiment("-p b --wait 0s").wait_for_exit(30s) == 7
   })
 }
+
+test "a killed experiment keeps its equipment for as long as a leftover can't be stopped" {
+  with_lab([entry("a")], () => {
+    _ = run_once()
+    trial = start_experiment("-p a")
+    wait(5s)
+    add_strays(stubborn_leftover)
+
+    // It runs as another user, as under sudo, so half a minute of signals are refused.
+    for _ in 0..1000 { Exec.signal_adopted.answer_next(:failed(:denied)) }
+    trial.signal(:kill)
+    wait(25s)
+    expect is_running(1000) and is_locked("a")
+    for edit orphan in Exec.orphans { orphan.is_running = false }
+    wait(1s)
+    expect not is_locked("a")
+  })
+}
