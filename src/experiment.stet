@@ -89,6 +89,7 @@ fn supervise(words: [Text], variables: [exec.Variable]) -> exec.StopResult {
   }
 
   if ending is :timed_out { ending = exec.stop(command, :kill, 0s) }
+  _ = take command  // If it still hasn't ended, it now counts as an orphan.
   orphans.stop(commands.grace)
   ending
 }

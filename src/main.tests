@@ -848,13 +848,12 @@ test "a killed experiment keeps its equipment for as long as a leftover can't be
     wait(5s)
     add_strays(stubborn_leftover)
 
-    // It runs as another user, as under sudo, so half a minute of signals are refused.
+    // It refuses signals, as one under sudo does, until well past the usual 15 seconds.
     for _ in 0..1000 { Exec.signal_adopted.answer_next(:failed(:denied)) }
     trial.signal(:kill)
     wait(25s)
     expect is_running(1000) and is_locked("a")
-    for edit orphan in Exec.orphans { orphan.is_running = false }
-    wait(1s)
-    expect not is_locked("a")
+    wait(10s)
+    expect not is_running(1000) and not is_locked("a")
   })
 }

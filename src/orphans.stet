@@ -6,6 +6,7 @@ import exec
 import system
 import tasks
 import unix
+import ./guardian
 
 const reap_interval = 250ms
 const stop_interval = 20ms
@@ -46,7 +47,7 @@ pub fn reap_until_end(command: exec.Child) -> exec.StopResult {
 }
 
 // Sends each orphan SIGTERM, and SIGKILL once `grace` is over. Returns when they're all gone, even
-// in a canceled task.
+// in a canceled task. It gives up on one that won't die only if the researcher is there to be told.
 pub fn stop(grace: Duration) {
   grace_ends = Clock.monotonic() + grace
   var warned = Set<Int>()
@@ -57,12 +58,16 @@ pub fn stop(grace: Duration) {
     if not reap() and leftovers.is_empty() { return }
 
     now = Clock.monotonic()
-    if now >= grace_ends + time_to_die { fail CannotSupervise { cause: :busy } }
+    if now >= grace_ends + time_to_die and not guardian.is_abandoned() {
+      fail CannotSupervise { cause: :busy }
+    }
+
     for pid in leftovers {
       if now >= grace_ends { send(pid, :kill) } else if warned.add(pid) { send(pid, :term) }
     }
 
-    _ = tasks.uncanceled(forever, () => tasks.sleep(stop_interval))
+    woke = tasks.uncanceled(forever, () => tasks.sleep(stop_interval))
+    if woke is not :woke { panic("nothing cuts an uncanceled sleep short") }
   }
 }
 
