@@ -857,3 +857,41 @@ test "a killed experiment keeps its equipment for as long as a leftover can't be
     expect not is_running(1000) and not is_locked("a")
   })
 }
+
+fn starting_at(initial: Int, setting: Str) -> Text { setting.replace(`"0"`, "\"{initial}\"") }
+
+fn keepers_files() -> (Text?, Text?) {
+  (read_file("lab/records.json"), read_file("lab/status.json"))
+}
+
+fn biased_lab(bias: Int, q1: Int = 0) -> List<Text> {
+  [starting_at(bias, entry("bias")), entry("q0", ["bias"]), starting_at(q1, entry("q1"))]
+}
+
+test "a keeper won't start with a new initial value under an experiment that relies on it" {
+  with_lab(biased_lab(1), () => {
+    _ = run_once()
+    trial = start_experiment("-p q0")
+    wait(1s)
+    _ = commands_run()
+    before = keepers_files()
+    write_file("lab/lab.json", lab_file(biased_lab(2)))
+    keeper = start_command(each("run lab", "run lab --once"))
+    expect keeper.wait_for_exit(1s) == 2 and keepers_files() == before and commands_run().is_empty()
+    expect keeper.stderr()
+      == "calkeeper: starting would change what a running experiment relies on: bias\n"
+
+    expect trial.wait_for_exit(30s) == 7
+    expect run_once().exit_code == 0 and value_of("bias") == ("2", 0)
+  })
+}
+
+test "a keeper starts with a new initial value that no running experiment relies on" {
+  with_lab(biased_lab(1), () => {
+    _ = run_once()
+    trial = start_experiment("-p q0")
+    wait(1s)
+    write_file("lab/lab.json", lab_file(biased_lab(1, q1: 2)))
+    expect run_once().exit_code == 0 and value_of("q1") == ("2", 0) and trial.exit_code() is none
+  })
+}
