@@ -4,7 +4,6 @@
 - **What if a check returns nonsense, and every prerequisite passes its own check?** Then the setting itself is taken to be the one that drifted, and it's tuned. A prerequisite that passes vouches for the settings below it, so those aren't checked.
 - **Does "every prerequisite" include a prerequisite's prerequisites?** It's taken to, which is the stricter reading.
 - **When is a tuning finished?** When its new value has passed the quick check. Until then the previous value stands, so broken equipment can't replace a good value with garbage.
-- **Should an edit of `initial` wait for a running experiment?** It doesn't. If the setting was never tuned, a keeper that starts records the new value at once, although rule 6 says that values don't change. The experiment keeps the value that it was given. Waiting would hold up the keeper's whole start.
 - **May lab.json or logs/ be a link to somewhere outside the lab?** They may not: calkeeper exits with 2, since package.stet keeps it inside LAB. That limit could be widened. LAB itself may be a link.
 - **What's a part?** A name that the lab file gives to a group of settings, such as a qubit or a coupler.
 
@@ -27,6 +26,7 @@
 - A restart keeps passing checks and forgets bad ones, so an interrupted tuning begins again with the quick check.
 - A check that's dated in the future, because the clock was set back, counts as expired.
 - Editing a setting's `check`, `needs` or `equipment` counts as a change to it, and so does editing `initial` before its first tuning. A tuned value is kept, even while its setting is missing from lab.json.
+- A keeper also refuses to start if a running experiment relies on a setting that's missing from records.json, since it can't tell which value the experiment has.
 - One keeper runs in a lab at a time. It stops if records.json is damaged, it can't write its files, or it reaches the hard limit on open files. A limit of 1,024 allows about 340 jobs at once.
 - SIGTERM, SIGHUP, SIGXCPU, Ctrl-C and Ctrl-\\ stop calkeeper in good order, and it ignores signals such as SIGUSR1. A second Ctrl-C, or SIGKILL of the keeper, kills its commands with no time to clean up.
 - A command that's stopped gets SIGTERM, and SIGKILL 10 seconds later. A check or a tuning that leaves a process running has failed, and that process is killed.

@@ -16,6 +16,9 @@ import ./status { Status }
 // How often the keeper looks for settings that have expired, and equipment that has come free.
 const tick = 250ms
 
+// Starting would change the values of these settings, which running experiments rely on.
+pub data ValuesInUse { names: List<Text> }
+
 pub type Mode = once | until_stopped
 
 type Keeper {
@@ -44,12 +47,18 @@ pub fn run(folder: LabFolder, mode: Mode) -> Bool {
       and (Ledger.enter called or has_same_values(loaded, ledger))
   }
 
+  // Rule 6: nothing is saved or run until the values that the start changes have been locked.
+  claim before LabFolder.save_ledger { lock_changing_values returned _ }
+  claim before Keeper.work { lock_changing_values returned _ }
+
   lab = folder.load_lab()
   _lock = folder.lock_for_keeper()
   var ledger = folder.load_ledger(lab)
   locks.prepare_all(folder, lab)
+  changing = lock_changing_values(folder, lab, ledger)
   ledger.forget_bad_findings()
   folder.save_ledger(lab, ledger)
+  _ = take changing
 
   var keeper = Keeper {
     folder,
@@ -67,6 +76,35 @@ pub fn run(folder: LabFolder, mode: Mode) -> Bool {
 
   keeper.commands.stop_all()
   all_ready
+}
+
+// Locks each value that saving this ledger would replace, as a tuning does.
+fn lock_changing_values(folder: LabFolder, lab: Lab, ledger: Ledger) -> List<io.Lock> {
+  require ledger.origins.size == lab.settings.size
+  claim if succeeds {
+    every id, setting in lab.settings {
+      if ledger.origins[id] is :replaced {
+        any locks.try_take(_, needs) returned some(_) { needs.has(:tuning(setting.name)) }
+      }
+    }
+  }
+
+  var held = List<io.Lock>(), in_use = List<Text>()
+  for id, setting in lab.settings {
+    need: locks.Need = :tuning(setting.name)
+    match ledger.origins[id] {
+      :kept => {}
+      :replaced => match take locks.try_take(folder, [need]) {
+        some(lock) => held.append(lock)
+        none => in_use.push(setting.name)
+      }
+      // No experiment can start on this one, but one may be running if the records were lost.
+      :unrecorded => if locks.usage(folder, need) is :in_use { in_use.push(setting.name) }
+    }
+  }
+
+  if not in_use.is_empty() { fail ValuesInUse { names: in_use } }
+  held
 }
 
 fn Keeper.work(edit self) -> Bool {

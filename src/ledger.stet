@@ -45,10 +45,14 @@ fn Record.is_within(self, step: Int) -> Bool {
   @changed <= step and (@finding?.began else 0) <= step and (@suspicion?.step else 0) <= step
 }
 
-// `records` is in the Lab's order. `retired` keeps the settings that have left the lab file, so
-// that a slip there doesn't lose a tuned value.
+// How a setting's value, as the ledger was opened, compares with the one that was saved.
+pub type Origin = kept | replaced | unrecorded
+
+// `records` and `origins` are in the Lab's order. `retired` keeps the settings that have left the
+// lab file, so that a slip there doesn't lose a tuned value.
 pub type Ledger {
   pub readonly records: List<Record>,
+  pub readonly origins: List<Origin>,
   pub readonly step: Size,
   pub readonly retired: Map<Text, Record>,
 }
@@ -135,8 +139,18 @@ pub fn Ledger.open(lab: Lab, saved: Saved) -> Ledger {
     }
   }
 
+  // No change to a saved value goes unreported, and none is made up.
+  claim result.origins.size == lab.settings.size and every id, setting in lab.settings {
+    match result.origins[id] {
+      :kept => saved.settings.get(setting.name)?.value == result.records[id].value
+      :replaced => saved.settings.get(setting.name) is some(earlier)
+        and earlier.value != result.records[id].value
+      :unrecorded => not saved.settings.has(setting.name)
+    }
+  }
+
   step = saved.step + 1
-  var records = List<Record>(), retired = copy saved.settings
+  var records = List<Record>(), origins = List<Origin>(), retired = copy saved.settings
   for setting in lab.settings {
     definition = definition_of(lab, setting)
     var record = Record { value: setting.initial, version: 0, changed: step, definition }
@@ -147,13 +161,16 @@ pub fn Ledger.open(lab: Lab, saved: Saved) -> Ledger {
       }
 
       if earlier.value == record.value and earlier.definition == definition { record = earlier }
+      origins.push(if earlier.value == record.value { :kept } else { :replaced })
+    } else {
+      origins.push(:unrecorded)
     }
 
     records.push(record)
     _ = retired.swap_remove(setting.name)
   }
 
-  Ledger { records, step, retired }
+  Ledger { records, origins, step, retired }
 }
 
 fn definition_of(lab: Lab, setting: Calibration) -> Definition {

@@ -8,7 +8,7 @@ import tasks
 import unix { SignalKind }
 import ./commands
 import ./experiment { CannotStart, GaveUp }
-import ./keeper
+import ./keeper { ValuesInUse }
 import ./folder { BadFile, KeeperIsRunning, LabFolder }
 import ./freshness { is_ready_at }
 import ./guardian { CannotStartGuardian }
@@ -110,6 +110,10 @@ fn perform_and_report(command: Calkeeper) -> u8 {
       BadFile(e) => report(trouble, "{e.name}: {e.reason}")
       UnknownPart(e) => report(trouble, "there's no part named {e.name}")
       KeeperIsRunning(_) => report(trouble, "another keeper is running in this lab")
+      ValuesInUse(e) => report(
+        trouble,
+        "starting would change what a running experiment relies on: {e.names.join(", ")}",
+      )
       GaveUp(e) => report(try_later, "the experiment didn't start: {e.reason}")
       CannotSupervise(e) =>
         report(trouble, "can't stop what the experiment leaves running: {e.cause}")

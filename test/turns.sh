@@ -93,3 +93,30 @@ work_that_is_gone_or_unready_holds_nothing() {
   kill $gate_trial; touch end_q0; wait
 }
 scene work_that_is_gone_or_unready_holds_nothing 'both 75' 'q1 0' 'q1 0'
+
+# with_bias BIAS Q1 gives those two settings these initial values. q0 needs bias.
+with_bias() {
+  bias=$(setting bias '"dac"' '' 'echo $CAL_VALUE >> ../applied;' | sed "s/\"1\"/\"$1\"/")
+  q1=$(setting q1 '"d1"' '' '' | sed "s/\"1\"/\"$2\"/")
+  echo "{\"settings\": [$bias, $(setting q0 '"d0"' '"bias"' ''), $q1]}" > lab/lab.json
+}
+
+a_new_initial_value_waits_for_the_experiment() {
+  with_bias 1 1
+  "$PROGRAM" run lab --once
+  occupy q0
+  with_bias 1 2
+  "$PROGRAM" run lab --once; echo "keeper $?"
+  "$PROGRAM" experiment lab --part q1 --wait 1s -- printenv CAL_q1
+  cat lab/records.json lab/status.json > before
+  with_bias 2 2
+  timeout 30 "$PROGRAM" run lab --once 2> said; echo "keeper $?"
+  grep -q bias said && echo "names bias"
+  cat lab/records.json lab/status.json | cmp -s - before && echo unchanged
+  cat applied
+  touch end_q0; wait
+  "$PROGRAM" run lab --once; echo "keeper $?"
+  "$PROGRAM" experiment lab --part q0 --wait 1s -- printenv CAL_bias
+}
+scene a_new_initial_value_waits_for_the_experiment \
+  'keeper 0' 2 'keeper 2' 'names bias' unchanged 1 'keeper 0' 2
