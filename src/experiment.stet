@@ -54,9 +54,20 @@ spec fn is_cleared(parts: [Text]) -> Bool {
     }
 }
 
+// It looked for work that's ahead in line on all of the parts' equipment, and found none.
+spec fn has_its_turn(parts: [Text]) -> Bool {
+  last LabFolder.load_lab returned lab
+    and last Place.is_behind(_, :holding_back, equipment) returned false
+    and every setting in lab.settings {
+      if parts.has(setting.part) {
+        every name in setting.equipment { equipment.has(name) }
+      }
+    }
+}
+
 // Returns the command's exit code.
 pub fn run(folder: LabFolder, parts: [Text], patience: Duration, words: [Text]) -> u8 {
-  claim before exec.start { is_cleared(parts) }
+  claim before exec.start { is_cleared(parts) and has_its_turn(parts) }
 
   booking = wait_for_booking(folder, parts, patience)
   if guardian.is_abandoned() { fail GaveUp { reason: "calkeeper was killed" } }
@@ -115,7 +126,7 @@ fn start(words: [Text], variables: [exec.Variable]) -> exec.Child {
 }
 
 fn wait_for_booking(folder: LabFolder, parts: [Text], patience: Duration) -> Booking {
-  claim if succeeds { is_cleared(parts) }
+  claim if succeeds { is_cleared(parts) and has_its_turn(parts) }
 
   deadline = Clock.monotonic() + patience
   var place = Place.for_experiment(folder), gives_way = true, is_last_look = false, told = ""
@@ -156,7 +167,7 @@ fn wait_for_booking(folder: LabFolder, parts: [Text], patience: Duration) -> Boo
 
 // The lab file is read each time, since mending it may be what the experiment is waiting for.
 fn try_to_book(folder: LabFolder, parts: [Text], place: Place, gives_way: Bool) -> Availability {
-  claim if succeeds and result is :booked(_) { is_cleared(parts) }
+  claim if succeeds and result is :booked(_) { is_cleared(parts) and has_its_turn(parts) }
 
   lab = folder.load_lab()
   ids = lab.settings_in(parts)
