@@ -30,6 +30,9 @@ type Keeper {
   commands: Commands,
   // The running jobs' locks, by the position of their setting.
   held: Map<Size, List<io.Lock>> = Map(),
+  // What's been seen of locks by hand in this tick. Looking after every job would slow a large lab.
+  by_hand: Map<Text, Bool> = Map(),
+  tick_began: MonotonicTime = MonotonicTime.distant_past(),
   // The ledger's step and the standings that the status file was last written from.
   published: (Size, List<Standing>)? = none,
 }
@@ -160,14 +163,28 @@ fn Keeper.due_jobs(self, now: Moment) -> List<Job> {
 
 // Returns the equipment of those jobs that wait only for equipment, none of which is locked by
 // hand. It leaves out what the running jobs have, to spare open files.
-fn Keeper.equipment_awaited_by(self, jobs: [Job]) -> Set<Text> {
+fn Keeper.equipment_awaited_by(edit self, jobs: [Job]) -> Set<Text> {
   running = Set.of(@bench.running.map(other => other.job.id))
   waiting =
     jobs.filter(job => not running.has(job.id) and not @waits_for_value(job)).map(job => job.id)
   wanted = @lab.equipment_of(waiting).difference(@lab.equipment_of(running.keys()))
-  by_hand = wanted.filter(name => locks.usage(@folder, :equipment(name)) is :locked_by_hand)
-  unhindered = waiting.filter(id => not @lab.settings[id].equipment.any(name => by_hand.has(name)))
+  @look_for_locks_by_hand(wanted)
+  unhindered =
+    waiting.filter(id => @lab.settings[id].equipment.all(name => @by_hand.get(name) != true))
   @lab.equipment_of(unhindered).intersection(wanted)
+}
+
+fn Keeper.look_for_locks_by_hand(edit self, equipment: Set<Text>) {
+  now = Clock.monotonic()
+  if now - @tick_began >= tick {
+    @by_hand.clear()
+    @tick_began = now
+  }
+
+  for name in equipment {
+    if @by_hand.has(name) { continue }
+    @by_hand[name] = locks.usage(@folder, :equipment(name)) is :locked_by_hand
+  }
 }
 
 // Says whether this is a tuning of a value that a running job or experiment relies on.

@@ -19,8 +19,14 @@ const seconds = 1 << 20
 // An experiment stands by while it may not hold equipment back. That keeps nobody out.
 pub type Stance = holding_back | standing_by
 
-// A lower ticket goes first. `marks` has an open lock for each piece that it's waiting for.
-pub type Place { folder: LabFolder, ticket: Size, marks: Map<Text, io.File> = Map() }
+// A lower ticket goes first. `marks` has an open lock for each piece that it's waiting for, and
+// `marked` is the stance and the first second that they were marked with.
+pub type Place {
+  folder: LabFolder,
+  ticket: Size,
+  marks: Map<Text, io.File> = Map(),
+  marked: (Stance, Size)? = none,
+}
 
 // All processes share this clock, and nobody can set it.
 fn uptime_ms() -> Size { Process.read_clock(:since_boot) / 1_000_000 }
@@ -43,6 +49,7 @@ pub fn Place.stand(edit self, stance: Stance, equipment: Set<Text>) {
   @marks.retain((name, _) => equipment.has(name))
   now = uptime_ms() / 1000
   for name in equipment {
+    if @marked == (stance, now) and @marks.has(name) { continue }
     file = locks.find(@folder, :equipment(name)) else continue
     for second in now..now + seconds_marked {
       locks.mark(file.handle, file.name, front(stance, second) + @ticket)
@@ -50,6 +57,8 @@ pub fn Place.stand(edit self, stance: Stance, equipment: Set<Text>) {
 
     @marks[name] = file
   }
+
+  @marked = (stance, now)
 }
 
 pub fn Place.leave(edit self, equipment: [Text]) {
