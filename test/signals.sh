@@ -48,3 +48,15 @@ for signal in HUP INT QUIT TERM XCPU USR1 USR2 ALRM VTALRM PROF IO PWR RTMIN RTM
 done
 
 [ -z "$failures" ] || { echo "the equipment wasn't parked:$failures"; exit 1; }
+
+# Ctrl-C reaches an experiment's guardian twice, and the copy that's passed on may come late. The
+# exit code still has to be the command's.
+for _ in $(seq 20); do
+  rm -f guardian
+  start experiment experiment-HUP -p gain -- sh -c 'echo $PPID > guardian; sleep 0.1; exit 5'
+  for _ in $(seq 3000); do [ -s guardian ] && break || sleep 0.01; done
+  guardian=$(cat guardian)
+  while kill -INT "$guardian" 2> /dev/null; do :; done
+  wait $! && code=0 || code=$?
+  [ $code = 5 ] || { echo "a late Ctrl-C changed the exit code to $code"; exit 1; }
+done
