@@ -65,7 +65,7 @@ spec fn has_its_turn(parts: [Text]) -> Bool {
     }
 }
 
-// Returns the command's exit code.
+// Ends the program with the command's exit code, or returns that if the task was canceled.
 pub fn run(folder: LabFolder, parts: [Text], patience: Duration, words: [Text]) -> u8 {
   claim before exec.start { is_cleared(parts) and has_its_turn(parts) }
 
@@ -73,8 +73,19 @@ pub fn run(folder: LabFolder, parts: [Text], patience: Duration, words: [Text]) 
   if guardian.is_abandoned() { fail GaveUp { reason: "calkeeper was killed" } }
 
   // Ctrl-C and Ctrl-\ are the command's to handle, and don't cut the cleanup short either.
-  ending = sockets.ignore_signals([:int, :quit], () => supervise(words, booking.variables))
-  _ = take booking  // Only now is the equipment free.
+  exit_code = sockets.ignore_signals([:int, :quit], () => {
+    code = exit_code_for(supervise(words, booking.variables))
+
+    // The guardian's parent may pass one of them on late, so they're ignored right to the end.
+    if not tasks.is_canceled() { tasks.quit(code) }
+    code
+  })
+
+  _ = take booking  // Only now, or as the program ends, is the equipment free.
+  exit_code
+}
+
+fn exit_code_for(ending: exec.StopResult) -> u8 {
   match ending {
     :exited(code) => u8(code)
     :killed(signal) => {
