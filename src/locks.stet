@@ -1,7 +1,8 @@
 // The locks by which the keeper and experiments, which are separate processes, take turns.
 //
 // Each is a flock on a folder, so several users can share it, and it's released however its holder
-// ends. Nobody waits while holding one, so there's no deadlock.
+// ends. Nobody waits while holding one, so there's no deadlock. Marks on its bytes, which the flock
+// doesn't affect, say who has it and who's waiting for it (src/line.stet).
 import io
 import system { Disk }
 import ./folder { LabFolder }
