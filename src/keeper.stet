@@ -53,6 +53,11 @@ pub fn run(folder: LabFolder, mode: Mode) -> Bool {
   // Rule 6: nothing is saved or run until the values that the start changes have been locked.
   claim before LabFolder.save_ledger { lock_changing_values returned _ }
   claim before Keeper.work { lock_changing_values returned _ }
+  claim before lock_changing_values(_, lab, ledger) {
+    last LabFolder.load_ledger(_, opened_for) returned loaded
+      and identical(opened_for, lab)
+      and identical(loaded, ledger)
+  }
 
   lab = folder.load_lab()
   _lock = folder.lock_for_keeper()

@@ -68,7 +68,7 @@ pub spec fn has_same_values(was: Ledger, now: Ledger) -> Bool {
 }
 
 // The ledger has every tuned value that was saved, with its version, however the lab file has been
-// edited. A setting that was never tuned has its initial value.
+// edited. A setting that was never tuned has its initial value, and `origins` is exact.
 pub spec fn Ledger.is_opened_from(self, lab: Lab, saved: Saved) -> Bool {
   @records.size == lab.settings.size
     and (every id, setting in lab.settings {
@@ -76,6 +76,14 @@ pub spec fn Ledger.is_opened_from(self, lab: Lab, saved: Saved) -> Bool {
         @records[id].value == earlier.value and @records[id].version == earlier.version
       } else {
         @records[id].value == setting.initial and @records[id].version == 0
+      }
+    })
+    and @origins.size == lab.settings.size
+    and (every id, setting in lab.settings {
+      match saved.settings.get(setting.name) {
+        some(earlier) => @origins[id]
+          == if earlier.value == @records[id].value { :kept } else { :replaced }
+        none => @origins[id] is :unrecorded
       }
     })
     and every name, earlier in saved.settings {
@@ -136,16 +144,6 @@ pub fn Ledger.open(lab: Lab, saved: Saved) -> Ledger {
       record == earlier
     } else {
       record.finding is none and record.changed > saved.step
-    }
-  }
-
-  // No change to a saved value goes unreported, and none is made up.
-  claim result.origins.size == lab.settings.size and every id, setting in lab.settings {
-    match result.origins[id] {
-      :kept => saved.settings.get(setting.name)?.value == result.records[id].value
-      :replaced => saved.settings.get(setting.name) is some(earlier)
-        and earlier.value != result.records[id].value
-      :unrecorded => not saved.settings.has(setting.name)
     }
   }
 
