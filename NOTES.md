@@ -1,16 +1,16 @@
 # Notes
 
 ## Open questions about the spec
-- **Should equipment be held back for a gate whose qubits have expired?** It isn't, since that gate's check isn't due, and an experiment on it isn't ready. So if back-to-back experiments on both qubits each outlast their qubit's lifetime, the two are never ready together, and the gate still never gets its turn. Holding back for it would end that, but idle equipment for work that may never become ready.
-- **Should `experiment` wait for ever for a leftover that it can't stop, such as one under sudo?** It does only if it was itself killed with SIGKILL. Otherwise it says so and exits with 2, five seconds after it tried SIGKILL, and that frees equipment which may still be driven. Waiting would keep rule 5, but the command might never return.
+None.
 
 ## Rules that must always hold
 1. A setting is called ready only if it passed its check within its lifetime, after the latest change to every prerequisite, and they're all ready too.
-2. A passing check never triggers tuning.
+2. A passing check never triggers tuning, early or not.
 3. An interrupted or failed tuning leaves the previous value and its version number untouched.
 4. When a check returns nonsense, the setting isn't tuned until its prerequisites have been checked again.
-5. Two commands never use a piece of equipment at once. Later experiments can't keep waiting work from its equipment for ever, and work whose equipment is neither in use nor held back doesn't wait for equipment.
+5. Two commands never use a piece of equipment at once. Later experiments can't keep waiting work from its equipment for ever, even by filling gaps, and work whose equipment is neither in use nor held back doesn't wait for equipment.
 6. An experiment starts only when its parts are ready, and their values don't change while it runs.
+7. An experiment with a length never starts if a setting that it relies on would expire within that length.
 
 ## Other rules
 - If a check returns nonsense and every prerequisite passes its own check, the setting itself is tuned. A prerequisite that passes vouches for the settings below it, so those aren't checked.
@@ -32,12 +32,18 @@
 - One keeper runs in a lab at a time. It stops if records.json is damaged, it can't write its files, or it reaches the hard limit on open files. A limit of 1,024 allows about 340 jobs at once. Each piece that's held back takes a file too, and so does each edited `initial` as the keeper starts.
 - SIGTERM, SIGHUP, SIGXCPU, Ctrl-C and Ctrl-\\ stop calkeeper in good order, and it ignores signals such as SIGUSR1. A second Ctrl-C, or SIGKILL of the keeper, kills its commands with no time to clean up. Their locks then go a moment before they do.
 - A command that's stopped gets SIGTERM, and SIGKILL 10 seconds later. A check or a tuning that leaves a process running has failed, and that process is killed.
-- The keeper's waiting jobs go before all experiments, and ready experiments go in the order in which they came. It can take half a second for equipment to be held back, or let go, once a setting expires or a lock by hand begins or ends.
+- The keeper's waiting jobs go before all experiments, and experiments that hold equipment back go in the order in which they came. Those that fit the same gap take it in no set order. It can take half a second for equipment to be held back, or let go, once a setting's standing changes, a keeper starts or stops, or a lock by hand begins or ends.
 - In the two seconds after a check, an experiment that's free to start first gives earlier ones on its equipment 0.75 s to see whether they're now ready. It does so even with `--wait 0s`, and exits with 75 only if one is. One whose wait ends on held-back equipment looks once more, 0.2 s later.
+- While a keeper runs, an experiment whose parts lack only checks, early or not, holds its equipment back. It doesn't while a setting that it relies on is off, nonsense or failed, or while it or one of those checks needs a piece that's locked by hand. Nor does it if such a setting was added or edited after the keeper started, since that keeper won't check it. A gate that no experiment waits for may stay unchecked.
+- An experiment asks for early checks once nothing else keeps it from starting, and asks for more only when those are all done. It gives up rather than ask for a fourth of one setting. What it has asked for stands for as long as it holds its equipment back.
+- Early checks don't keep other work waiting for ever. The keeper's due jobs go first, and an experiment doesn't ask for a check on equipment that an earlier one holds back, unless that one is waiting anyway for an experiment that came before it.
+- An experiment with a length may start on held-back equipment if it would end within the expected wait of all the work that holds it back. Equipment whose user has no stated end adds nothing to that wait, and takes nothing from it.
+- When its length is up, an experiment is stopped as at SIGTERM, so it can keep its equipment for 20 s more. A command that ends in time keeps its exit code, even if stopping its leftovers takes longer.
 - A tuning holds nothing back while it waits for those that rely on its setting.
-- A keeper or an experiment that's suspended, as by Ctrl-Z, holds nothing back after three seconds, and has its place again when it's resumed.
+- A keeper or an experiment that's suspended, as by Ctrl-Z, holds nothing back after three seconds, and has its place again when it's resumed. Until then, such a keeper doesn't count as running.
 - An experiment isn't interrupted when a setting expires or is found to be off. It needs no keeper, so long as its parts are ready.
 - An experiment keeps a file open for each piece of its equipment and each setting that it relies on, and one more for each piece while it waits. If the hard limit on open files is lower than that, it exits with 2 and doesn't start.
 - An experiment gets the values of its parts and their prerequisites in `CAL_` variables, and handles Ctrl-C and Ctrl-\\ itself. What it leaves running is stopped before its equipment is released. SIGKILL of `calkeeper experiment` stops it as SIGTERM does.
+- If a leftover can't be stopped, `experiment` says so five seconds after it tried SIGKILL, and goes on waiting with the equipment and values reserved. Once that has gone, it exits as it would have.
 - An experiment is started through `sh`, which may drop exported bash functions, and variables whose names have a dot.
 - A process that calkeeper already had as a child, such as the gzip in `> >(gzip > data.gz)`, is left alone, and so is all that it starts.
