@@ -141,8 +141,9 @@ fn main() -> u8 {
     }
 
     // A signal to stop cancels the work, which then needs long enough to stop its commands, and
-    // what they left running.
-    (exit_code, received) = sockets.until_signal(stop_signals, commands.grace * 3, () => {
+    // what they left running. An experiment waits for that however long it takes.
+    grace = if command is :experiment(_, _, _) { forever } else { commands.grace * 3 }
+    (exit_code, received) = sockets.until_signal(stop_signals, grace, () => {
       guardian.until_abandoned(() => perform_and_report(command))
     })
 

@@ -841,20 +841,29 @@ test "a keeper holds nothing back while it's stopping its commands" {
   })
 }
 
-test "a killed experiment keeps its equipment for as long as a leftover can't be stopped" {
+test "however an experiment ends, it keeps its equipment for as long as a leftover can't be stopped" {
   with_lab([entry("a")], () => {
     _ = run_once()
     trial = start_experiment("-p a")
     wait(5s)
     add_strays(stubborn_leftover)
 
-    // It refuses signals, as one under sudo does, until well past the usual 15 seconds.
-    for _ in 0..1000 { Exec.signal_adopted.answer_next(:failed(:denied)) }
-    trial.signal(:kill)
-    wait(25s)
-    expect is_running(1000) and is_locked("a")
+    // It refuses signals, as one under sudo does, for 40 seconds.
+    for _ in 0..1500 { Exec.signal_adopted.answer_next(:failed(:denied)) }
+    ending = each(Ending.all)
+    if ending.signal is some(signal) { trial.signal(signal) } else { wait(15s) }
+    wait(35s)
+    expect is_running(1000) and is_locked("a") and is_locked("a", kind: "values")
+
+    // The simulation keeps no output from after a kill.
+    if ending is not :killed {
+      expect trial.exit_code() is none
+      expect trial.stderr()
+        == "calkeeper: waiting: can't stop what the experiment left running: [1000]\n"
+    }
+
     wait(10s)
-    expect not is_running(1000) and not is_locked("a")
+    expect not is_running(1000) and not is_locked("a") and trial.exit_code() == ending.exit_code
   })
 }
 

@@ -6,7 +6,6 @@ import exec
 import system
 import tasks
 import unix
-import ./guardian
 
 const reap_interval = 250ms
 const stop_interval = 20ms
@@ -47,10 +46,10 @@ pub fn reap_until_end(command: exec.Child) -> exec.StopResult {
 }
 
 // Sends each orphan SIGTERM, and SIGKILL once `grace` is over. Returns when they're all gone, even
-// in a canceled task. It gives up on one that won't die only if the researcher is there to be told.
+// in a canceled task. One that won't die is reported, and waited for.
 pub fn stop(grace: Duration) {
   grace_ends = Clock.monotonic() + grace
-  var warned = Set<Int>()
+  var warned = Set<Int>(), has_reported = false
   loop {
     leftovers = running_children()
 
@@ -58,8 +57,9 @@ pub fn stop(grace: Duration) {
     if not reap() and leftovers.is_empty() { return }
 
     now = Clock.monotonic()
-    if now >= grace_ends + time_to_die and not guardian.is_abandoned() {
-      fail CannotSupervise { cause: :busy }
+    if now >= grace_ends + time_to_die and not has_reported and not leftovers.is_empty() {
+      Log.line("calkeeper: waiting: can't stop what the experiment left running: {leftovers}")
+      has_reported = true
     }
 
     for pid in leftovers {
