@@ -8,12 +8,11 @@ import unix { SignalKind }
 import ./commands
 import ./folder { LabFolder }
 import ./guardian
-import ./lab { Lab }
 import ./ledger { Ledger }
 import ./line { Place }
 import ./locks
 import ./orphans { CannotSupervise }
-import ./status { Status, are_parts_ready_at }
+import ./request { Request }
 
 const poll_interval = 500ms
 
@@ -38,19 +37,20 @@ table reason_for(delay: Delay) -> Text {
   :held_back or :giving_way  => "the equipment is held back for waiting work"
 }
 
-// Every part was ready, by records that were read after the locks were taken, and by the clock
-// after that. Those locks cover the parts' equipment, and every value that they rest on.
-spec fn is_cleared(parts: [Text]) -> Bool {
+// Every part was ready for the whole length, by records that were read after the locks were taken,
+// and by the clock after that. Those locks cover the parts' equipment, and every value that they
+// rest on.
+spec fn is_cleared(request: Request) -> Bool {
   locks.try_take returned some(_)
     and (after locks.try_take returned _ { LabFolder.load_ledger returned _ })
     and (after LabFolder.load_ledger returned _ { Clock.now called })
     and last LabFolder.load_lab returned lab
     and last LabFolder.load_ledger returned ledger
     and last Clock.now returned now
-    and are_parts_ready_at(lab, ledger.records, parts, now)
+    and request.is_met_at(lab, ledger.records, now)
     and last locks.try_take(_, needs) returned _
     and every id, setting in lab.settings {
-      if parts.has(setting.part) { locks.protects(needs, lab, id) }
+      if request.parts.has(setting.part) { locks.protects(needs, lab, id) }
     }
 }
 
@@ -66,10 +66,10 @@ spec fn has_its_turn(parts: [Text]) -> Bool {
 }
 
 // Ends the program with the command's exit code, or returns that if the task was canceled.
-pub fn run(folder: LabFolder, parts: [Text], patience: Duration, words: [Text]) -> u8 {
-  claim before exec.start { is_cleared(parts) and has_its_turn(parts) }
+pub fn run(folder: LabFolder, request: Request, patience: Duration, words: [Text]) -> u8 {
+  claim before exec.start { is_cleared(request) and has_its_turn(request.parts) }
 
-  booking = wait_for_booking(folder, parts, patience)
+  booking = wait_for_booking(folder, request, patience)
   if guardian.is_abandoned() { fail GaveUp { reason: "calkeeper was killed" } }
 
   // Ctrl-C and Ctrl-\ are the command's to handle, and don't cut the cleanup short either.
@@ -136,14 +136,14 @@ fn start(words: [Text], variables: [exec.Variable]) -> exec.Child {
   }
 }
 
-fn wait_for_booking(folder: LabFolder, parts: [Text], patience: Duration) -> Booking {
-  claim if succeeds { is_cleared(parts) and has_its_turn(parts) }
+fn wait_for_booking(folder: LabFolder, request: Request, patience: Duration) -> Booking {
+  claim if succeeds { is_cleared(request) and has_its_turn(request.parts) }
 
   deadline = Clock.monotonic() + patience
   var place = Place.for_experiment(folder), gives_way = true, is_last_look = false, told = ""
   loop {
     now = Clock.monotonic()
-    (delay, equipment) = match try_to_book(folder, parts, place, gives_way) {
+    (delay, equipment) = match try_to_book(folder, request, place, gives_way) {
       :booked(booking) => return booking
       :delayed(delay, equipment) => (delay, equipment)
     }
@@ -177,15 +177,16 @@ fn wait_for_booking(folder: LabFolder, parts: [Text], patience: Duration) -> Boo
 }
 
 // The lab file is read each time, since mending it may be what the experiment is waiting for.
-fn try_to_book(folder: LabFolder, parts: [Text], place: Place, gives_way: Bool) -> Availability {
-  claim if succeeds and result is :booked(_) { is_cleared(parts) and has_its_turn(parts) }
+fn try_to_book(folder: LabFolder, request: Request, place: Place, gives_way: Bool) -> Availability {
+  claim if succeeds and result is :booked(_) { is_cleared(request) and has_its_turn(request.parts) }
 
   lab = folder.load_lab()
-  ids = lab.settings_in(parts)
+  ids = lab.settings_in(request.parts)
+  request.refuse_if_too_long(lab)
   equipment = lab.equipment_of(ids)
 
   // Parts that aren't ready need the keeper, so their equipment is left alone.
-  if obstacle(lab, folder.load_ledger(lab), parts, Clock.now()) is some(why) {
+  if request.obstacle(lab, folder.load_ledger(lab), Clock.now()) is some(why) {
     return :delayed(:not_ready(why), equipment)
   }
 
@@ -200,20 +201,20 @@ fn try_to_book(folder: LabFolder, parts: [Text], place: Place, gives_way: Bool) 
 
   // A job may have ended since the records were read, so only this look at them counts.
   ledger = folder.load_ledger(lab)
-  now = Clock.now()
-  if obstacle(lab, ledger, parts, now) is some(why) { return :delayed(:not_ready(why), equipment) }
-  if gives_way and was_just_checked(ledger, now) and place.is_behind(:standing_by, equipment) {
-    return :delayed(:giving_way, equipment)
+  variables = commands.variables(lab, ledger, lab.with_prerequisites(ids))
+  must_give_way =
+    gives_way and was_just_checked(ledger, Clock.now()) and place.is_behind(:standing_by, equipment)
+
+  // The clock is read last, since the length counts from the start.
+  if request.obstacle(lab, ledger, Clock.now()) is some(why) {
+    return :delayed(:not_ready(why), equipment)
   }
 
-  :booked(Booking { held, variables: commands.variables(lab, ledger, lab.with_prerequisites(ids)) })
-}
-
-fn obstacle(lab: Lab, ledger: Ledger, parts: [Text], now: Moment) -> Text? {
-  claim (result is none) == are_parts_ready_at(lab, ledger.records, parts, now)
-
-  status = Status.new(lab, ledger, now)
-  parts.filter_map(name => status.parts[name].reason).first()
+  if must_give_way {
+    :delayed(:giving_way, equipment)
+  } else {
+    :booked(Booking { held, variables })
+  }
 }
 
 fn was_just_checked(ledger: Ledger, now: Moment) -> Bool {

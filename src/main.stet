@@ -5,6 +5,7 @@ import io
 import sockets
 import system
 import tasks
+import time
 import unix { SignalKind }
 import ./commands
 import ./experiment { CannotStart, GaveUp }
@@ -16,6 +17,7 @@ import ./lab { UnknownPart }
 import ./ledger { Ledger }
 import ./locks
 import ./orphans { CannotSupervise }
+import ./request { Request, TooLong }
 import ./status { Status }
 
 // Keeps a lab's calibrations fresh. LAB is a folder that has a lab.json.
@@ -31,12 +33,18 @@ data Run {
 data Experiment {
   parts: Words,     // a part that the command uses
   wait: Duration?,  // give up if it can't start within this long
+  length: Length?,  // start only if the parts will stay ready for this long
 }
 
 type Words = List<Text> where it.size > 0
+type Length = Duration where it > 0s, "must be above zero"
 
 Calkeeper is cli.Cli
-Experiment is cli.Cli { parts as "-p --part PART", wait as "--wait DURATION" }
+
+Experiment is cli.Cli {
+  parts as "-p --part PART", wait as "--wait DURATION", length as "--for DURATION"
+}
+
 Run is cli.Cli
 
 // There's no way around the functions that carry the claims.
@@ -92,8 +100,10 @@ fn perform(command: Calkeeper) -> u8 {
   match command {
     :run(top, options) => keep(LabFolder { top: top.path() }, options)
     :status(top, parts) => show_status(LabFolder { top: top.path() }, parts)
-    :experiment(top, words, options) =>
-      experiment.run(LabFolder { top: top.path() }, options.parts, options.wait else forever, words)
+    :experiment(top, words, options) => {
+      request = Request { parts: options.parts, length: options.length }
+      experiment.run(LabFolder { top: top.path() }, request, options.wait else forever, words)
+    }
   }
 }
 
@@ -113,6 +123,10 @@ fn perform_and_report(command: Calkeeper) -> u8 {
       ValuesInUse(e) => report(
         trouble,
         "starting would change what a running experiment relies on: {e.names.join(", ")}",
+      )
+      TooLong(e) => report(
+        trouble,
+        "--for has to be shorter than the lifetime of {e.name}, {time.format_duration(e.lifetime)}",
       )
       GaveUp(e) => report(try_later, "the experiment didn't start: {e.reason}")
       CannotSupervise(e) =>

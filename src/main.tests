@@ -1003,3 +1003,52 @@ test "an experiment and a keeper with a new initial value can't both start, howe
     if trial is some(none) { expect value_of("bias") == ("1", 0) }
   })
 }
+
+// q0 rests on a bias, two steps down, that lasts a minute.
+fn short_lived_bias() -> List<Text> {
+  [entry("bias", lifetime: "1m"), entry("freq", ["bias"], on: ["q0"]), entry("q0", ["freq"])]
+}
+
+test "with no keeper, an experiment starts only if all that it relies on will last for its length" {
+  with_lab(short_lived_bias(), () => {
+    _ = run_once()
+    expect start_experiment("-p q0 --for 50s --wait 0s").wait_for_exit(30s) == 7
+    _ = commands_run()
+    expect run_command("experiment lab -p q0 --for 50s --wait 0s -- measure") == CommandResult {
+      exit_code: 75,
+      stderr: "calkeeper: the experiment didn't start: bias runs out first, before the experiment would end\n",
+    }
+
+    // One that waits for that holds nothing back.
+    trial = start_experiment("-p q0 --for 50s")
+    wait(2s)
+    expect commands_run().is_empty() and trial.stderr().contains("bias runs out first")
+    expect start_experiment("-p q0 --wait 0s").wait_for_exit(30s) == 7
+  })
+}
+
+test "a length that's not above zero, or that a lifetime can't cover, is refused at once" {
+  with_lab(short_lived_bias(), () => {
+    expect run_command("experiment lab -p q0 --for {each("1m", "2h")} -- measure")
+      == refusal("--for has to be shorter than the lifetime of bias, 1m0s")
+    refused = run_command("experiment lab -p q0 --for={each("0s", "-1s", "soon")} -- measure")
+    expect refused.exit_code == 2 and refused.stderr.contains("--for") and commands_run().is_empty()
+  })
+}
+
+test "an experiment that's held up as it takes its locks doesn't start with too little time left" {
+  with_lab(short_lived_bias(), () => {
+    _ = run_once()
+    Exec.register("sh", Script { code: 7 }, ["measure"])
+    operation = each(1..=70)
+    (trial, pause) = sim.pause_at_file_operation(
+      operation,
+      1m,
+      () => run_command("experiment lab -p q0 --for 50s --wait 0s -- measure"),
+      _ => wait(10s),
+    )
+
+    if operation == 70 { expect pause is none }  // So no operation was left out.
+    expect trial.exit_code == if pause is none { 7 } else { 75 }
+  })
+}
