@@ -24,6 +24,9 @@ const just_checked = 2s
 pub data GaveUp { reason: Text }
 pub data CannotStart { reason: Text }
 
+// The command was still running when its length was up, and has been stopped.
+pub data OutOfTime {}
+
 // The locks that an experiment holds, and the values that were ready once it held them.
 type Booking { held: List<io.Lock>, variables: List<exec.Variable> }
 
@@ -74,7 +77,7 @@ pub fn run(folder: LabFolder, request: Request, patience: Duration, words: [Text
 
   // Ctrl-C and Ctrl-\ are the command's to handle, and don't cut the cleanup short either.
   exit_code = sockets.ignore_signals([:int, :quit], () => {
-    code = exit_code_for(supervise(words, booking.variables))
+    code = exit_code_for(supervise(words, booking.variables, request.length else forever))
 
     // The guardian's parent may pass one of them on late, so they're ignored right to the end.
     if not tasks.is_canceled() { tasks.quit(code) }
@@ -99,12 +102,13 @@ fn exit_code_for(ending: exec.StopResult) -> u8 {
 }
 
 // Returns when the command, and all that it started, have ended.
-fn supervise(words: [Text], variables: [exec.Variable]) -> exec.StopResult {
+fn supervise(words: [Text], variables: [exec.Variable], limit: Duration) -> exec.StopResult {
   orphans.adopt()
   command = start(words, variables)
-  var ending = orphans.reap_until_end(command)
+  var ending = orphans.reap_until_end(command, limit)
 
-  // It's still running only if calkeeper has been told to stop.
+  // It's still running only if its length is up, or calkeeper has been told to stop.
+  is_out_of_time = ending is :timed_out and not tasks.is_canceled()
   if ending is :timed_out {
     _ = Exec.signal(command, :term, group: false)
     ending = tasks.uncanceled(commands.grace, () => orphans.reap_until_end(command))
@@ -113,6 +117,7 @@ fn supervise(words: [Text], variables: [exec.Variable]) -> exec.StopResult {
   if ending is :timed_out { ending = exec.stop(command, :kill, 0s) }
   _ = take command  // If it still hasn't ended, it now counts as an orphan.
   orphans.stop(commands.grace)
+  if is_out_of_time { fail OutOfTime {} }
   ending
 }
 

@@ -8,7 +8,7 @@ import tasks
 import time
 import unix { SignalKind }
 import ./commands
-import ./experiment { CannotStart, GaveUp }
+import ./experiment { CannotStart, GaveUp, OutOfTime }
 import ./keeper { ValuesInUse }
 import ./folder { BadFile, KeeperIsRunning, LabFolder }
 import ./freshness { is_ready_at }
@@ -33,7 +33,7 @@ data Run {
 data Experiment {
   parts: Words,     // a part that the command uses
   wait: Duration?,  // give up if it can't start within this long
-  length: Length?,  // start only if the parts will stay ready for this long
+  length: Length?,  // how long the command takes, after which it's stopped
 }
 
 type Words = List<Text> where it.size > 0
@@ -69,7 +69,8 @@ claim never uses files except [
 
 const not_ready: u8 = 1
 const trouble: u8 = 2
-const try_later: u8 = 75  // EX_TEMPFAIL, which an experiment's own command is unlikely to use.
+const try_later: u8 = 75     // EX_TEMPFAIL, which an experiment's own command is unlikely to use.
+const out_of_time: u8 = 124  // As with timeout(1).
 
 fn keep(folder: LabFolder, options: Run) -> u8 {
   if keeper.run(folder, if options.once { :once } else { :until_stopped }) { 0 } else { not_ready }
@@ -129,6 +130,7 @@ fn perform_and_report(command: Calkeeper) -> u8 {
         "--for has to be shorter than the lifetime of {e.name}, {time.format_duration(e.lifetime)}",
       )
       GaveUp(e) => report(try_later, "the experiment didn't start: {e.reason}")
+      OutOfTime(_) => report(out_of_time, "the experiment was stopped, since its time was up")
       CannotSupervise(e) =>
         report(trouble, "can't stop what the experiment leaves running: {e.cause}")
       CannotStart(e) => report(trouble, "the experiment's shell couldn't be started: {e.reason}")

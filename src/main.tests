@@ -1052,3 +1052,50 @@ test "an experiment that's held up as it takes its locks doesn't start with too 
     expect trial.exit_code == if pause is none { 7 } else { 75 }
   })
 }
+
+test "when its length is up, an experiment and all that it started are stopped as at SIGTERM" (
+  strays: [Stray; 2],
+  ignores_signals: Bool,
+) {
+  with_lab([entry("a")], () => {
+    _ = run_once()
+    Exec.register("sh", Script { steps: [:sleep(1h)], ignores_signals }, ["measure"])
+    trial = start_command("experiment lab -p a --for 5100ms -- measure")
+    wait(5050ms)
+    add_strays(strays)
+    expect Exec.signals.is_empty()
+    wait(100ms)
+    expect Exec.signals == List.filled(if ignores_signals { 1 } else { 3 }, unix.SignalKind.term)
+
+    // The command has 10 seconds, and then its leftovers do.
+    for is_stubborn in [ignores_signals, strays.any(stray => stray.ignores_signals)] {
+      if not is_stubborn { continue }
+      wait(9s)
+      expect is_locked("a") and is_locked("a", kind: "values")
+      wait(1s)
+    }
+
+    expect trial.wait_for_exit(200ms) == 124 and not is_locked("a") and Exec.orphans.is_empty()
+    expect trial.stderr() == "calkeeper: the experiment was stopped, since its time was up\n"
+  })
+}
+
+test "a length counts from the command's start, and ending sooner frees the equipment at once" {
+  with_lab([entry("a")], () => {
+    _ = run_once()
+    _ = start_experiment("-p a")
+    wait(1s)
+    trial = start_experiment("-p a --for {each("20100ms", "30m")}")
+    expect trial.wait_for_exit(40s) == 7 and not is_locked("a")
+  })
+}
+
+test "a command that ends in time keeps its code, though its leftovers outlast the length" {
+  with_lab([entry("a")], () => {
+    _ = run_once()
+    trial = start_experiment("-p a --for 21s")
+    wait(5s)
+    add_strays(stubborn_leftover)
+    expect trial.wait_for_exit(30s) == 7
+  })
+}

@@ -35,12 +35,17 @@ fn reap() -> Bool {
   found
 }
 
-// Waits as exec.wait_for_end does, and collects orphans meanwhile. One that has ended keeps its
-// process ID, and looks alive to a script, until it's collected.
-pub fn reap_until_end(command: exec.Child) -> exec.StopResult {
+// Waits as exec.wait_for_end does, for at most `limit`, and collects orphans meanwhile. One that
+// has ended keeps its process ID, and looks alive to a script, until it's collected.
+pub fn reap_until_end(command: exec.Child, limit: Duration = forever) -> exec.StopResult {
+  deadline = Clock.monotonic() + limit
   loop {
-    ending = tasks.limit_waits(reap_interval, () => exec.wait_for_end(command))
-    if ending is not :timed_out or tasks.is_canceled() { return ending }
+    interval = min(reap_interval, deadline - Clock.monotonic())
+    ending = tasks.limit_waits(interval, () => exec.wait_for_end(command))
+    if ending is not :timed_out or tasks.is_canceled() or Clock.monotonic() >= deadline {
+      return ending
+    }
+
     _ = reap()
   }
 }
