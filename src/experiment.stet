@@ -8,6 +8,7 @@ import unix { SignalKind }
 import ./commands
 import ./folder { LabFolder }
 import ./guardian
+import ./lab { Lab }
 import ./ledger { Ledger }
 import ./line { Place }
 import ./locks
@@ -30,12 +31,13 @@ pub data OutOfTime {}
 // The locks that an experiment holds, and the values that were ready once it held them.
 type Booking { held: List<io.Lock>, variables: List<exec.Variable> }
 
-type Delay = not_ready(Text) | locked_by_hand | in_use | held_back | giving_way
+type Delay = not_ready(Text) | lacks_checks(Text) | locked_by_hand | in_use | held_back | giving_way
 
 type Availability = booked(Booking) | delayed(Delay, equipment: Set<Text>)
 
 table reason_for(delay: Delay) -> Text {
   :not_ready(why)            => why
+  :lacks_checks(why)         => why
   :locked_by_hand or :in_use => "the equipment is in use"
   :held_back or :giving_way  => "the equipment is held back for waiting work"
 }
@@ -165,9 +167,9 @@ fn wait_for_booking(folder: LabFolder, request: Request, patience: Duration) -> 
       fail GaveUp { reason }
     }
 
-    // It holds its equipment back only while that's all that it waits for.
+    // It holds its equipment back only while it waits for no more than that, and for checks.
     match delay {
-      :in_use | :held_back | :giving_way => place.stand(:holding_back, equipment)
+      :lacks_checks(_) | :in_use | :held_back | :giving_way => place.stand(:holding_back, equipment)
       :not_ready(_) | :locked_by_hand => place.stand(:standing_by, equipment)
     }
 
@@ -190,9 +192,9 @@ fn try_to_book(folder: LabFolder, request: Request, place: Place, gives_way: Boo
   request.refuse_if_too_long(lab)
   equipment = lab.equipment_of(ids)
 
-  // Parts that aren't ready need the keeper, so their equipment is left alone.
-  if request.obstacle(lab, folder.load_ledger(lab), Clock.now()) is some(why) {
-    return :delayed(:not_ready(why), equipment)
+  glance = folder.load_ledger(lab)
+  if request.obstacle(lab, glance, Clock.now()) is some(why) {
+    return :delayed(wait_for_keeper(folder, lab, glance, request, why), equipment)
   }
 
   usages = equipment.map(name => locks.usage(folder, :equipment(name)))
@@ -212,7 +214,7 @@ fn try_to_book(folder: LabFolder, request: Request, place: Place, gives_way: Boo
 
   // The clock is read last, since the length counts from the start.
   if request.obstacle(lab, ledger, Clock.now()) is some(why) {
-    return :delayed(:not_ready(why), equipment)
+    return :delayed(wait_for_keeper(folder, lab, ledger, request, why), equipment)
   }
 
   if must_give_way {
@@ -220,6 +222,24 @@ fn try_to_book(folder: LabFolder, request: Request, place: Place, gives_way: Boo
   } else {
     :booked(Booking { held, variables })
   }
+}
+
+// An experiment that isn't ready may hold its equipment back only if its checks are sure to come.
+fn wait_for_keeper(
+  folder: LabFolder,
+  lab: Lab,
+  ledger: Ledger,
+  request: Request,
+  why: Text,
+) -> Delay {
+  if not line.is_posted(folder, :keeper_runs) { return :not_ready(why) }
+  checks = request.checks_lacking(lab, ledger, Clock.now()) else return :not_ready(why)
+  needed = lab.equipment_of(lab.settings_in(request.parts) + checks.due + checks.early)
+  if needed.any(name => locks.usage(folder, :equipment(name)) is :locked_by_hand) {
+    return :not_ready(why)
+  }
+
+  :lacks_checks(why)
 }
 
 fn was_just_checked(ledger: Ledger, now: Moment) -> Bool {

@@ -143,6 +143,7 @@ fn Keeper.work(edit self) -> Bool {
   // This goes when the work ends, so nothing is held back while the commands are being stopped.
   var place = Place.for_keeper(@folder)
   while not tasks.is_canceled() {
+    place.post(:keeper_runs)
     @finish_jobs(edit place)
     now = Clock.now()
     standings = freshness.assess(@lab, @ledger, now)

@@ -20,12 +20,14 @@ const seconds = 1 << 20
 pub type Stance = holding_back | standing_by
 
 // A lower ticket goes first. `marks` has an open lock for each piece that it's waiting for, and
-// `marked` is the stance and the first second that they were marked with.
+// `marked` is the stance and the first second that they were marked with. `notice` is the one
+// that it has posted, with its first second.
 pub type Place {
   folder: LabFolder,
   ticket: Size,
   marks: Map<Text, io.File> = Map(),
   marked: (Stance, Size)? = none,
+  notice: (io.File, Size)? = none,
 }
 
 // All processes share this clock, and nobody can set it.
@@ -39,10 +41,9 @@ pub fn Place.for_experiment(folder: LabFolder) -> Place {
   Place { folder, ticket: uptime_ms() + 1 }
 }
 
-// Returns the byte for ticket 0. The bytes before the first of these are left to src/locks.stet.
-fn front(stance: Stance, second: Size) -> Int {
-  (1 + Int(stance) * seconds + second % seconds) * tickets
-}
+// Returns the byte for ticket 0. `kind` is the position of a Stance or of a Notice. The bytes
+// before the first of these are left to src/locks.stet.
+fn front(kind: Int, second: Size) -> Int { (1 + kind * seconds + second % seconds) * tickets }
 
 // Stands in line for this equipment, and no other, for the next few seconds.
 pub fn Place.stand(edit self, stance: Stance, equipment: Set<Text>) {
@@ -52,7 +53,7 @@ pub fn Place.stand(edit self, stance: Stance, equipment: Set<Text>) {
     if @marked == (stance, now) and @marks.has(name) { continue }
     file = locks.find(@folder, :equipment(name)) else continue
     for second in now..now + seconds_marked {
-      locks.mark(file.handle, file.name, front(stance, second) + @ticket)
+      locks.mark(file.handle, file.name, front(Int(stance), second) + @ticket)
     }
 
     @marks[name] = file
@@ -69,6 +70,25 @@ pub fn Place.leave(edit self, equipment: [Text]) {
 pub fn Place.is_behind(self, stance: Stance, equipment: Set<Text>) -> Bool {
   equipment.any(name => {
     locks.find(@folder, :equipment(name)) is some(file)
-      and locks.is_marked(file, front(stance, uptime_ms() / 1000), @ticket)
+      and locks.is_marked(file, front(Int(stance), uptime_ms() / 1000), @ticket)
   })
+}
+
+// Something that the whole lab may need to know. It's a mark on the lab's own folder.
+pub type Notice = keeper_runs
+
+// Keeps the notice up for the next few seconds. A place always posts the same one.
+pub fn Place.post(edit self, notice: Notice) {
+  now = uptime_ms() / 1000
+  if @notice is some((_, posted)) and posted == now { return }
+  file = io.open(@folder.top)
+  for second in now..now + seconds_marked {
+    locks.mark(file.handle, file.name, front(Int(notice), second))
+  }
+
+  @notice = (file, now)
+}
+
+pub fn is_posted(folder: LabFolder, notice: Notice) -> Bool {
+  locks.is_marked(io.open(folder.top), front(Int(notice), uptime_ms() / 1000), 1)
 }

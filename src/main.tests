@@ -532,7 +532,7 @@ test "whoever gets the equipment after a job sees its result" {
     wait(5s)
 
     // An experiment tries its luck before each of the keeper's file operations from here on.
-    operation = each(1..=80)
+    operation = each(1..=120)
     (_, trial) = sim.pause_at_file_operation(
       operation,
       1m,
@@ -540,7 +540,7 @@ test "whoever gets the equipment after a job sees its result" {
       _ => run_command("experiment lab -p a --wait 0s -- measure").exit_code,
     )
 
-    if operation == 80 { expect trial is none }  // So no operation was left out.
+    if operation == 120 { expect trial is none }  // So no operation was left out.
     expect (trial is none or trial == 75) and not commands_run().has(measure)
   })
 }

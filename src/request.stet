@@ -1,4 +1,5 @@
 // What an experiment asks for, and what its settings still lack for that.
+import ./freshness
 import ./lab { Lab }
 import ./ledger { Ledger, Record }
 import ./status { Status, are_parts_ready_at }
@@ -48,6 +49,29 @@ pub fn Request.obstacle(self, lab: Lab, ledger: Ledger, now: Moment) -> Text? {
 
   first = @relies_on(lab).min_by(id => expiry(lab, ledger, id)) else panic("a part has a setting")
   "{lab.settings[first].name} runs out first, before the experiment would end"
+}
+
+// `due` will be checked anyway. `early` are fresh, but would expire within the length.
+pub data Checks { due: List<Size> = [], early: List<Size> = [] }
+
+// Returns the checks that the experiment lacks, or none if it lacks more than checks. `ledger` is
+// as it was just opened.
+pub fn Request.checks_lacking(self, lab: Lab, ledger: Ledger, now: Moment) -> Checks? {
+  standings = freshness.assess(lab, ledger, now)
+  var checks = Checks {}
+  for id in @relies_on(lab) {
+    match standings[id].condition {
+      :fresh => if @length is some(length) and expiry(lab, ledger, id) - now <= length {
+        checks.early.push(id)
+      }
+      // The lab file has changed since a keeper started, so this also lacks a restart.
+      :unchecked if ledger.records[id].changed == ledger.step => return none
+      :unchecked | :outdated | :suspected | :expired => checks.due.push(id)
+      :off | :nonsense | :failed | :retry_due => return none
+    }
+  }
+
+  checks
 }
 
 fn expiry(lab: Lab, ledger: Ledger, id: Size) -> Moment {

@@ -51,3 +51,20 @@ test "an experiment is ready just if its part is ready both at its start and at 
   expect (gate_for(ends - now).obstacle(lab, book, now) is none)
     == [now, ends].all(moment => freshness.assess(lab, book, moment)[2].is_ready())
 }
+
+test "the checks that are lacking are those that are due, and those that would expire too soon" {
+  lab = stack()
+  book = all_passed(lab)
+  expect gate_for(each(none, 49s)).checks_lacking(lab, book, start + 10s) == Checks {}
+  expect gate_for(50s).checks_lacking(lab, book, start + 10s) == Checks { early: [0] }
+  expect gate_for(50s).checks_lacking(lab, book, start + 550s) == Checks { due: [0], early: [1] }
+}
+
+test "more than checks is lacking if a setting at any depth is off, nonsense or failed" {
+  lab = stack()
+  var book = all_passed(lab)
+  id = each(0..4)
+  finish(edit book, lab, id, each(:checked(:off), :checked(:nonsense), :failed("no signal")))
+  lacking = gate_for(none).checks_lacking(lab, book, start + each(0s, 1h))
+  expect (lacking is none) == (lab.settings[id].name != "other")
+}

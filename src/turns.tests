@@ -5,7 +5,7 @@ import sim
 import tasks
 import unix
 import server/scenarios {
-  CommandResult, HostProcess, move_clock, run_command, start_command, wait, write_file,
+  CommandResult, HostProcess, move_clock, read_file, run_command, start_command, wait, write_file,
 }
 import ./main
 import ./samples { entry, lab_file }
@@ -25,14 +25,16 @@ Runs is Logbook {
 
 with scenarios, Logbook = Runs {}
 
-// Plays `check SETTING`, which takes a second, or an experiment's `measure LABEL MILLISECONDS`.
+// Plays `check SETTING`, which takes a second, or an experiment's `measure LABEL MILLISECONDS`. A
+// check passes, unless there's a file with another verdict.
 fn shell() -> u8 {
   words = Env.args().flat_map(argument => argument.words().map(word => Text(word)))
   (label, length) = if words[words.size - 1].to_int() is some(ms) {
     (words[words.size - 2], Duration.from_ms(ms))
   } else {
-    Console.print("pass")
-    (words[words.size - 1], 1s)
+    name = words[words.size - 1]
+    Console.print(read_file("verdict_{name}") else "pass")
+    (name, 1s)
   }
 
   began = Clock.now()
@@ -51,9 +53,11 @@ fn chip(gate_lifetime: Str) -> List<Text> {
   qubits + [entry("cz", ["q0", "q1"], ["d0", "d1"], gate_lifetime)]
 }
 
-// The scene begins with the chip just checked, and no keeper running.
-fn with_chip(gate_lifetime: Str, scene: fn()) {
-  source = lab_file(chip(gate_lifetime))
+fn with_chip(gate_lifetime: Str, scene: fn()) { with_lab(chip(gate_lifetime), scene) }
+
+// The scene begins with the lab just checked, and no keeper running.
+fn with_lab(entries: [Text], scene: fn()) {
+  source = lab_file(entries)
   files: [(Str, [u8])] = [("lab/lab.json", source.bytes)]
   scenarios.run(main.main, autostart: false, files: files, other_programs: program, () => {
     expect run_command("run lab --once").exit_code == 0
@@ -281,6 +285,103 @@ test "an experiment on a short-lived gate between two busy qubits gets its turn"
         expect start("gate", "-p cz --wait 11s", 1s).wait_for_exit(14s) == 0
       },
     )
+  })
+}
+
+test "an experiment on a gate gets its turn, though its busy qubits are never ready together" {
+  qubits = [0, 1].map(n => entry("q{n}", on: ["d{n}"], lifetime: "5s"))
+  with_lab(qubits + [entry("cz", ["q0", "q1"], ["d0", "d1"])], () => {
+    _ = start_command("run lab")
+    _ = tasks.all(
+      () => keep_busy([12s, 17s], 30s),
+      () => {
+        wait(each(7s, 10s))
+        expect start("gate", "-p cz --wait 15s", 1s).wait_for_exit(18s) == 0
+      },
+    )
+  })
+}
+
+// The gate rests on a bias, which has its own equipment and expires first.
+fn biased_chip() -> List<Text> {
+  [
+    entry("bias", on: ["dac"], lifetime: "1m"),
+    entry("monitor", on: ["dac"]),
+    entry("q0", ["bias"], ["d0"]),
+    entry("q1", on: ["d1"]),
+    entry("cz", ["q0", "q1"], ["d0", "d1"]),
+  ]
+}
+
+// An experiment on the gate lacks a check of the bias, due or early, whose equipment is in use.
+fn with_gate_lacking_check(scene: fn(HostProcess)) {
+  with_lab(biased_chip(), () => {
+    _ = start("monitor", "-p monitor", 20s)
+    wait(1s)
+    (age, options) = each((1m, ""), (30s, "--for 40s"))
+    move_clock(age)
+    _ = start("gate", "-p cz {options}", 1s)
+    wait(1s)
+    expect try_now("q1").exit_code == 0
+    keeper = start_command("run lab")
+    wait(1s)
+    expect try_now("q1") == held_back
+    scene(keeper)
+  })
+}
+
+test "an experiment that lacks only a check holds its equipment back just while a keeper runs" {
+  with_gate_lacking_check(keeper => {
+    (signal, notice) = each(
+      (unix.SignalKind.term, 600ms),
+      (unix.SignalKind.kill, 600ms),
+      (unix.SignalKind.stop, 3.6s),
+    )
+    keeper.signal(signal)
+    wait(notice)
+    expect try_now("q1").exit_code == 0
+  })
+}
+
+test "an experiment holds nothing back for a setting that the running keeper doesn't know" {
+  with_gate_lacking_check(_ => {
+    edited = each(`"check q0"`, `"check cz"`)
+    write_file("lab/lab.json", lab_file(biased_chip()).replace(edited, `"new check"`))
+    wait(600ms)
+    expect try_now("q1").exit_code == 0
+  })
+}
+
+test "an experiment holds nothing back while it, or a check that it lacks, needs a piece that's locked by hand" {
+  with_lab(biased_chip(), () => {
+    repair = io.lock("lab/locks/equipment/{each("dac", "d0")}")
+    _ = start("monitor", "-p monitor", 20s)
+    wait(1s)
+    (age, options) = each((1m, ""), (30s, "--for 40s"))
+    move_clock(age)
+    _ = start_command("run lab")
+    _ = start("gate", "-p cz {options}", 1s)
+    wait(1s)
+    expect try_now("q1").exit_code == 0
+    _ = take repair
+    wait(600ms)
+    expect try_now("q1").exit_code == 75
+  })
+}
+
+test "an experiment holds nothing back while a setting that it relies on is off, nonsense or failed" {
+  with_lab(biased_chip(), () => {
+    // An experiment that relies on the bias keeps it from being tuned.
+    _ = start("first", "-p q0", 30s)
+    wait(1s)
+    write_file("verdict_bias", each("off", "nonsense", "garbage"))
+    move_clock(1m)
+    _ = start_command("run lab")
+    _ = start("gate", "-p cz", 1s)
+    wait(800ms)
+    expect try_now("q1") == held_back
+    wait(3s)
+    expect try_now("q1").exit_code == 0
   })
 }
 
