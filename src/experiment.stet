@@ -6,6 +6,7 @@ import system
 import tasks
 import unix { SignalKind }
 import ./commands
+import ./early { Asks }
 import ./folder { LabFolder }
 import ./guardian
 import ./lab { Lab }
@@ -13,9 +14,12 @@ import ./ledger { Ledger }
 import ./line { Place }
 import ./locks
 import ./orphans { CannotSupervise }
-import ./request { Request }
+import ./request { Checks, Request }
 
 const poll_interval = 500ms
+
+// The time that it takes to notice an early check comes off what that check has gained.
+const early_poll_interval = 100ms
 
 // An experiment that's standing by takes up to one poll to see that a check has made it ready. So
 // just after a check, a later one gives it this long. It might otherwise be passed after each one.
@@ -147,17 +151,19 @@ fn wait_for_booking(folder: LabFolder, request: Request, patience: Duration) -> 
   claim if succeeds { is_cleared(request) and has_its_turn(request.parts) }
 
   deadline = Clock.monotonic() + patience
-  var place = Place.for_experiment(folder), gives_way = true, is_last_look = false, told = ""
+  var place = Place.for_experiment(folder), asks = Asks.new()
+  var gives_way = true, is_last_look = false, told = ""
   loop {
     now = Clock.monotonic()
-    (delay, equipment) = match try_to_book(folder, request, place, gives_way) {
+    (delay, equipment) = match try_to_book(folder, request, place, edit asks, gives_way) {
       :booked(booking) => return booking
       :delayed(delay, equipment) => (delay, equipment)
     }
 
-    // Giving way is no reason to give up, and isn't done twice running.
+    // Giving way is no reason to give up, and isn't done twice running. Nor is it done just after
+    // early checks, which it might undo.
     reason = reason_for(delay)
-    gives_way = delay is not :giving_way
+    gives_way = delay is not :giving_way and not asks.is_waiting()
     if delay is not :giving_way and now >= deadline {
       if delay is not :held_back or is_last_look { fail GaveUp { reason } }
 
@@ -173,18 +179,34 @@ fn wait_for_booking(folder: LabFolder, request: Request, patience: Duration) -> 
       :not_ready(_) | :locked_by_hand => place.stand(:standing_by, equipment)
     }
 
+    if delay is not :lacks_checks(_) { asks.withdraw() }
+    if asks.is_waiting() { place.post(:checks_wanted) }
+
     if delay is not :giving_way and reason != told {
       Log.line("calkeeper: waiting: {system.unquoted_line(reason)}")
       told = reason
     }
 
-    pause = if delay is :giving_way { time_to_notice } else { poll_interval }
+    pause = if delay is :giving_way {
+      time_to_notice
+    } else if asks.is_waiting() {
+      early_poll_interval
+    } else {
+      poll_interval
+    }
+
     if tasks.sleep(pause) is not :woke { fail GaveUp { reason } }
   }
 }
 
 // The lab file is read each time, since mending it may be what the experiment is waiting for.
-fn try_to_book(folder: LabFolder, request: Request, place: Place, gives_way: Bool) -> Availability {
+fn try_to_book(
+  folder: LabFolder,
+  request: Request,
+  place: Place,
+  edit asks: Asks,
+  gives_way: Bool,
+) -> Availability {
   claim if succeeds and result is :booked(_) { is_cleared(request) and has_its_turn(request.parts) }
 
   lab = folder.load_lab()
@@ -193,16 +215,22 @@ fn try_to_book(folder: LabFolder, request: Request, place: Place, gives_way: Boo
   equipment = lab.equipment_of(ids)
 
   glance = folder.load_ledger(lab)
+  asks.drop_answered(lab, glance)
   if request.obstacle(lab, glance, Clock.now()) is some(why) {
-    return :delayed(wait_for_keeper(folder, lab, glance, request, why), equipment)
+    checks =
+      checks_to_come(folder, lab, glance, request) else return :delayed(:not_ready(why), equipment)
+
+    // It asks only when nothing else keeps it from starting, which includes what it asked for last.
+    if checks.due.is_empty()
+        and not asks.is_waiting()
+        and hindrance(folder, place, equipment) is none {
+      asks.ask(folder, lab, glance, checks.early)
+    }
+
+    return :delayed(:lacks_checks(why), equipment)
   }
 
-  usages = equipment.map(name => locks.usage(folder, :equipment(name)))
-  if usages.has(:locked_by_hand) { return :delayed(:locked_by_hand, equipment) }
-  if usages.has(:in_use) { return :delayed(:in_use, equipment) }
-
-  // The keeper holds equipment back before it frees it, so this has to come after that look.
-  if place.is_behind(:holding_back, equipment) { return :delayed(:held_back, equipment) }
+  if hindrance(folder, place, equipment) is some(delay) { return :delayed(delay, equipment) }
   held =
     locks.try_take(folder, locks.for_experiment(lab, ids)) else return :delayed(:in_use, equipment)
 
@@ -214,7 +242,8 @@ fn try_to_book(folder: LabFolder, request: Request, place: Place, gives_way: Boo
 
   // The clock is read last, since the length counts from the start.
   if request.obstacle(lab, ledger, Clock.now()) is some(why) {
-    return :delayed(wait_for_keeper(folder, lab, ledger, request, why), equipment)
+    may_hold_back = checks_to_come(folder, lab, ledger, request) is not none
+    return :delayed(if may_hold_back { :lacks_checks(why) } else { :not_ready(why) }, equipment)
   }
 
   if must_give_way {
@@ -224,22 +253,24 @@ fn try_to_book(folder: LabFolder, request: Request, place: Place, gives_way: Boo
   }
 }
 
-// An experiment that isn't ready may hold its equipment back only if its checks are sure to come.
-fn wait_for_keeper(
-  folder: LabFolder,
-  lab: Lab,
-  ledger: Ledger,
-  request: Request,
-  why: Text,
-) -> Delay {
-  if not line.is_posted(folder, :keeper_runs) { return :not_ready(why) }
-  checks = request.checks_lacking(lab, ledger, Clock.now()) else return :not_ready(why)
-  needed = lab.equipment_of(lab.settings_in(request.parts) + checks.due + checks.early)
-  if needed.any(name => locks.usage(folder, :equipment(name)) is :locked_by_hand) {
-    return :not_ready(why)
-  }
+// Returns what keeps the experiment from its equipment, if anything does.
+fn hindrance(folder: LabFolder, place: Place, equipment: Set<Text>) -> Delay? {
+  usages = equipment.map(name => locks.usage(folder, :equipment(name)))
+  if usages.has(:locked_by_hand) { return :locked_by_hand }
+  if usages.has(:in_use) { return :in_use }
 
-  :lacks_checks(why)
+  // The keeper holds equipment back before it frees it, so this has to come after that look.
+  if place.is_behind(:holding_back, equipment) { :held_back } else { none }
+}
+
+// Returns the checks that the experiment lacks, if that's all that it lacks and they're sure to
+// come.
+fn checks_to_come(folder: LabFolder, lab: Lab, ledger: Ledger, request: Request) -> Checks? {
+  if not line.is_posted(folder, :keeper_runs) { return none }
+  checks = try request.checks_lacking(lab, ledger, Clock.now())
+  needed = lab.equipment_of(lab.settings_in(request.parts) + checks.due + checks.early)
+  if needed.any(name => locks.usage(folder, :equipment(name)) is :locked_by_hand) { return none }
+  checks
 }
 
 fn was_just_checked(ledger: Ledger, now: Moment) -> Bool {

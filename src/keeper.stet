@@ -4,6 +4,7 @@ import io
 import system
 import tasks
 import ./commands { Commands, Ended }
+import ./early
 import ./folder { LabFolder }
 import ./freshness { Standing, is_ready_at }
 import ./lab { Lab }
@@ -164,7 +165,9 @@ fn Keeper.work(edit self) -> Bool {
 
 // With retries, a run over broken equipment might never end.
 fn Keeper.due_jobs(self, now: Moment) -> List<Job> {
-  schedule.due_jobs(@lab, @ledger, now).filter(job => @mode is :until_stopped or not job.is_retry)
+  asked = early.asked_for(@folder, @lab, @ledger)
+  schedule.due_jobs(@lab, @ledger, now, asked)
+    .filter(job => @mode is :until_stopped or not job.is_retry)
 }
 
 // Returns the equipment of those jobs that wait only for equipment, none of which is locked by

@@ -75,7 +75,7 @@ pub fn Place.is_behind(self, stance: Stance, equipment: Set<Text>) -> Bool {
 }
 
 // Something that the whole lab may need to know. It's a mark on the lab's own folder.
-pub type Notice = keeper_runs
+pub type Notice = keeper_runs | checks_wanted
 
 // Keeps the notice up for the next few seconds. A place always posts the same one.
 pub fn Place.post(edit self, notice: Notice) {

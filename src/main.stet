@@ -8,6 +8,7 @@ import tasks
 import time
 import unix { SignalKind }
 import ./commands
+import ./early { ChecksTakeTooLong }
 import ./experiment { CannotStart, GaveUp, OutOfTime }
 import ./keeper { ValuesInUse }
 import ./folder { BadFile, KeeperIsRunning, LabFolder }
@@ -130,6 +131,10 @@ fn perform_and_report(command: Calkeeper) -> u8 {
         "--for has to be shorter than the lifetime of {e.name}, {time.format_duration(e.lifetime)}",
       )
       GaveUp(e) => report(try_later, "the experiment didn't start: {e.reason}")
+      ChecksTakeTooLong(e) => report(
+        try_later,
+        "the experiment didn't start: the checks take too long for {e.name} to last until its end",
+      )
       OutOfTime(_) => report(out_of_time, "the experiment was stopped, since its time was up")
       CannotSupervise(e) =>
         report(trouble, "can't stop what the experiment leaves running: {e.cause}")

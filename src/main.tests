@@ -532,7 +532,7 @@ test "whoever gets the equipment after a job sees its result" {
     wait(5s)
 
     // An experiment tries its luck before each of the keeper's file operations from here on.
-    operation = each(1..=120)
+    operation = each(1..=170)
     (_, trial) = sim.pause_at_file_operation(
       operation,
       1m,
@@ -540,7 +540,7 @@ test "whoever gets the equipment after a job sees its result" {
       _ => run_command("experiment lab -p a --wait 0s -- measure").exit_code,
     )
 
-    if operation == 120 { expect trial is none }  // So no operation was left out.
+    if operation == 170 { expect trial is none }  // So no operation was left out.
     expect (trial is none or trial == 75) and not commands_run().has(measure)
   })
 }
@@ -1097,5 +1097,33 @@ test "a command that ends in time keeps its code, though its leftovers outlast t
     wait(5s)
     add_strays(stubborn_leftover)
     expect trial.wait_for_exit(30s) == 7
+  })
+}
+
+test "an early check that finds drift has its usual effects, and the experiment gets the new value" {
+  with_lab(short_lived_bias(), () => {
+    _ = run_once()
+    _ = commands_run()
+    move_clock(30s)
+    answer("check bias", [each("off", "nonsense")])
+    answer("tune bias", ["9"])
+    _ = start_command("run lab")
+    expect start_experiment("-p q0 --for 50s").wait_for_exit(30s) == 7
+    expect commands_run()
+      == ["check bias", "tune bias", "check bias", "check freq", "check q0", measure]
+    start = Exec.start_settings.last_where(start => start.input is :inherit) else panic("it ran")
+    expect start.env.any(variable => "{variable.name}={variable.value}" == "CAL_bias=9")
+  })
+}
+
+test "a quick early check isn't used up while a slow one is still running" {
+  with_lab([entry("slow", lifetime: "2m"), entry("a", ["slow"], lifetime: "65s")], () => {
+    _ = run_once()
+    _ = commands_run()
+    move_clock(1m)
+    Exec.register("sh", says("pass", after: 30s), ["check slow"])
+    _ = start_command("run lab")
+    expect start_experiment("-p a --for 1m").wait_for_exit(1m) == 7
+    expect commands_run() == ["check slow", "check a", "check a", measure]
   })
 }

@@ -5,7 +5,7 @@ import ./ledger { Ledger }
 
 pub type Action = check | tune
 
-pub data Job { id: Size, action: Action, is_retry: Bool = false }
+pub data Job { id: Size, action: Action, is_retry: Bool = false, is_early: Bool = false }
 
 // Doubt of any kind calls for the quick check. Only a bad check calls for the slow tuning.
 table action_for(condition: Condition) -> Action? {
@@ -15,8 +15,9 @@ table action_for(condition: Condition) -> Action? {
 }
 
 // Returns the jobs whose prerequisites are ready. The setting that has waited longest comes first,
-// so a tuning lets the checks that were already due go ahead of it.
-pub fn due_jobs(lab: Lab, ledger: Ledger, now: Moment) -> List<Job> {
+// so a tuning lets the checks that were already due go ahead of it. Last come early checks of the
+// settings that are ready, but have been `asked` for.
+pub fn due_jobs(lab: Lab, ledger: Ledger, now: Moment, asked: Set<Size> = Set()) -> List<Job> {
   require ledger.records.size == lab.settings.size
 
   // A setting is tuned only if its latest check was bad, and no prerequisite has changed since.
@@ -54,18 +55,28 @@ pub fn due_jobs(lab: Lab, ledger: Ledger, now: Moment) -> List<Job> {
       or any job in result { job.id == id }
   }
 
-  // A setting that's ready is left alone, so researchers are never offered a value that's being
-  // tuned.
-  claim every job in result { not is_ready_at(lab, ledger.records, job.id, now) }
+  // A setting that's ready is never tuned, so researchers are never offered a value that's being
+  // tuned. It's checked just if that has been asked for.
+  claim every job in result {
+    if is_ready_at(lab, ledger.records, job.id, now) { job.action is :check and asked.has(job.id) }
+  }
+
+  claim every id in 0..lab.settings.size {
+    if asked.has(id) and is_ready_at(lab, ledger.records, id, now) {
+      any job in result { job.id == id }
+    }
+  }
 
   var jobs = List<Job>()
   for id, standing in freshness.assess(lab, ledger, now) {
     if standing.waits_for is none and action_for(standing.condition) is some(action) {
       jobs.push(Job { id, action, is_retry: standing.condition is :retry_due })
+    } else if standing.is_ready() and asked.has(id) {
+      jobs.push(Job { id, action: :check, is_early: true })
     }
   }
 
-  jobs.sorted_by(job => ledger.records[job.id].finding?.began else 0)
+  jobs.sorted_by(job => (job.is_early, ledger.records[job.id].finding?.began else 0))
 }
 
 // `relies_on` has the setting and its prerequisites at every depth.

@@ -29,6 +29,14 @@ test "after nonsense, a setting is tuned only when all its prerequisites have pa
   expect due(lab, book) == ["tune c"]
 }
 
+test "a setting that's asked for is checked early if it's ready, after the jobs that are due" {
+  lab = lab_of(chain() + [entry("other")])
+  var book = all_passed(lab)
+  finish(edit book, lab, 1, :checked(:off))
+  expect due_jobs(lab, book, start, Set.of([0, 1, 2]))
+    == [Job { id: 1, action: :tune }, Job { id: 0, action: :check, is_early: true }]
+}
+
 test "a job waits for shared equipment, and a tuning for the jobs that rely on it" {
   lab = lab_of(chain() + [entry("both", on: ["spare", "gate"]), entry("other")])
   var bench = Bench.new()

@@ -385,6 +385,96 @@ test "an experiment holds nothing back while a setting that it relies on is off,
   })
 }
 
+// The bias has 30 s left, and a keeper is running with nothing to do.
+fn with_aging_bias(scene: fn()) {
+  with_lab(biased_chip() + [entry("other", lifetime: "1m")], () => {
+    move_clock(28s)
+    _ = start_command("run lab")
+    wait(500ms)
+    scene()
+  })
+}
+
+test "the keeper checks early just what would expire too soon, once nothing else is in the way" {
+  with_aging_bias(() => {
+    _ = start("first", "-p q0", 5s)
+    wait(500ms)
+    _ = start("short", "-p q0 --for 10s", 1s)
+    wait(500ms)
+    long = start("long", "-p q0 --for 50s", 1s)
+    expect long.wait_for_exit(12s) == 0 and labels() == ["first", "short", "bias", "long"]
+    expect long.stderr()
+      == "calkeeper: waiting: bias runs out first, before the experiment would end\n"
+  })
+}
+
+test "a setting stays ready during its early check, which researchers who only read can ask for" {
+  with_aging_bias(() => {
+    for below in io.walk("lab/locks", _ => true) { file_details.chmod(below.path, 0o555) }
+    long = start("long", "-p q0 --for 50s", 1s)
+    wait(800ms)
+    expect labels() == ["bias"] and run_command("status lab").exit_code == 0
+    expect long.wait_for_exit(2s) == 0 and labels() == ["bias", "long"]
+  })
+}
+
+test "one early check serves all the experiments that want it" {
+  with_lab([entry("bias", lifetime: "1m"), entry("a", ["bias"]), entry("b", ["bias"])], () => {
+    move_clock(30s)
+    trials = ["a", "b"].map(part => start(part, "-p {part} --for 50s", 1s))
+    _ = start_command("run lab")
+    expect trials.all(trial => trial.wait_for_exit(5s) == 0)
+    expect labels().sorted() == ["a", "b", "bias"]
+  })
+}
+
+test "nothing is checked early for an experiment that has given up or been killed" {
+  with_aging_bias(() => {
+    _ = start("monitor", "-p monitor", 5s)
+    wait(500ms)
+    long = start("long", "-p q0 --for 50s --wait 3s", 1s)
+    wait(2s)
+    if each(none, unix.SignalKind.term, :kill) is some(signal) { long.signal(signal) }
+    wait(10s)
+    expect long.exit_code() is not none and labels() == ["monitor"]
+  })
+}
+
+test "an early check that was asked for is dropped while a lock by hand lets others go first" {
+  with_aging_bias(() => {
+    _ = start("monitor", "-p monitor", 5s)
+    wait(500ms)
+    long = start("long", "-p q0 --for 50s", 1s)
+    wait(1s)
+    _repair = io.lock("lab/locks/equipment/d0")
+    wait(10s)
+    expect long.exit_code() is none and labels() == ["monitor"]
+  })
+}
+
+test "an experiment gives up once three early checks of a setting haven't been enough" {
+  part = `, "part": "q0"`
+  with_lab(["freq", "pulse"].map(name => entry(name, [], ["d0"], "1m", part)), () => {
+    _ = start_command("run lab")
+    wait(500ms)
+
+    // Whichever is checked first has lost a second when the other is done.
+    trial = start("long", "-p q0 --for 59950ms", 1s)
+    expect trial.wait_for_exit(20s) == 75 and trial.stderr().contains("the checks take too long")
+    wait(10s)
+    expect labels() == ["freq", "pulse", "freq", "pulse", "freq", "pulse"]
+  })
+}
+
+test "ordinary checks don't count toward the three, however long an experiment waits" {
+  with_lab([entry("bias", lifetime: "5s"), entry("a", ["bias"])], () => {
+    _ = start_command("run lab")
+    _ = start("first", "-p a", 1s * each(30..36))
+    wait(1s)
+    expect start("long", "-p a --for 4s", 1s).wait_for_exit(40s) == 0
+  })
+}
+
 // An experiment on the qubits whose bits are set. The times are in twentieths of a second.
 data Arrival { qubits: Qubits, length: u8, patience: u8?, gap: u8 }
 
