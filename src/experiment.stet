@@ -8,6 +8,7 @@ import unix { SignalKind }
 import ./commands
 import ./early { Asks }
 import ./folder { LabFolder }
+import ./gaps { Survey }
 import ./guardian
 import ./lab { Lab }
 import ./ledger { Ledger }
@@ -63,20 +64,29 @@ spec fn is_cleared(request: Request) -> Bool {
     }
 }
 
-// It looked for work that's ahead in line on all of the parts' equipment, and found none.
-spec fn has_its_turn(parts: [Text]) -> Bool {
+// It looked for work that's ahead in line on all of the parts' equipment, and found none, or else a
+// gap that lasts until its end.
+spec fn has_its_turn(request: Request) -> Bool {
   last LabFolder.load_lab returned lab
-    and last Place.is_behind(_, :holding_back, equipment) returned false
-    and every setting in lab.settings {
-      if parts.has(setting.part) {
+    and last Place.is_behind(_, :holding_back, equipment) returned is_behind
+    and (every setting in lab.settings {
+      if request.parts.has(setting.part) {
         every name in setting.equipment { equipment.has(name) }
       }
-    }
+    })
+    and (not is_behind
+      or (last line.end_after(length) returned ends
+        and request.length == length
+        and last Place.survey returned survey
+        and last Survey.has_gap(judged, wanted, until) returned true
+        and identical(judged, survey)
+        and identical(wanted, equipment)
+        and until == ends))
 }
 
 // Ends the program with the command's exit code, or returns that if the task was canceled.
 pub fn run(folder: LabFolder, request: Request, patience: Duration, words: [Text]) -> u8 {
-  claim before exec.start { is_cleared(request) and has_its_turn(request.parts) }
+  claim before exec.start { is_cleared(request) and has_its_turn(request) }
 
   booking = wait_for_booking(folder, request, patience)
   if guardian.is_abandoned() { fail GaveUp { reason: "calkeeper was killed" } }
@@ -148,7 +158,7 @@ fn start(words: [Text], variables: [exec.Variable]) -> exec.Child {
 }
 
 fn wait_for_booking(folder: LabFolder, request: Request, patience: Duration) -> Booking {
-  claim if succeeds { is_cleared(request) and has_its_turn(request.parts) }
+  claim if succeeds { is_cleared(request) and has_its_turn(request) }
 
   deadline = Clock.monotonic() + patience
   var place = Place.for_experiment(folder), asks = Asks.new()
@@ -207,7 +217,7 @@ fn try_to_book(
   edit asks: Asks,
   gives_way: Bool,
 ) -> Availability {
-  claim if succeeds and result is :booked(_) { is_cleared(request) and has_its_turn(request.parts) }
+  claim if succeeds and result is :booked(_) { is_cleared(request) and has_its_turn(request) }
 
   lab = folder.load_lab()
   ids = lab.settings_in(request.parts)
@@ -216,6 +226,7 @@ fn try_to_book(
 
   glance = folder.load_ledger(lab)
   asks.drop_answered(lab, glance)
+  ends = request.length.map(length => line.end_after(length))
   if request.obstacle(lab, glance, Clock.now()) is some(why) {
     checks =
       checks_to_come(folder, lab, glance, request) else return :delayed(:not_ready(why), equipment)
@@ -223,14 +234,17 @@ fn try_to_book(
     // It asks only when nothing else keeps it from starting, which includes what it asked for last.
     if checks.due.is_empty()
         and not asks.is_waiting()
-        and hindrance(folder, place, equipment) is none {
+        and hindrance(folder, lab, place, equipment, ends) is none {
       asks.ask(folder, lab, glance, checks.early)
     }
 
     return :delayed(:lacks_checks(why), equipment)
   }
 
-  if hindrance(folder, place, equipment) is some(delay) { return :delayed(delay, equipment) }
+  if hindrance(folder, lab, place, equipment, ends) is some(delay) {
+    return :delayed(delay, equipment)
+  }
+
   held =
     locks.try_take(folder, locks.for_experiment(lab, ids)) else return :delayed(:in_use, equipment)
 
@@ -239,6 +253,12 @@ fn try_to_book(
   variables = commands.variables(lab, ledger, lab.with_prerequisites(ids))
   must_give_way =
     gives_way and was_just_checked(ledger, Clock.now()) and place.is_behind(:standing_by, equipment)
+
+  // This is the very end that had to fit a gap, so filling one never lengthens it. The locks on the
+  // equipment come first.
+  if not must_give_way and ends is some(end) {
+    for at, name in equipment.keys().sorted() { line.state_end(held[at], name, end) }
+  }
 
   // The clock is read last, since the length counts from the start.
   if request.obstacle(lab, ledger, Clock.now()) is some(why) {
@@ -253,14 +273,21 @@ fn try_to_book(
   }
 }
 
-// Returns what keeps the experiment from its equipment, if anything does.
-fn hindrance(folder: LabFolder, place: Place, equipment: Set<Text>) -> Delay? {
+// Returns what keeps the experiment from its equipment, if anything does. `ends` is its stated end.
+fn hindrance(
+  folder: LabFolder,
+  lab: Lab,
+  place: Place,
+  equipment: Set<Text>,
+  ends: Size?,
+) -> Delay? {
   usages = equipment.map(name => locks.usage(folder, :equipment(name)))
   if usages.has(:locked_by_hand) { return :locked_by_hand }
   if usages.has(:in_use) { return :in_use }
 
   // The keeper holds equipment back before it frees it, so this has to come after that look.
-  if place.is_behind(:holding_back, equipment) { :held_back } else { none }
+  if not place.is_behind(:holding_back, equipment) { return none }
+  if ends is some(end) and place.survey(lab).has_gap(equipment, end) { none } else { :held_back }
 }
 
 // Returns the checks that the experiment lacks, if that's all that it lacks and they're sure to

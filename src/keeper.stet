@@ -22,6 +22,9 @@ pub data ValuesInUse { names: List<Text> }
 
 pub type Mode = once | until_stopped
 
+// Who else has a piece of equipment.
+type Other = nobody | experiment | by_hand
+
 type Keeper {
   folder: LabFolder,
   lab: Lab,
@@ -31,8 +34,8 @@ type Keeper {
   commands: Commands,
   // The running jobs' locks, by the position of their setting.
   held: Map<Size, List<io.Lock>> = Map(),
-  // What's been seen of locks by hand in this tick. Looking after every job would slow a large lab.
-  by_hand: Map<Text, Bool> = Map(),
+  // What's been seen of the equipment in this tick. Looking after every job would slow a large lab.
+  others: Map<Text, Other> = Map(),
   tick_began: MonotonicTime = MonotonicTime.distant_past(),
   // The ledger's step and the standings that the status file was last written from.
   published: (Size, List<Standing>)? = none,
@@ -156,7 +159,7 @@ fn Keeper.work(edit self) -> Bool {
     }
 
     for job in jobs { @start_if_free(job, edit place) }
-    place.stand(:holding_back, @equipment_awaited_by(jobs))
+    place.stand_with(:holding_back, @equipment_awaited_by(jobs))
     tasks.limit_waits(tick, () => @commands.wait())
   }
 
@@ -171,28 +174,40 @@ fn Keeper.due_jobs(self, now: Moment) -> List<Job> {
 }
 
 // Returns the equipment of those jobs that wait only for equipment, none of which is locked by
-// hand. It leaves out what the running jobs have, to spare open files.
-fn Keeper.equipment_awaited_by(edit self, jobs: [Job]) -> Set<Text> {
+// hand, with their tickets. It leaves out what the running jobs have, to spare open files.
+fn Keeper.equipment_awaited_by(edit self, jobs: [Job]) -> Map<Text, List<Size>> {
   running = Set.of(@bench.running.map(other => other.job.id))
   waiting =
     jobs.filter(job => not running.has(job.id) and not @waits_for_value(job)).map(job => job.id)
   wanted = @lab.equipment_of(waiting).difference(@lab.equipment_of(running.keys()))
-  @look_for_locks_by_hand(wanted)
-  unhindered =
-    waiting.filter(id => @lab.settings[id].equipment.all(name => @by_hand.get(name) != true))
-  @lab.equipment_of(unhindered).intersection(wanted)
+  @look_for_others(wanted)
+  var awaited = Map<Text, List<Size>>()
+  for id in waiting {
+    equipment = @lab.settings[id].equipment
+    if equipment.any(name => @others.get(name) is some(:by_hand)) { continue }
+    ticket = if equipment.any(name => @others.get(name) is some(:experiment)) { 1 + id } else { 0 }
+    for name in equipment {
+      if wanted.has(name) { awaited.get_or_insert(name, []).push_unique(ticket) }
+    }
+  }
+
+  awaited
 }
 
-fn Keeper.look_for_locks_by_hand(edit self, equipment: Set<Text>) {
+fn Keeper.look_for_others(edit self, equipment: Set<Text>) {
   now = Clock.monotonic()
   if now - @tick_began >= tick {
-    @by_hand.clear()
+    @others.clear()
     @tick_began = now
   }
 
   for name in equipment {
-    if @by_hand.has(name) { continue }
-    @by_hand[name] = locks.usage(@folder, :equipment(name)) is :locked_by_hand
+    if @others.has(name) { continue }
+    @others[name] = match locks.usage(@folder, :equipment(name)) {
+      :locked_by_hand => :by_hand
+      :in_use if line.has_experiment(@folder, name) => :experiment
+      :in_use | :free => :nobody
+    }
   }
 }
 
@@ -249,11 +264,11 @@ fn Keeper.finish_jobs(edit self, edit place: Place) {
 
   if ended.is_empty() { return }
   @folder.save_ledger(@lab, @ledger)
-  for line in news { log(line) }
+  for event in news { log(event) }
 
   // The locks go last, so that whoever gets the equipment next reads the new records, and can't
   // pass the jobs that are now due.
-  place.stand(:holding_back, @equipment_awaited_by(@due_jobs(Clock.now())))
+  place.stand_with(:holding_back, @equipment_awaited_by(@due_jobs(Clock.now())))
   for id in ended { _ = @held.swap_remove(id) }
 }
 
@@ -283,4 +298,4 @@ fn describe(lab: Lab, id: Size, record: Record, outcome: Outcome) -> Text {
   "{lab.settings[id].name}: {event}{trace}"
 }
 
-fn log(line: Str) { Log.line("{system.unquoted_line(line)}") }
+fn log(event: Str) { Log.line("{system.unquoted_line(event)}") }

@@ -7,6 +7,8 @@
 import io
 import unix { Process }
 import ./folder { LabFolder }
+import ./gaps { Survey, Waiter, first_experiment }
+import ./lab { Lab }
 import ./locks
 
 // A mark lasts two to three seconds unless it's renewed, so suspended work holds nothing back.
@@ -16,16 +18,23 @@ const seconds_marked = 3
 const tickets = 1 << 40
 const seconds = 1 << 20
 
+// These bytes come after the line's. A running experiment marks its stated end on its equipment,
+// and a waiting one marks its ticket as taken on the lab's own folder.
+const stated_ends = 3 << 60
+const stated_ends_size = 1 << 51
+const taken_tickets = 3 << 60
+
 // An experiment stands by while it may not hold equipment back. That keeps nobody out.
 pub type Stance = holding_back | standing_by
 
-// A lower ticket goes first. `marks` has an open lock for each piece that it's waiting for, and
-// `marked` is the stance and the first second that they were marked with. `notice` is the one
-// that it has posted, with its first second.
+// A lower ticket goes first. `marks` has an open lock for each piece that it's waiting for, with
+// the tickets there, and `marked` is the stance and the first second that they were marked with.
+// `notice` is the one that it has posted, with its first second.
 pub type Place {
   folder: LabFolder,
   ticket: Size,
-  marks: Map<Text, io.File> = Map(),
+  reservation: io.File? = none,
+  marks: Map<Text, (io.File, List<Size>)> = Map(),
   marked: (Stance, Size)? = none,
   notice: (io.File, Size)? = none,
 }
@@ -38,7 +47,7 @@ pub fn Place.for_keeper(folder: LabFolder) -> Place { Place { folder, ticket: 0 
 
 // Experiments go in the order in which they came.
 pub fn Place.for_experiment(folder: LabFolder) -> Place {
-  Place { folder, ticket: uptime_ms() + 1 }
+  Place { folder, ticket: first_experiment + uptime_ms() }
 }
 
 // Returns the byte for ticket 0. `kind` is the position of a Stance or of a Notice. The bytes
@@ -47,16 +56,37 @@ fn front(kind: Int, second: Size) -> Int { (1 + kind * seconds + second % second
 
 // Stands in line for this equipment, and no other, for the next few seconds.
 pub fn Place.stand(edit self, stance: Stance, equipment: Set<Text>) {
-  @marks.retain((name, _) => equipment.has(name))
+  if @reservation is none { @reserve_ticket() }
+  @stand_with(stance, Map.of(equipment.keys(), name => (name, [@ticket])))
+}
+
+// A survey would take two experiments that came in the same millisecond for one.
+fn Place.reserve_ticket(edit self) {
+  file = io.open(@folder.top)
+  loop {
+    locks.mark(file.handle, file.name, taken_tickets + @ticket)
+    if not locks.is_marked(file, taken_tickets + @ticket, 1) { break }
+    @ticket += 1 + Random.below(4)
+  }
+
+  @reservation = file
+}
+
+// The same, with these tickets for each piece. The keeper gives a job that waits for an experiment
+// a ticket of its own, so that a survey can tell what it needs. The rest share ticket 0.
+pub fn Place.stand_with(edit self, stance: Stance, wanted: Map<Text, List<Size>>) {
+  @marks.retain((name, _) => wanted.has(name))
   now = uptime_ms() / 1000
-  for name in equipment {
-    if @marked == (stance, now) and @marks.has(name) { continue }
+  for name, own in wanted {
+    if @marked == (stance, now) and @marks.get(name) is some((_, had)) and had == own { continue }
     file = locks.find(@folder, :equipment(name)) else continue
     for second in now..now + seconds_marked {
-      locks.mark(file.handle, file.name, front(Int(stance), second) + @ticket)
+      for ticket in own {
+        locks.mark(file.handle, file.name, front(Int(stance), second) + ticket)
+      }
     }
 
-    @marks[name] = file
+    @marks[name] = (file, copy own)
   }
 
   @marked = (stance, now)
@@ -72,6 +102,53 @@ pub fn Place.is_behind(self, stance: Stance, equipment: Set<Text>) -> Bool {
     locks.find(@folder, :equipment(name)) is some(file)
       and locks.is_marked(file, front(Int(stance), uptime_ms() / 1000), @ticket)
   })
+}
+
+// Returns when an experiment that starts now would end, in milliseconds of uptime.
+pub fn end_after(length: Duration) -> Size { uptime_ms() + length.micros().ceil_div(1000) }
+
+// Says on a piece's lock when the experiment that has it will end.
+pub fn state_end(lock: io.Lock, name: Str, ends: Size) {
+  locks.mark(lock.file, name, stated_ends + ends)
+}
+
+pub fn has_experiment(folder: LabFolder, name: Str) -> Bool {
+  locks.find(folder, :equipment(name)) is some(file)
+    and locks.is_marked(file, stated_ends, stated_ends_size)
+}
+
+// Finds all the work that's ahead and holds equipment back, and what's running, in the whole lab.
+// It's read afresh each time, since a gap closes the moment that an experiment ends early.
+pub fn Place.survey(self, lab: Lab) -> Survey {
+  var survey = Survey { waiters: [], stated_ends: Map() }, needs = Map<Size, List<Text>>()
+  for name in Set.of(lab.settings.flat_map(setting => setting.equipment)) {
+    file = locks.find(@folder, :equipment(name)) else continue
+    for ticket in @tickets_ahead(file) {
+      if ticket == 0 {
+        survey.waiters.push(Waiter { ticket, equipment: [name] })
+      } else {
+        needs.get_or_insert(ticket, []).push(name)
+      }
+    }
+
+    if locks.marks_among(file, stated_ends, stated_ends_size).first() is some(ends) {
+      survey.stated_ends[name] = ends
+    }
+  }
+
+  for ticket, equipment in needs { survey.waiters.push(Waiter { ticket, equipment }) }
+  survey.waiters.sort_by(waiter => waiter.ticket)
+  survey
+}
+
+fn Place.tickets_ahead(self, file: io.File) -> List<Size> {
+  loop {
+    now = uptime_ms() / 1000
+    ahead = locks.marks_among(file, front(Int(Stance.holding_back), now), @ticket)
+
+    // Once that second is over, its marks may go during the search.
+    if uptime_ms() / 1000 == now { return ahead }
+  }
 }
 
 // Something that the whole lab may need to know. It's a mark on the lab's own folder.

@@ -160,3 +160,11 @@ pub fn is_marked(file: io.File, from: Int, count: Size) -> Bool {
     :failed(reason) => fail file.error(reason)
   }
 }
+
+// Returns where others have marks among `count` bytes, counting from the first of those.
+pub fn marks_among(file: io.File, from: Int, count: Size) -> List<Size> {
+  if not is_marked(file, from, count) { return [] }
+  if count == 1 { return [0] }
+  half = count / 2
+  marks_among(file, from, half) + marks_among(file, from + half, count - half).map(at => half + at)
+}

@@ -71,8 +71,9 @@ fn start(label: Str, options: Str, length: Duration) -> HostProcess {
 }
 
 // Runs an experiment that doesn't wait, and takes no time.
-fn try_now(part: Str) -> CommandResult {
-  run_command("experiment lab -p {part} --wait 0s -- measure try 0")
+fn try_now(part: Str, length: Duration? = none) -> CommandResult {
+  limit = if length is some(stated) { "--for {stated}" } else { "" }
+  run_command("experiment lab -p {part} {limit} --wait 0s -- measure try 0")
 }
 
 fn labels() -> List<Text> {
@@ -219,13 +220,15 @@ test "researchers who may only read the lab take turns, and can wait for a new p
 }
 
 // Runs back-to-back experiments on q0 and on q1.
-fn keep_busy(lengths: [Duration; 2], period: Duration) {
+fn keep_busy(lengths: [Duration; 2], period: Duration, options: Str = "") {
   ends = Clock.now() + period
-  var trials = [0, 1].map(n => start("q{n}", "-p q{n}", lengths[n]))
+  var trials = [0, 1].map(n => start("q{n}", "-p q{n} {options}", lengths[n]))
   while Clock.now() < ends {
     wait(20ms)
     for n in 0..2 {
-      if trials[n].exit_code() is not none { trials[n] = start("q{n}", "-p q{n}", lengths[n]) }
+      if trials[n].exit_code() is not none {
+        trials[n] = start("q{n}", "-p q{n} {options}", lengths[n])
+      }
     }
   }
 }
@@ -472,6 +475,105 @@ test "ordinary checks don't count toward the three, however long an experiment w
     _ = start("first", "-p a", 1s * each(30..36))
     wait(1s)
     expect start("long", "-p a --for 4s", 1s).wait_for_exit(40s) == 0
+  })
+}
+
+// Four qubits in a row, with a gate between each pair.
+fn with_row(scene: fn()) {
+  qubits = [0, 1, 2, 3].map(n => entry("q{n}", on: ["d{n}"], lifetime: "9h"))
+  gates = [0, 1, 2].map(n => entry("g{n}", ["q{n}", "q{n + 1}"], ["d{n}", "d{n + 1}"]))
+  with_lab(qubits + gates, () => {
+    wait(2s)
+    scene()
+  })
+}
+
+// Starts an experiment whose label is its part, and lets it take its place.
+fn queue(part: Str, options: Str = "", length: Duration = 1s) -> HostProcess {
+  process = start(part, "-p {part} {options}", length)
+  wait(200ms)
+  process
+}
+
+test "what's short enough fills the gap that a chain of waiting experiments leaves" {
+  with_row(() => {
+    _ = queue("q0", "--for 10m", 10s)
+    gates = ["g0", "g1", "g2"].map(part => queue(part))
+    for part in ["q1", "q2", "q3"] {
+      expect try_now(part, 9m).exit_code == 0
+      expect try_now(part, 10m) == held_back and try_now(part) == held_back
+    }
+
+    expect gates[2].wait_for_exit(20s) == 0 and labels() == ["q0", "g0", "g1", "g2"]
+  })
+}
+
+test "each of the keeper's jobs leaves its own gap, and none behind an experiment with no length" {
+  with_row(() => {
+    _ = queue("q0", "--for 10m", 10s)
+    is_timed = each(true, false)
+    _ = queue("q2", if is_timed { "--for 5m" } else { "" }, 10s)
+    move_clock(1h)
+    _ = start_command("run lab")
+    wait(1s)
+
+    // The check of g0 expects to wait for ten minutes, but that of g1 also needs d1.
+    for part in ["q1", "q3"] {
+      expect try_now(part, 6m) == held_back
+      expect try_now(part, 4m).exit_code == if is_timed { 0 } else { 75 }
+    }
+  })
+}
+
+test "a gap closes the moment that the experiment, or the work in between, has gone" {
+  with_row(() => {
+    first = queue("q0", "--for 10m", 1m)
+    between = queue("g0")
+    _ = queue("g1")
+    wait(100ms * each(0..5))
+    expect try_now("q2", 5m).exit_code == 0
+    leaver = each(first, between)
+    leaver.signal(:term)
+    expect leaver.wait_for_exit(1s) is not none and try_now("q2", 5m).exit_code == 75
+  })
+}
+
+test "an experiment that fills a gap isn't cut short if the wait turns out shorter" {
+  with_row(() => {
+    _ = queue("q0", "--for 10m", 3s)
+    gate = queue("g0")
+    expect queue("q1", "--for 1m", 20s).wait_for_exit(21s) == 0
+    expect gate.wait_for_exit(2s) == 0 and labels() == ["q0", "q1", "g0"]
+  })
+}
+
+test "experiments that come at the same moment don't share a wait" {
+  with_row(() => {
+    _ = queue("q0", "--for 10m", 10s)
+    _ = queue("q3", "", 10s)
+    for part in ["g0", "g2"] { _ = start(part, "-p {part}", 1s) }
+    wait(1s)
+    expect try_now("q1", 1m).exit_code == 0 and try_now("q2", 1m) == held_back
+  })
+}
+
+test "an experiment that would fit a gap has its settings checked early" {
+  with_aging_bias(() => {
+    _ = queue("q1", "--for 10m", 20s)
+    _ = queue("cz")
+    expect queue("q0", "--for 50s").wait_for_exit(4s) == 0 and labels() == ["q1", "bias", "q0"]
+  })
+}
+
+test "fillers on both sides of a gate don't keep it waiting past the end that was first stated" {
+  with_chip("10m", () => {
+    _ = queue("q0", "--for 6s", 2s)
+    _ = start_waiter(each(Waiter.all))
+    ends = Clock.now() + 6s
+    wait(500ms)
+    keep_busy([700ms, 1100ms], 8s, "--for 1500ms")
+    gate = Logbook.runs.first_where(run => run.label == "cz") else panic("the gate has to run")
+    expect gate.began < ends + 500ms and labels()[1] == "q1"
   })
 }
 
