@@ -234,7 +234,8 @@ fn try_to_book(
     // It asks only when nothing else keeps it from starting, which includes what it asked for last.
     if checks.due.is_empty()
         and not asks.is_waiting()
-        and hindrance(folder, lab, place, equipment, ends) is none {
+        and hindrance(folder, lab, place, equipment, ends) is none
+        and may_check_early(lab, place, lab.equipment_of(checks.early)) {
       asks.ask(folder, lab, glance, checks.early)
     }
 
@@ -256,8 +257,8 @@ fn try_to_book(
 
   // This is the very end that had to fit a gap, so filling one never lengthens it. The locks on the
   // equipment come first.
-  if not must_give_way and ends is some(end) {
-    for at, name in equipment.keys().sorted() { line.state_end(held[at], name, end) }
+  if not must_give_way {
+    for at, name in equipment.keys().sorted() { place.occupy(held[at], name, ends) }
   }
 
   // The clock is read last, since the length counts from the start.
@@ -298,6 +299,10 @@ fn checks_to_come(folder: LabFolder, lab: Lab, ledger: Ledger, request: Request)
   needed = lab.equipment_of(lab.settings_in(request.parts) + checks.due + checks.early)
   if needed.any(name => locks.usage(folder, :equipment(name)) is :locked_by_hand) { return none }
   checks
+}
+
+fn may_check_early(lab: Lab, place: Place, equipment: Set<Text>) -> Bool {
+  not place.is_behind(:holding_back, equipment) or place.survey(lab).allows_early_checks(equipment)
 }
 
 fn was_just_checked(ledger: Ledger, now: Moment) -> Bool {

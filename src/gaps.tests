@@ -25,6 +25,18 @@ test "a wait passes down the line, but not up it" {
   expect not fits([experiment(["d1", "d2"]), experiment(["d0", "d1"])], each("d1", "d2"), 1)
 }
 
+test "early checks pass a waiting experiment only while it waits for one that came before it" {
+  (user, is_allowed) = each((first_experiment, true), (first_experiment + 9, false))
+  waiter = Waiter { ticket: first_experiment + 5, equipment: ["d1", "dac"] }
+  survey = Survey {
+    waiters: [job(["d0", "d1"]), waiter],
+    users: Map.of_pairs([(each("d0", "d1"), user)]),
+  }
+
+  expect survey.allows_early_checks(Set.of(["dac"])) == is_allowed
+  expect survey.allows_early_checks(Set.of(["d0", "other"]))
+}
+
 // Each bit of a number stands for one of five pieces.
 fn pieces(bits: u8) -> List<Text> {
   [0, 1, 2, 3, 4].filter(n => (bits >> n) % 2 == 1).map(n => "d{n}")

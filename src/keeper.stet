@@ -158,7 +158,11 @@ fn Keeper.work(edit self) -> Bool {
       return standings.all(standing => standing.is_ready())
     }
 
-    for job in jobs { @start_if_free(job, edit place) }
+    for at, job in jobs {
+      if job.is_early and @is_needed_by(jobs[..at], job) { continue }
+      @start_if_free(job, edit place)
+    }
+
     place.stand_with(:holding_back, @equipment_awaited_by(jobs))
     tasks.limit_waits(tick, () => @commands.wait())
   }
@@ -173,6 +177,24 @@ fn Keeper.due_jobs(self, now: Moment) -> List<Job> {
     .filter(job => @mode is :until_stopped or not job.is_retry)
 }
 
+// Says whether one of the jobs `ahead` needs this job's equipment, and is waiting for a running
+// job. Early checks could otherwise take its pieces by turns, for as long as experiments keep
+// coming.
+fn Keeper.is_needed_by(self, ahead: [Job], job: Job) -> Bool {
+  wanted = @lab.settings[job.id].equipment
+  ahead.any(other => {
+    equipment = @lab.settings[other.id].equipment
+    equipment.any(name => wanted.has(name))
+      and not @bench.has_room(@lab, other)
+      and not @waits_for_value(other)
+      and not @has_other(equipment, :by_hand)
+  })
+}
+
+fn Keeper.has_other(self, equipment: [Text], other: Other) -> Bool {
+  equipment.any(name => @others.get(name) == other)
+}
+
 // Returns the equipment of those jobs that wait only for equipment, none of which is locked by
 // hand, with their tickets. It leaves out what the running jobs have, to spare open files.
 fn Keeper.equipment_awaited_by(edit self, jobs: [Job]) -> Map<Text, List<Size>> {
@@ -184,8 +206,8 @@ fn Keeper.equipment_awaited_by(edit self, jobs: [Job]) -> Map<Text, List<Size>> 
   var awaited = Map<Text, List<Size>>()
   for id in waiting {
     equipment = @lab.settings[id].equipment
-    if equipment.any(name => @others.get(name) is some(:by_hand)) { continue }
-    ticket = if equipment.any(name => @others.get(name) is some(:experiment)) { 1 + id } else { 0 }
+    if @has_other(equipment, :by_hand) { continue }
+    ticket = if @has_other(equipment, :experiment) { 1 + id } else { 0 }
     for name in equipment {
       if wanted.has(name) { awaited.get_or_insert(name, []).push_unique(ticket) }
     }

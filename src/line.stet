@@ -18,11 +18,11 @@ const seconds_marked = 3
 const tickets = 1 << 40
 const seconds = 1 << 20
 
-// These bytes come after the line's. A running experiment marks its stated end on its equipment,
-// and a waiting one marks its ticket as taken on the lab's own folder.
-const stated_ends = 3 << 60
-const stated_ends_size = 1 << 51
+// These bytes come after the line's. A running experiment marks its ticket and its stated end on
+// its equipment, and a waiting one marks its ticket as taken on the lab's own folder.
 const taken_tickets = 3 << 60
+const stated_ends = taken_tickets + tickets
+const stated_ends_size = 1 << 51
 
 // An experiment stands by while it may not hold equipment back. That keeps nobody out.
 pub type Stance = holding_back | standing_by
@@ -107,20 +107,21 @@ pub fn Place.is_behind(self, stance: Stance, equipment: Set<Text>) -> Bool {
 // Returns when an experiment that starts now would end, in milliseconds of uptime.
 pub fn end_after(length: Duration) -> Size { uptime_ms() + length.micros().ceil_div(1000) }
 
-// Says on a piece's lock when the experiment that has it will end.
-pub fn state_end(lock: io.Lock, name: Str, ends: Size) {
-  locks.mark(lock.file, name, stated_ends + ends)
+// Says on a piece's lock that this experiment has it, and until when.
+pub fn Place.occupy(self, lock: io.Lock, name: Str, ends: Size?) {
+  locks.mark(lock.file, name, taken_tickets + @ticket)
+  if ends is some(end) { locks.mark(lock.file, name, stated_ends + end) }
 }
 
 pub fn has_experiment(folder: LabFolder, name: Str) -> Bool {
   locks.find(folder, :equipment(name)) is some(file)
-    and locks.is_marked(file, stated_ends, stated_ends_size)
+    and locks.is_marked(file, taken_tickets, tickets)
 }
 
 // Finds all the work that's ahead and holds equipment back, and what's running, in the whole lab.
 // It's read afresh each time, since a gap closes the moment that an experiment ends early.
 pub fn Place.survey(self, lab: Lab) -> Survey {
-  var survey = Survey { waiters: [], stated_ends: Map() }, needs = Map<Size, List<Text>>()
+  var survey = Survey { waiters: [] }, needs = Map<Size, List<Text>>()
   for name in Set.of(lab.settings.flat_map(setting => setting.equipment)) {
     file = locks.find(@folder, :equipment(name)) else continue
     for ticket in @tickets_ahead(file) {
@@ -131,6 +132,7 @@ pub fn Place.survey(self, lab: Lab) -> Survey {
       }
     }
 
+    survey.users[name] = locks.marks_among(file, taken_tickets, tickets).first() else continue
     if locks.marks_among(file, stated_ends, stated_ends_size).first() is some(ends) {
       survey.stated_ends[name] = ends
     }

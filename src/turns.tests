@@ -577,6 +577,57 @@ test "fillers on both sides of a gate don't keep it waiting past the end that wa
   })
 }
 
+// Experiments on q0 and q1 come one after another, and each needs early checks on these pieces.
+fn with_endless_early_checks(pieces: [Text], scene: fn()) {
+  var entries: List<Text> = [entry("wide", on: ["dac", "adc"], lifetime: "10m")]
+  for n in 0..2 {
+    entries.extend(pieces.map(piece => entry("{piece}{n}", on: [piece], lifetime: "1m")))
+    entries.push(entry("q{n}", pieces.map(piece => "{piece}{n}")))
+  }
+
+  with_lab(entries, () => {
+    _ = start_command("run lab")
+    keep_busy([400ms, 400ms], 3s, "--for 59500ms")
+    _ = tasks.all(() => keep_busy([400ms, 400ms], 15s, "--for 59500ms"), () => scene())
+  })
+}
+
+test "later experiments' early checks can't keep an experiment from its equipment" {
+  with_endless_early_checks(["dac"], () => {
+    wait(3s)
+    expect start("wide", "-p wide --wait 5s", 1s).wait_for_exit(7s) == 0
+  })
+}
+
+test "an early check doesn't take what a due job needs, while that waits for the keeper's other jobs" {
+  settings = [
+    entry("a", lifetime: "1m"),
+    entry("b", lifetime: "1m"),
+    entry("wide", on: ["a", "b"], lifetime: "30s"),
+    entry("uses_a", ["a"]),
+    entry("uses_b", ["b"]),
+  ]
+
+  with_lab(settings, () => {
+    move_clock(10s)
+    _ = start_command("run lab")
+    wait(500ms)
+    _ = start("first", "-p uses_a --for 55s", 1s)
+    wait(400ms)
+    move_clock(20s)
+    expect start("second", "-p uses_b --for 55s", 1s).wait_for_exit(6s) == 0
+    expect labels().filter(label => label is "a" | "b" | "wide").first_items(2) == ["a", "wide"]
+  })
+}
+
+test "an early check does use equipment that's held back for work which has to wait anyway" {
+  with_aging_bias(() => {
+    _ = queue("q1", each("", "--for 10m"), 20s)
+    _ = queue("monitor -p q1")
+    expect queue("q0", "--for 50s").wait_for_exit(4s) == 0 and labels() == ["q1", "bias", "q0"]
+  })
+}
+
 // An experiment on the qubits whose bits are set. The times are in twentieths of a second.
 data Arrival { qubits: Qubits, length: u8, patience: u8?, gap: u8 }
 
