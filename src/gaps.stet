@@ -20,8 +20,41 @@ pub data Survey {
   users: Map<Text, Size> = Map(),
 }
 
+// The waiter at this position needs a piece whose stated end is no sooner than `until`, or is held
+// back by work that expects to wait that long.
+spec fn Survey.expects_to_wait(self, at: Int, until: Int) -> Bool {
+  claim if result {
+    any _, end in @stated_ends { until <= end }
+  }
+
+  decreases max(at, 0)
+
+  0 <= at < @waiters.size and any name in @waiters[at].equipment {
+    (@stated_ends.get(name) is some(end) and until <= end)
+      or (@waiters[at].ticket >= first_experiment and any ahead in 0..at {
+        @waiters[ahead].equipment.has(name) and @expects_to_wait(ahead, until)
+      })
+  }
+}
+
 // Says whether all the work that holds this equipment back expects to wait until `ends`.
 pub fn Survey.has_gap(self, equipment: Set<Text>, ends: Int) -> Bool {
+  claim result == every at, waiter in @waiters {
+    every name in waiter.equipment {
+      if equipment.has(name) { @expects_to_wait(at, ends) }
+    }
+  }
+
+  // Whoever passes waiting work ends by the time that a running experiment has already stated, so
+  // filling gaps can't go on for ever.
+  claim every waiter in @waiters {
+    every name in waiter.equipment {
+      if result and equipment.has(name) {
+        any _, end in @stated_ends { ends <= end }
+      }
+    }
+  }
+
   busy = Set.of(@stated_ends.keys().filter(name => ends <= @stated_ends[name]))
   waits = @who_waits_for(busy)
   for at, waiter in @waiters {
@@ -45,8 +78,26 @@ pub fn Survey.allows_early_checks(self, equipment: Set<Text>) -> Bool {
 
 // Says of each waiter whether it needs a busy piece, or is held back by work that waits for one.
 fn Survey.who_waits_for(self, busy: Set<Text>) -> List<Bool> {
+  claim result.size == @waiters.size
+  claim every until: Int {
+    if @are_busy_until(busy, until) {
+      every at, does_wait in result { does_wait == @expects_to_wait(at, until) }
+    }
+  }
+
   var waits = List<Bool>(), held = Set<Text>()
-  for waiter in @waiters {
+  for at, waiter in @waiters {
+    invariant waits.size == at
+    invariant every name: Text {
+      held.has(name) == any ahead in 0..at { waits[ahead] and @waiters[ahead].equipment.has(name) }
+    }
+
+    invariant every until: Int {
+      if @are_busy_until(busy, until) {
+        every ahead in 0..at { waits[ahead] == @expects_to_wait(ahead, until) }
+      }
+    }
+
     does_wait =
       waiter.needs_any_of(busy) or (waiter.can_be_held_back() and waiter.needs_any_of(held))
     if does_wait { held.extend(waiter.equipment) }
@@ -54,4 +105,10 @@ fn Survey.who_waits_for(self, busy: Set<Text>) -> List<Bool> {
   }
 
   waits
+}
+
+spec fn Survey.are_busy_until(self, busy: Set<Text>, until: Int) -> Bool {
+  every name: Text {
+    busy.has(name) == (@stated_ends.get(name) is some(end) and until <= end)
+  }
 }

@@ -1,6 +1,6 @@
 // What an experiment asks for, and what its settings still lack for that.
 import ./freshness
-import ./lab { Lab }
+import ./lab { Lab, depends_on }
 import ./ledger { Ledger, Record }
 import ./status { Status, are_parts_ready_at }
 
@@ -25,6 +25,17 @@ fn Request.relies_on(self, lab: Lab) -> List<Size> {
 }
 
 pub fn Request.refuse_if_too_long(self, lab: Lab) {
+  // It lets through no length that one of those settings can't cover.
+  claim if succeeds and @length is some(length) {
+    every id, setting in lab.settings {
+      every below in 0..=id {
+        if @parts.has(setting.part) and (below == id or depends_on(lab.settings, id, below)) {
+          length < lab.settings[below].lifetime
+        }
+      }
+    }
+  }
+
   length = @length else return
   shortest = @relies_on(lab).min_by(id => lab.settings[id].lifetime) else return
   setting = lab.settings[shortest]
@@ -38,6 +49,16 @@ pub fn Request.obstacle(self, lab: Lab, ledger: Ledger, now: Moment) -> Text? {
   claim if succeeds and result is none { @is_met_at(lab, ledger.records, now) }
   claim if succeeds and @length is none {
     (result is none) == are_parts_ready_at(lab, ledger.records, @parts, now)
+  }
+
+  // It isn't kept waiting if its parts will still be ready after its end.
+  claim every later: Moment {
+    if succeeds
+        and later - now > (@length else 0s)
+        and are_parts_ready_at(lab, ledger.records, @parts, now)
+        and are_parts_ready_at(lab, ledger.records, @parts, later) {
+      result is none
+    }
   }
 
   status = Status.new(lab, ledger, now)
@@ -57,6 +78,15 @@ pub data Checks { due: List<Size> = [], early: List<Size> = [] }
 // Returns the checks that the experiment lacks, or none if it lacks more than checks. `ledger` is
 // as it was just opened.
 pub fn Request.checks_lacking(self, lab: Lab, ledger: Ledger, now: Moment) -> Checks? {
+  // Only a setting that would expire within the length is checked early.
+  claim if succeeds and result is some(checks) {
+    every id in checks.early {
+      @length is some(length)
+        and ledger.records[id].finding is some(finding)
+        and finding.at + lab.settings[id].lifetime - now <= length
+    }
+  }
+
   standings = freshness.assess(lab, ledger, now)
   var checks = Checks {}
   for id in @relies_on(lab) {
