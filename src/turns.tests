@@ -641,17 +641,25 @@ data Visit {
   came: Moment,
   waited_until: Moment,
   left: Moment,
+  stated: Duration? = none,
 }
 
 const short_lifetime = 8s
 
-// Plays the arrivals, and returns what became of them and of the gate's checks.
-fn visits_of(arrivals: [Arrival]) -> List<Visit> {
+// Plays the arrivals, and returns what became of them and of the gate's checks. Those that have a
+// margin state a length that's so much longer than they take.
+fn visits_of(arrivals: [Arrival], margins: [u8?] = []) -> List<Visit> {
   var due = Clock.now() + short_lifetime, trials = List<(Moment, HostProcess)>()
+  var stated = Map<Size, Duration>()
+  for index, margin in margins {
+    stated[index] = 50ms * (Int(arrivals[index].length) + 1 + Int(margin else continue))
+  }
+
   for index, arrival in arrivals {
     parts = [0, 1, 2].filter(n => (arrival.qubits >> n) % 2 == 1).map(n => "-p q{n}").join(" ")
     limit = if arrival.patience is some(patience) { "--wait {50ms * patience}" } else { "" }
-    trials.push((Clock.now(), start("e{index}", "{parts} {limit}", 50ms * arrival.length)))
+    length = if stated.get(index) is some(duration) { "--for {duration}" } else { "" }
+    trials.push((Clock.now(), start("e{index}", "{parts} {limit} {length}", 50ms * arrival.length)))
     wait(100ms + 10ms * arrival.gap)
   }
 
@@ -667,7 +675,15 @@ fn visits_of(arrivals: [Arrival]) -> List<Visit> {
 
     expect has_run == Logbook.runs.any(run => run.label == "e{index}")
     qubits = arrivals[index].qubits
-    visits.push(Visit { qubits, is_check: false, has_run, came, waited_until: began, left: ended })
+    visits.push(Visit {
+      qubits,
+      is_check: false,
+      has_run,
+      came,
+      waited_until: began,
+      left: ended,
+      stated: stated.get(index),
+    })
   }
 
   wait(1s)
@@ -716,6 +732,41 @@ test "work waits for the work that was there before it, and not for later experi
       expect lately <= visit.came or rivals.any(other => {
         other.left >= lately and (other.is_check or other.came < visit.came + 300ms)
       })
+    }
+  })
+}
+
+test "an experiment passes waiting work only if it ends by a time that a running one has stated" (
+  arrivals: [Arrival; 6],
+  margins: [u8?; 6],
+  has_keeper: Bool,
+) {
+  set_time_limit(120s)
+  with_chip("{short_lifetime}", () => {
+    if has_keeper { _ = start_command("run lab") }
+    visits = visits_of(arrivals, margins)
+    for visit in visits.filter(visit => visit.has_run and not visit.is_check) {
+      for other in visits {
+        if other == visit or (other.qubits & visit.qubits) == 0 { continue }
+        if other.has_run {
+          expect visit.left <= other.waited_until or other.left <= visit.waited_until
+        }
+
+        notice = if other.is_check { 300ms } else { 0s }
+        if other.came + notice >= visit.came or other.waited_until <= visit.waited_until {
+          continue
+        }
+
+        length = visit.stated else panic("an experiment with no length fills no gap")
+
+        // Each takes a few milliseconds to start.
+        expect visits.any(running => {
+          running != visit
+            and running.stated is some(stated)
+            and running.waited_until <= visit.waited_until <= running.left + 20ms
+            and visit.waited_until + length <= running.waited_until + stated + 20ms
+        })
+      }
     }
   })
 }

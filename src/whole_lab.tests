@@ -108,7 +108,8 @@ fn given_value(knob: Knob) -> Text {
   copy Str(variable else panic("the command wasn't given {knob.name}"))
 }
 
-// Plays `check KNOB`, `tune KNOB` or an experiment's `measure KNOB`.
+// Plays `check KNOB`, `tune KNOB` or an experiment's `measure KNOB`. One with a length has its
+// seconds in place of `measure`.
 fn shell() -> u8 {
   words = Env.args().flat_map(argument => argument.words().map(word => Text(word)))
   knob = Knob.from_name(words[words.size - 1]) else panic("each command names a setting")
@@ -130,7 +131,8 @@ fn shell() -> u8 {
       _ = tasks.sleep(10s)
     }
     else => {
-      Instruments.rely_on(values, began)
+      length = 1s * (words[words.size - 2].to_int() else 0)
+      Instruments.rely_on(values, began + length)  // Rule 7
       _ = tasks.sleep(35s)
       expect values.all((other, value) => saved_value(other) == value)  // Rule 6
     }
@@ -160,6 +162,7 @@ fn trust_status_file() {
 type Action =
   | drift(Knob)
   | experiment(Knob)
+  | timed_experiment(Knob, seconds: u8)
   | stop_keeper
   | kill_keeper
   | suspend_keeper(seconds: u8)
@@ -174,12 +177,17 @@ fn play(turns: [Turn]) {
   files: [(Str, [u8])] = [("lab/lab.json", source.bytes)]
   scenarios.run(main.main, autostart: false, files: files, other_programs: program, () => {
     expect run_command("run lab --once").exit_code == 0
-    var keeper = start_command("run lab"), trials = List<HostProcess>()
+    var keeper = start_command("run lab"), trials = List<(HostProcess, Int)>()
     for turn in turns {
       match turn.action {
         :drift(knob) => Instruments.drifts.push(knob)
         :experiment(knob) =>
-          trials.push(start_command("experiment lab -p {knob.name} -- measure {knob.name}"))
+          trials.push((start_command("experiment lab -p {knob.name} -- measure {knob.name}"), 0))
+        :timed_experiment(knob, seconds) => {
+          length = 20 - seconds % 20
+          words = "-p {knob.name} --for {length}s -- {length} {knob.name}"
+          trials.push((start_command("experiment lab {words}"), 124))
+        }
         :stop_keeper | :kill_keeper => {
           keeper.signal(if turn.action is :stop_keeper { :term } else { :kill })
           expect keeper.wait_for_exit(1m) is not none
@@ -197,7 +205,7 @@ fn play(turns: [Turn]) {
     }
 
     // Every experiment gets its turn, and every drift is mended.
-    for trial in trials { expect trial.wait_for_exit(9m) == 0 }
+    for (trial, exit_code) in trials { expect trial.wait_for_exit(9m) == exit_code }
     expect becomes_true(
       5m,
       () => Knob.all.all(knob => saved_value(knob) == Instruments.truth(knob)),
