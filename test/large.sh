@@ -32,3 +32,11 @@ test "$(grep -c ': pass' log)" = 1999
 # One experiment uses the whole chip.
 "$PROGRAM" experiment lab $(seq -f '--part q%g' 0 99) --wait 0s -- env > variables
 test "$(grep -c '^CAL_' variables)" = 2000
+
+# So does one that's long enough to need an early check of every setting, once they're a minute old.
+sed -i "s/\"at\": \"[^\"]*\"/\"at\": \"$(date -u -d '-1 minute' +%FT%TZ)\"/" lab/records.json
+timeout 120 "$PROGRAM" run lab 2> log & keeper=$!
+"$PROGRAM" experiment lab $(seq -f '--part q%g' 0 99) --for 59m --wait 1m -- true || { kill $keeper; exit 1; }
+kill $keeper; wait
+test "$(grep -c '^q.*: pass' log)" = 2000
+test "$(wc -l < log)" = 2000
