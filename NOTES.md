@@ -32,8 +32,9 @@ None.
 - One keeper runs in a lab at a time. It stops if records.json is damaged, it can't write its files, or it reaches the hard limit on open files. A limit of 1,024 allows about 340 jobs at once. Each piece that's held back takes a file too, and so does each edited `initial` as the keeper starts.
 - SIGTERM, SIGHUP, SIGXCPU, Ctrl-C and Ctrl-\\ stop calkeeper in good order, and it ignores signals such as SIGUSR1. A second Ctrl-C, or SIGKILL of the keeper, kills its commands with no time to clean up. Their locks then go a moment before they do.
 - A command that's stopped gets SIGTERM, and SIGKILL 10 seconds later. A check or a tuning that leaves a process running has failed, and that process is killed.
-- The keeper's waiting jobs go before all experiments, and experiments that hold equipment back go in the order in which they came. Those that fit the same gap take it in no set order. It can take half a second for equipment to be held back, or let go, once a setting's standing changes, a keeper starts or stops, or a lock by hand begins or ends.
+- The keeper's waiting jobs go before experiments, and experiments that hold equipment back go in the order in which they came. Those that fit the same gap take it in no set order. It can take half a second for equipment to be held back, or let go, once a setting's standing changes, a keeper starts or stops, or a lock by hand begins or ends.
 - In the two seconds after a check, an experiment that's free to start first gives earlier ones on its equipment 0.75 s to see whether they're now ready. It does so even with `--wait 0s`, and exits with 75 only if one is. One whose wait ends on held-back equipment looks once more, 0.2 s later.
+- An experiment goes before a waiting job of the keeper's in one case, which rule 5 needs: the job is waiting for an experiment that came after this one was first held back, and that didn't itself pass waiting work.
 - While a keeper runs, an experiment whose parts lack only checks, early or not, holds its equipment back. It doesn't while a setting that it relies on is off, nonsense or failed, or while it or one of those checks needs a piece that's locked by hand. Nor does it if such a setting was added or edited after the keeper started, since that keeper won't check it. A gate that no experiment waits for may stay unchecked.
 - An experiment asks for early checks once nothing else keeps it from starting, and asks for more only when those are all done. It gives up rather than ask for a fourth of one setting. What it has asked for stands for as long as it holds its equipment back.
 - Early checks don't keep other work waiting for ever. The keeper's due jobs go first, and an experiment doesn't ask for a check on equipment that an earlier one holds back, unless that one is waiting anyway for an experiment that came before it.

@@ -64,8 +64,8 @@ spec fn is_cleared(request: Request) -> Bool {
     }
 }
 
-// It looked for work that's ahead in line on all of the parts' equipment, and found none, or else a
-// gap that lasts until its end.
+// It looked for work that's ahead in line on all of the parts' equipment, and found none that it
+// may not pass.
 spec fn has_its_turn(request: Request) -> Bool {
   last LabFolder.load_lab returned lab
     and last Place.is_behind(_, :holding_back, equipment) returned is_behind
@@ -74,14 +74,24 @@ spec fn has_its_turn(request: Request) -> Bool {
         every name in setting.equipment { equipment.has(name) }
       }
     })
-    and (not is_behind
-      or (last line.end_after(length) returned ends
-        and request.length == length
-        and last Place.survey returned survey
-        and last Survey.has_gap(judged, wanted, until) returned true
-        and identical(judged, survey)
-        and identical(wanted, equipment)
-        and until == ends))
+    and (not is_behind or fills_gap(request, equipment) or passes_latecomers(equipment))
+}
+
+spec fn fills_gap(request: Request, equipment: Set<Text>) -> Bool {
+  last line.end_after(length) returned ends
+    and request.length == length
+    and last Place.survey returned survey
+    and last Survey.has_gap(judged, wanted, until) returned true
+    and identical(judged, survey)
+    and identical(wanted, equipment)
+    and until == ends
+}
+
+spec fn passes_latecomers(equipment: Set<Text>) -> Bool {
+  last Place.survey returned survey
+    and last Survey.is_held_only_by_latecomers(judged, wanted, _) returned true
+    and identical(judged, survey)
+    and identical(wanted, equipment)
 }
 
 // Ends the program with the command's exit code, or returns that if the task was canceled.
@@ -165,7 +175,7 @@ fn wait_for_booking(folder: LabFolder, request: Request, patience: Duration) -> 
   var gives_way = true, is_last_look = false, told = ""
   loop {
     now = Clock.monotonic()
-    (delay, equipment) = match try_to_book(folder, request, place, edit asks, gives_way) {
+    (delay, equipment) = match try_to_book(folder, request, edit place, edit asks, gives_way) {
       :booked(booking) => return booking
       :delayed(delay, equipment) => (delay, equipment)
     }
@@ -213,7 +223,7 @@ fn wait_for_booking(folder: LabFolder, request: Request, patience: Duration) -> 
 fn try_to_book(
   folder: LabFolder,
   request: Request,
-  place: Place,
+  edit place: Place,
   edit asks: Asks,
   gives_way: Bool,
 ) -> Availability {
@@ -234,7 +244,7 @@ fn try_to_book(
     // It asks only when nothing else keeps it from starting, which includes what it asked for last.
     if checks.due.is_empty()
         and not asks.is_waiting()
-        and hindrance(folder, lab, place, equipment, ends) is none
+        and hindrance(folder, lab, edit place, equipment, ends) is none
         and may_check_early(lab, place, lab.equipment_of(checks.early)) {
       asks.ask(folder, lab, glance, checks.early)
     }
@@ -242,7 +252,7 @@ fn try_to_book(
     return :delayed(:lacks_checks(why), equipment)
   }
 
-  if hindrance(folder, lab, place, equipment, ends) is some(delay) {
+  if hindrance(folder, lab, edit place, equipment, ends) is some(delay) {
     return :delayed(delay, equipment)
   }
 
@@ -278,7 +288,7 @@ fn try_to_book(
 fn hindrance(
   folder: LabFolder,
   lab: Lab,
-  place: Place,
+  edit place: Place,
   equipment: Set<Text>,
   ends: Size?,
 ) -> Delay? {
@@ -288,7 +298,9 @@ fn hindrance(
 
   // The keeper holds equipment back before it frees it, so this has to come after that look.
   if not place.is_behind(:holding_back, equipment) { return none }
-  if ends is some(end) and place.survey(lab).has_gap(equipment, end) { none } else { :held_back }
+  survey = place.survey(lab)
+  if ends is some(end) and survey.has_gap(equipment, end) { return none }
+  if survey.is_held_only_by_latecomers(equipment, place.held_since()) { none } else { :held_back }
 }
 
 // Returns the checks that the experiment lacks, if that's all that it lacks and they're sure to

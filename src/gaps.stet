@@ -12,12 +12,15 @@ fn Waiter.needs_any_of(self, pieces: Set<Text>) -> Bool { @equipment.any(name =>
 // The keeper's jobs are never held back, even by each other.
 fn Waiter.can_be_held_back(self) -> Bool { @ticket >= first_experiment }
 
+// A running experiment. `has_passed` says that it took the piece while that was held back.
+pub data User { ticket: Size, has_passed: Bool = false }
+
 // `waiters` are in the order of their tickets. For each piece that an experiment is using, `users`
-// has its ticket, and `stated_ends` has its end in milliseconds of uptime, if it has a length.
+// has that experiment, and `stated_ends` has its end in milliseconds of uptime, if it has a length.
 pub data Survey {
   waiters: List<Waiter>,
   stated_ends: Map<Text, Size> = Map(),
-  users: Map<Text, Size> = Map(),
+  users: Map<Text, User> = Map(),
 }
 
 // The waiter at this position needs a piece whose stated end is no sooner than `until`, or is held
@@ -64,12 +67,32 @@ pub fn Survey.has_gap(self, equipment: Set<Text>, ends: Int) -> Bool {
   true
 }
 
+// Says whether this equipment is held back only by keeper's jobs that wait for experiments which
+// came after `held_since`, and before those jobs did. Two such jobs could otherwise hold it by
+// turns, for as long as experiments keep coming.
+pub fn Survey.is_held_only_by_latecomers(self, equipment: Set<Text>, held_since: Size) -> Bool {
+  // This never lets an experiment pass another.
+  claim every waiter in @waiters {
+    every name in waiter.equipment {
+      if result and equipment.has(name) { waiter.ticket < first_experiment }
+    }
+  }
+
+  late = Set.of(
+    @users.keys().filter(name => held_since < @users[name].ticket and not @users[name].has_passed)
+  )
+  @waiters.all(waiter => {
+    not waiter.needs_any_of(equipment)
+      or (not waiter.can_be_held_back() and waiter.needs_any_of(late))
+  })
+}
+
 // Says whether early checks may use this equipment. They go before all experiments, so they'd keep
 // one that holds it back waiting for ever, unless that's still waiting for one that came before it.
 pub fn Survey.allows_early_checks(self, equipment: Set<Text>) -> Bool {
   for at, waiter in @waiters {
     if not waiter.can_be_held_back() or not waiter.needs_any_of(equipment) { continue }
-    busy = Set.of(@users.keys().filter(name => @users[name] < waiter.ticket))
+    busy = Set.of(@users.keys().filter(name => @users[name].ticket < waiter.ticket))
     if not @who_waits_for(busy)[at] { return false }
   }
 

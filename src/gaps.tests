@@ -30,7 +30,7 @@ test "early checks pass a waiting experiment only while it waits for one that ca
   waiter = Waiter { ticket: first_experiment + 5, equipment: ["d1", "dac"] }
   survey = Survey {
     waiters: [job(["d0", "d1"]), waiter],
-    users: Map.of_pairs([(each("d0", "d1"), user)]),
+    users: Map.of_pairs([(each("d0", "d1"), User { ticket: user })]),
   }
 
   expect survey.allows_early_checks(Set.of(["dac"])) == is_allowed

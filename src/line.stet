@@ -7,7 +7,7 @@
 import io
 import unix { Process }
 import ./folder { LabFolder }
-import ./gaps { Survey, Waiter, first_experiment }
+import ./gaps { Survey, User, Waiter, first_experiment }
 import ./lab { Lab }
 import ./locks
 
@@ -23,13 +23,15 @@ const seconds = 1 << 20
 const taken_tickets = 3 << 60
 const stated_ends = taken_tickets + tickets
 const stated_ends_size = 1 << 51
+const passed_line = stated_ends + stated_ends_size
 
 // An experiment stands by while it may not hold equipment back. That keeps nobody out.
 pub type Stance = holding_back | standing_by
 
 // A lower ticket goes first. `marks` has an open lock for each piece that it's waiting for, with
 // the tickets there, and `marked` is the stance and the first second that they were marked with.
-// `notice` is the one that it has posted, with its first second.
+// `notice` is the one that it has posted, with its first second. `first_held` is the ticket of an
+// experiment that came just as this one was first held back.
 pub type Place {
   folder: LabFolder,
   ticket: Size,
@@ -37,6 +39,7 @@ pub type Place {
   marks: Map<Text, (io.File, List<Size>)> = Map(),
   marked: (Stance, Size)? = none,
   notice: (io.File, Size)? = none,
+  first_held: Size? = none,
 }
 
 // All processes share this clock, and nobody can set it.
@@ -98,17 +101,27 @@ pub fn Place.leave(edit self, equipment: [Text]) {
 
 // Says whether work with that stance is ahead in line for any of this equipment.
 pub fn Place.is_behind(self, stance: Stance, equipment: Set<Text>) -> Bool {
-  equipment.any(name => {
-    locks.find(@folder, :equipment(name)) is some(file)
-      and locks.is_marked(file, front(Int(stance), uptime_ms() / 1000), @ticket)
-  })
+  equipment.any(name => @is_behind_for(stance, name))
+}
+
+fn Place.is_behind_for(self, stance: Stance, name: Str) -> Bool {
+  locks.find(@folder, :equipment(name)) is some(file)
+    and locks.is_marked(file, front(Int(stance), uptime_ms() / 1000), @ticket)
+}
+
+// Call this when it's held back. Returns `first_held`.
+pub fn Place.held_since(edit self) -> Size {
+  since = @first_held else (first_experiment + uptime_ms())
+  @first_held = since
+  since
 }
 
 // Returns when an experiment that starts now would end, in milliseconds of uptime.
 pub fn end_after(length: Duration) -> Size { uptime_ms() + length.micros().ceil_div(1000) }
 
-// Says on a piece's lock that this experiment has it, and until when.
+// Says on a piece's lock that this experiment has it, until when, and if it passed the line.
 pub fn Place.occupy(self, lock: io.Lock, name: Str, ends: Size?) {
+  if @is_behind_for(:holding_back, name) { locks.mark(lock.file, name, passed_line) }
   locks.mark(lock.file, name, taken_tickets + @ticket)
   if ends is some(end) { locks.mark(lock.file, name, stated_ends + end) }
 }
@@ -132,7 +145,8 @@ pub fn Place.survey(self, lab: Lab) -> Survey {
       }
     }
 
-    survey.users[name] = locks.marks_among(file, taken_tickets, tickets).first() else continue
+    user = locks.marks_among(file, taken_tickets, tickets).first() else continue
+    survey.users[name] = User { ticket: user, has_passed: locks.is_marked(file, passed_line, 1) }
     if locks.marks_among(file, stated_ends, stated_ends_size).first() is some(ends) {
       survey.stated_ends[name] = ends
     }

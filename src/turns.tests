@@ -628,6 +628,43 @@ test "an early check does use equipment that's held back for work which has to w
   })
 }
 
+// The checks of the gates on either side of q1 are nearly always due.
+fn with_two_short_lived_gates(scene: fn()) {
+  qubits = [0, 1, 2].map(n => entry("q{n}", on: ["d{n}"]))
+  with_lab(qubits + [0, 1].map(n => entry("g{n}", [], ["d{n}", "d{n + 1}"], "3s")), () => {
+    _ = queue("q0", "--for 20s", 10s)
+    _ = queue("q2", "", 15s)
+    _ = start_command("run lab")
+    wait(4s)
+    scene()
+  })
+}
+
+test "later experiments can't keep one waiting by holding up the gates on either side of it in turn" {
+  with_two_short_lived_gates(() => {
+    middle = queue("q1")
+    for _ in 0..4 {
+      for part in ["q0", "q2"] { _ = queue(part, "", 12s) }
+    }
+
+    // It lets the checks go first that were due when it came, and not those that fall due again.
+    expect middle.wait_for_exit(14s) == 0
+    expect labels().filter(label => label is "g0" | "g1" | "q1") == ["g0", "g1", "q1"]
+  })
+}
+
+test "an experiment doesn't pass a check that's held up only by a later one that filled its gap" {
+  with_lab(chip("1h") + [entry("wide", [], ["d0", "d1", "d2"], "10m")], () => {
+    _ = queue("q0", "--for 1m", 5s)
+    _ = start_waiter(:keeper)
+    wait(1s)
+    _ = queue("q2")
+    _ = queue("q1", "--for 30s", 20s)
+    wait(25s)
+    expect labels() == ["q0", "q1", "wide", "q2"]
+  })
+}
+
 // An experiment on the qubits whose bits are set. The times are in twentieths of a second.
 data Arrival { qubits: Qubits, length: u8, patience: u8?, gap: u8 }
 
