@@ -37,13 +37,13 @@ None.
 - An experiment goes before a waiting job of the keeper's in one case, which rule 5 needs: the job is waiting for an experiment that came after this one was first held back, and that didn't itself pass waiting work.
 - While a keeper runs, an experiment whose parts lack only checks, early or not, holds its equipment back. It doesn't while a setting that it relies on is off, nonsense or failed, or while it or one of those checks needs a piece that's locked by hand. Nor does it if such a setting was added or edited after the keeper started, since that keeper won't check it. A gate that no experiment waits for may stay unchecked.
 - An experiment asks for early checks once nothing else keeps it from starting, and asks for more only when those are all done. It gives up rather than ask for a fourth of one setting. What it has asked for stands for as long as it holds its equipment back.
-- Early checks don't keep other work waiting for ever. The keeper's due jobs go first, and an experiment doesn't ask for a check on equipment that an earlier one holds back, unless that one is waiting anyway for an experiment that came before it.
+- Early checks don't keep other work waiting for ever. The keeper's due jobs go first, and one that waits for a running job keeps early checks off the rest of its equipment. An experiment doesn't ask for a check on equipment that an earlier one holds back, unless that one is waiting anyway for an experiment that came before it.
 - An experiment with a length may start on held-back equipment if it would end within the expected wait of all the work that holds it back. Equipment whose user has no stated end adds nothing to that wait, and takes nothing from it.
 - When its length is up, an experiment is stopped as at SIGTERM, so it can keep its equipment for 20 s more. A command that ends in time keeps its exit code, even if stopping its leftovers takes longer.
 - A tuning holds nothing back while it waits for those that rely on its setting.
 - A keeper or an experiment that's suspended, as by Ctrl-Z, holds nothing back after three seconds, and has its place again when it's resumed. Until then, such a keeper doesn't count as running.
 - An experiment isn't interrupted when a setting expires or is found to be off. It needs no keeper, so long as its parts are ready.
-- An experiment keeps a file open for each piece of its equipment and each setting that it relies on, and one more for each piece while it waits. If the hard limit on open files is lower than that, it exits with 2 and doesn't start.
+- An experiment keeps a file open for each piece of its equipment and each setting that it relies on, and one more for each piece, and two for the lab, while it waits. If the hard limit on open files is lower than that, it exits with 2 and doesn't start.
 - An experiment gets the values of its parts and their prerequisites in `CAL_` variables, and handles Ctrl-C and Ctrl-\\ itself. What it leaves running is stopped before its equipment is released. SIGKILL of `calkeeper experiment` stops it as SIGTERM does.
 - If a leftover can't be stopped, `experiment` says so five seconds after it tried SIGKILL, and goes on waiting with the equipment and values reserved. Once that has gone, it exits as it would have.
 - An experiment is started through `sh`, which may drop exported bash functions, and variables whose names have a dot.
