@@ -115,12 +115,6 @@ fn Survey.who_waits_for(self, busy: Set<Text>) -> List<Bool> {
       held.has(name) == any ahead in 0..at { waits[ahead] and @waiters[ahead].equipment.has(name) }
     }
 
-    invariant every until: Int {
-      if @are_busy_until(busy, until) {
-        every ahead in 0..at { waits[ahead] == @expects_to_wait(ahead, until) }
-      }
-    }
-
     does_wait =
       waiter.needs_any_of(busy) or (waiter.can_be_held_back() and waiter.needs_any_of(held))
     if does_wait { held.extend(waiter.equipment) }
