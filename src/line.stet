@@ -160,10 +160,13 @@ pub fn Place.survey(self, lab: Lab) -> Survey {
 fn Place.tickets_ahead(self, file: io.File) -> List<Size> {
   loop {
     now = uptime_ms() / 1000
-    ahead = locks.marks_among(file, front(Int(Stance.holding_back), now), @ticket)
+    from = front(Int(Stance.holding_back), now)
+    ahead = locks.marks_among(file, from, @ticket)
 
-    // Once that second is over, its marks may go during the search.
-    if uptime_ms() / 1000 == now { return ahead }
+    // A search takes many looks. Meanwhile that second may end and its marks go, or a job may get a
+    // ticket among those that have been searched.
+    is_missing = ahead.is_empty() and locks.is_marked(file, from, @ticket)
+    if uptime_ms() / 1000 == now and not is_missing { return ahead }
   }
 }
 
