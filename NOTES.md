@@ -1,7 +1,7 @@
 # Notes
 
 ## Open questions about the spec
-- **Is rule 5 worth the two exceptions that it needs?** Without them, later experiments could keep waiting work from its equipment for ever, so both are made. An early check sometimes waits for work that was there first, and an experiment sometimes goes before a waiting job of the keeper's. The last section has the exact rules.
+- **Should `set` wait for a running experiment that relies on the setting?** The ticket doesn't mention one, and rule 6 forbids the change. So `set` refuses at once, even for the same value, which would be a new version.
 
 ## Rules that must always hold
 1. A setting is called ready only if it passed its check within its lifetime, after the latest change to every prerequisite, and they're all ready too.
@@ -11,6 +11,8 @@
 5. Two commands never use a piece of equipment at once. Later experiments can't keep waiting work from its equipment for ever, even by filling gaps, and work whose equipment is neither in use nor held back doesn't wait for equipment.
 6. An experiment starts only when its parts are ready, and their values don't change while it runs.
 7. An experiment with a length never starts if a setting that it relies on would expire within that length.
+8. A value set by hand stays the setting's value until a finished tuning or another `set` replaces it.
+9. If `set` is killed, the setting has its old value and version or its new ones, and no other setting loses its own.
 
 ## Other rules
 - If a check returns nonsense and every prerequisite passes its own check, the setting itself is tuned. A prerequisite that passes vouches for the settings below it, so those aren't checked.
@@ -19,7 +21,7 @@
 - A part is a name that the lab file gives to a group of settings, such as a qubit or a coupler.
 - lab.json, logs/ and calkeeper's other files may not be links to somewhere outside the lab: it exits with 2. LAB itself may be a link.
 - A setting is always checked before it's tuned, even in a new lab. Its lifetime counts from when the keeper last saw the check running. That's up to a quarter of a second before its end, or more if the keeper was suspended or busy.
-- Every adopted tuning is a new version and counts as a change, even if the value is the same.
+- Every adopted tuning, and every `set`, is a new version and counts as a change, even if the value is the same.
 - A prerequisite that expires makes the settings above it unready. If it passes again unchanged, they need no new check.
 - A tuning waits for the running jobs and experiments that rely on its setting.
 - The setting whose last job began longest ago gets the equipment first.
@@ -27,9 +29,14 @@
 - A failed setting is checked again after `retry_after`, when a prerequisite changes, or when the keeper restarts. `run --once` doesn't retry it merely because time has passed.
 - A restart keeps passing checks and forgets bad ones, so an interrupted tuning begins again with the quick check.
 - A check that's dated in the future, because the clock was set back, counts as expired.
-- Editing a setting's `check`, `needs` or `equipment` counts as a change to it, and so does editing `initial` before its first tuning. A tuned value is kept, even while its setting is missing from lab.json.
+- Editing a setting's `check`, `needs` or `equipment` counts as a change to it, and so does editing `initial` before its first tuning or `set`. A value that was tuned or set is kept, even while its setting is missing from lab.json.
 - A keeper also refuses to start if a running experiment relies on a setting that's missing from records.json, since it can't tell which value the experiment has.
 - One keeper runs in a lab at a time. It stops if records.json is damaged, it can't write its files, or it reaches the hard limit on open files. A limit of 1,024 allows about 340 jobs at once. Each piece that's held back takes a file too, and so does each edited `initial` as the keeper starts.
+- `set` drops the setting's last finding and any doubt about it. Doubts about its prerequisites stand. It changes no other setting's record, so other edits of lab.json still wait for the next keeper.
+- `set` refuses a value that isn't UTF-8, as a tuning's would be. It trims nothing.
+- `set` refuses while a keeper is running, even a suspended one. Two `set`s take turns, and a keeper that starts during one is refused as if another keeper were running.
+- `set` withdraws the setting, and those above it, from status.json before it saves the value, and then writes the file again. If it's killed or fails in between, that file calls them unready, with the old value, until the next keeper or `set`.
+- Once the value is saved, `set` exits with 0, and only warns if it can't write status.json again or print its line. If the disk fails just as records.json is replaced, it exits with 2 though the new value may be there.
 - SIGTERM, SIGHUP, SIGXCPU, Ctrl-C and Ctrl-\\ stop calkeeper in good order, and it ignores signals such as SIGUSR1. A second Ctrl-C, or SIGKILL of the keeper, kills its commands with no time to clean up. Their locks then go a moment before they do.
 - A command that's stopped gets SIGTERM, and SIGKILL 10 seconds later. A check or a tuning that leaves a process running has failed, and that process is killed.
 - The keeper's waiting jobs go before experiments, and experiments that hold equipment back go in the order in which they came. Those that fit the same gap take it in no set order. It can take half a second for equipment to be held back, or let go, once a setting's standing changes, a keeper starts or stops, or a lock by hand begins or ends.
