@@ -45,6 +45,24 @@ fn Record.is_within(self, step: Int) -> Bool {
   @changed <= step and (@finding?.began else 0) <= step and (@suspicion?.step else 0) <= step
 }
 
+// Returns the records with setting `id` set by hand. It works on the saved records and not on a
+// Ledger, which would bring in the lab file's edits to other settings.
+pub fn Saved.with_value(self, lab: Lab, id: Size, value: Text) -> Saved {
+  require id < lab.settings.size
+
+  setting = lab.settings[id]
+  step = @step + 1
+  var settings = copy @settings
+  settings[setting.name] = Record {
+    value,
+    version: (@settings.get(setting.name)?.version else 0) + 1,
+    changed: step,
+    definition: definition_of(lab, setting),
+  }
+
+  Saved { step, settings }
+}
+
 // How a setting's value, as the ledger was opened, compares with the one that was saved.
 pub type Origin = kept | replaced | unrecorded
 

@@ -1,3 +1,4 @@
+import ./freshness
 import ./samples { all_passed, chain, entry, finish, lab_of, start }
 
 test "a tuning whose value passes the check makes a new version" {
@@ -97,4 +98,29 @@ test "listing the same prerequisites and equipment in another order isn't a chan
   shuffled = lab_of([entry("b"), entry("a"), entry("c", ["b", "a"], on: ["adc", "awg"])])
   expect Ledger.open(shuffled, book.to_saved(lab)).to_saved(shuffled).settings
     == book.to_saved(lab).settings
+}
+
+test "a value that's set by hand is the next version, and unchecked, whatever was found before" (
+  outcomes: List<(u8, Outcome)>,
+) {
+  lab = lab_of(chain())
+  var book = all_passed(lab)
+  for (id, outcome) in outcomes { finish(edit book, lab, id % 3, outcome) }
+  was = book.records[1]
+  value = each(was.value, "by hand")
+  after = Ledger.open(lab, book.to_saved(lab).with_value(lab, 1, value))
+  expect after.records[1].value == value and after.records[1].version == was.version + 1
+  expect after.records[0] == book.records[0] and after.records[2] == book.records[2]
+  expect freshness.assess(lab, after, start).map(standing => standing.condition)[1..]
+    == [:unchecked, :outdated]
+}
+
+test "setting a value by hand brings in none of the lab file's edits to other settings" {
+  lab = lab_of([entry("a"), entry("edited"), entry("removed")])
+  before = all_passed(lab).to_saved(lab)
+  edited = lab_of([entry("a"), entry("edited").replace(`"0"`, `"3"`), entry("added")])
+  var after = before.with_value(edited, 0, "7").settings
+  expect after["a"].value == "7"
+  after["a"] = before.settings["a"]
+  expect after == before.settings
 }
