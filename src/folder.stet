@@ -24,6 +24,14 @@ spec fn is_file_of(bytes: [u8], saved: Saved) -> Bool {
 }
 
 // Damaged records stop the program. Starting afresh would overwrite the tuned values in them.
+pub fn LabFolder.load_records(self) -> Saved {
+  source = io.read("{@top}/records.json") catch io.Error { reason: :missing, .. } {
+    return Saved.empty()
+  }
+
+  json.decode<Saved>(source) catch e { fail BadFile { name: "records.json", reason: "{e}" } }
+}
+
 pub fn LabFolder.load_ledger(self, lab: Lab) -> Ledger {
   claim if succeeds { result.records.size == lab.settings.size }
 
@@ -38,18 +46,14 @@ pub fn LabFolder.load_ledger(self, lab: Lab) -> Ledger {
     }
   }
 
-  source = io.read("{@top}/records.json") catch io.Error { reason: :missing, .. } {
-    return Ledger.open(lab, Saved.empty())
-  }
-
-  saved = json.decode<Saved>(source) catch e {
-    fail BadFile { name: "records.json", reason: "{e}" }
-  }
-
-  Ledger.open(lab, saved)
+  Ledger.open(lab, @load_records())
 }
 
 // The file is replaced whole, so after a crash a value and its version are both old or both new.
+pub fn LabFolder.save_records(self, saved: Saved) {
+  io.save("{@top}/records.json", json.pretty(json.encode(saved)) + "\n")
+}
+
 pub fn LabFolder.save_ledger(self, lab: Lab, ledger: Ledger) {
   claim before io.save(_, text) {
     any saved: Saved { is_file_of(text, saved) and ledger.is_saved_in(lab, saved) }
@@ -57,7 +61,7 @@ pub fn LabFolder.save_ledger(self, lab: Lab, ledger: Ledger) {
 
   claim if succeeds { io.save returned _ }
 
-  io.save("{@top}/records.json", json.pretty(json.encode(ledger.to_saved(lab))) + "\n")
+  @save_records(ledger.to_saved(lab))
 }
 
 pub fn LabFolder.save_status(self, status: Status) {
@@ -73,4 +77,10 @@ pub fn LabFolder.prepare_log(self, name: Str) -> Path {
 // The system releases the lock however the keeper ends, so it's never left stale.
 pub fn LabFolder.lock_for_keeper(self) -> io.Lock {
   io.lock("{@top}/", 0s) catch io.Error { reason: :busy, .. } { fail KeeperIsRunning {} }
+}
+
+// Waits for any other `set`, which has the keeper's lock and would otherwise be taken for a keeper.
+pub fn LabFolder.lock_for_set(self) -> io.Lock {
+  io.make_folders("{@top}/locks", durable: false)
+  io.lock("{@top}/locks/")
 }

@@ -14,9 +14,10 @@ import ./keeper { ValuesInUse }
 import ./folder { BadFile, KeeperIsRunning, LabFolder }
 import ./freshness { is_ready_at }
 import ./guardian { CannotStartGuardian }
-import ./lab { UnknownPart }
+import ./lab { UnknownPart, max_value_bytes }
 import ./ledger { Ledger }
 import ./locks
+import ./manual { Refusal }
 import ./orphans { CannotSupervise }
 import ./request { Request, TooLong }
 import ./status { Status }
@@ -26,6 +27,7 @@ type Calkeeper =
   | run(lab: cli.File, Run)  // check and tune the settings, until stopped
   | status(lab: cli.File, parts: List<Text>)  // say which parts are ready to use
   | experiment(lab: cli.File, command: Words, Experiment)  // run a command once its parts are ready
+  | set(lab: cli.File, setting: Text, value: Text)  // set a value by hand, with the keeper stopped
 
 data Run {
   once: Bool,  // exit when there's nothing left to do
@@ -50,16 +52,18 @@ Run is cli.Cli
 
 // There's no way around the functions that carry the claims.
 claim never uses LabFolder.save_ledger except [keeper.run]
+claim never uses LabFolder.save_records except [LabFolder.save_ledger, manual.set]
 claim never uses Ledger.enter except [keeper.Keeper.finish_jobs]
 claim never uses Ledger.open except [LabFolder.load_ledger]
 claim never uses exec.start_detached except [guardian.delegate]
 
 claim never uses files except [
   files.read,
-  LabFolder.save_ledger,
+  LabFolder.save_records,
   LabFolder.save_status,
   LabFolder.prepare_log,
   LabFolder.lock_for_keeper,
+  LabFolder.lock_for_set,
   locks.prepare_all,
   locks.try_take,
   locks.usage,
@@ -98,6 +102,18 @@ fn show_status(folder: LabFolder, named_parts: [Text]) -> u8 {
   if parts.all(name => status.parts[name].ready) { 0 } else { not_ready }
 }
 
+fn set_by_hand(folder: LabFolder, name: Str, argument: Str) -> u8 {
+  value = manual.read_value(argument)
+  version = manual.set(folder, name, value)
+
+  // The value has been saved, so this failure mustn't look like a refusal.
+  io.write_stdout("{name}: set to {value}, version {version}\n") catch e {
+    return report(0, "{name} was set, but {e.unquoted()}")
+  }
+
+  0
+}
+
 fn perform(command: Calkeeper) -> u8 {
   match command {
     :run(top, options) => keep(LabFolder { top: top.path() }, options)
@@ -106,11 +122,19 @@ fn perform(command: Calkeeper) -> u8 {
       request = Request { parts: options.parts, length: options.length }
       experiment.run(LabFolder { top: top.path() }, request, options.wait else forever, words)
     }
+    :set(top, name, value) => set_by_hand(LabFolder { top: top.path() }, name, value)
   }
 }
 
 fn report(exit_code: u8, message: Str) -> u8 {
   io.report(exit_code, "calkeeper: {system.unquoted_line(message)}")
+}
+
+table reason_for(refusal: Refusal) -> Text {
+  :unknown_setting(name) => "there's no setting named {name}"
+  :bad_value             => "the value must be one line of 1 to {max_value_bytes} bytes of UTF-8"
+  :keeper_is_running     => "a keeper is running in this lab, so stop it first"
+  :in_use(name)          => "a running experiment relies on {name}"
 }
 
 fn perform_and_report(command: Calkeeper) -> u8 {
@@ -126,6 +150,7 @@ fn perform_and_report(command: Calkeeper) -> u8 {
         trouble,
         "starting would change what a running experiment relies on: {e.names.join(", ")}",
       )
+      Refusal(refusal) => report(trouble, reason_for(refusal))
       TooLong(e) => report(
         trouble,
         "--for has to be shorter than the lifetime of {e.name}, {time.format_duration(e.lifetime)}",

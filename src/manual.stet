@@ -1,0 +1,30 @@
+// Sets a value by hand, while no keeper is running.
+import system
+import ./folder { KeeperIsRunning, LabFolder }
+import ./lab { Value }
+import ./locks
+
+pub type Refusal = unknown_setting(Text) | bad_value | keeper_is_running | in_use(Text)
+
+// Returns the bytes that were typed as this argument, if they'll do as a value.
+pub fn read_value(argument: Str) -> Value {
+  text = system.raw_name_bytes(argument).into_text() else fail Refusal.bad_value
+  Value.of(text) else fail Refusal.bad_value
+}
+
+// Returns the setting's new version.
+pub fn set(folder: LabFolder, name: Str, value: Value) -> Size {
+  lab = folder.load_lab()
+  id = lab.settings.find_where(setting => setting.name == name)
+    else fail Refusal.unknown_setting(name)
+
+  _turn = folder.lock_for_set()
+  _lab = folder.lock_for_keeper() catch KeeperIsRunning(_) { fail Refusal.keeper_is_running }
+
+  // Rule 6: an experiment can outlast its keeper, so this takes the lock that a tuning would.
+  _value = locks.try_take(folder, [:tuning(name)]) else fail Refusal.in_use(name)
+
+  saved = folder.load_records().with_value(lab, id, value)
+  folder.save_records(saved)
+  saved.settings[name].version
+}
