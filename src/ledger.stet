@@ -239,6 +239,12 @@ pub fn Ledger.forget_bad_findings(edit self) {
   }
 }
 
+pub fn Ledger.forget_finding(edit self, id: Size) {
+  require id < @records.size
+
+  @records[id].finding = none
+}
+
 // Enters the outcome of a job on setting `id`, which started at step `began` and ran until `at`.
 pub fn Ledger.enter(edit self, lab: Lab, id: Size, began: Size, outcome: Outcome, at: Moment) {
   require id < lab.settings.size == @records.size, began <= @step

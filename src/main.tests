@@ -6,7 +6,6 @@ import json
 import shlex
 import sim
 import system
-import tasks
 import unix
 import server/scenarios {
   CommandResult, HostProcess, check_concurrent, move_clock, power_loss, read_file, run_command,
@@ -1255,5 +1254,75 @@ test "sets that come together take turns, and none is lost" {
   with_lab([entry("a"), entry("b")], () => {
     other = each("a", "b")
     check_concurrent("set lab a 1", "set lab {other} 2", reads: ["status lab"])
+  })
+}
+
+test "the status file has the new value at once, and withdraws the setting and those above it" {
+  with_lab(chain(), () => {
+    _ = run_once()
+    _ = set("pulse", "7")
+    expect status_file().settings.map((_, setting) => (setting.value, setting.version))
+      == [("0", 0), ("7", 1), ("0", 0)]
+    expect status_file().parts.map((_, part) => part.reason)
+      == [none, "pulse hasn't been checked", "pulse hasn't been checked"]
+  })
+}
+
+test "whatever fails during a set, no value is lost, and nothing is wrongly called ready" {
+  set_time_limit(120s)
+  with_lab(chain(), () => {
+    _ = set("readout", "3")
+    _ = set("pulse", "5")
+    _ = run_once()
+    result = simulate(() => set("pulse", "7"))
+    is_set = value_of("pulse") == ("7", 2)
+    expect is_set or value_of("pulse") == ("5", 1)
+    expect value_of("readout") == ("3", 1) and value_of("gate") == ("0", 0)
+    if result.exit_code == 0 { expect is_set }
+    if result.exit_code == 2 and is_set {
+      expect result.stderr.starts_with("calkeeper: lab/records.json: ")
+    }
+
+    shown = status_file().settings
+    expect shown["readout"].ready and shown["pulse"].version <= value_of("pulse").1
+    if is_set { expect not shown["pulse"].ready and not shown["gate"].ready }
+    expect set("pulse", "8").exit_code == 0 and run_once().exit_code == 0
+  })
+}
+
+test "a set that can't write the status file is refused, and changes no value" {
+  with_lab([entry("a")], () => {
+    _ = run_once()
+    before = keepers_files()
+    file_details.chmod("lab/status.json", 0o444)
+    expect set("a", "7").exit_code == 2 and keepers_files() == before
+  })
+}
+
+test "an experiment or a keeper that starts during a set neither undoes it nor has the old value" {
+  with_lab([entry("a"), entry("b", ["a"])], () => {
+    _ = run_once()
+    is_keeper = each(true, false)
+    operation = each(1..=70)
+    (result, rival) = sim.pause_at_file_operation(
+      operation,
+      1m,
+      () => set("a", "7"),
+      _ => {
+        process = if is_keeper {
+          start_command("run lab")
+        } else {
+          start_experiment("-p b --wait 0s")
+        }
+
+        process.wait_for_exit(1s)
+      },
+    )
+
+    if operation == 70 { expect rival is none }  // So no operation was left out.
+    wait(5s)
+    is_rival_running = rival is some(none)
+    expect (result.exit_code, value_of("a"))
+      == if is_rival_running { (2, ("0", 0)) } else { (0, ("7", 1)) }
   })
 }

@@ -3,6 +3,7 @@ import system
 import ./folder { KeeperIsRunning, LabFolder }
 import ./lab { Value }
 import ./locks
+import ./status { Status }
 
 pub type Refusal = unknown_setting(Text) | bad_value | keeper_is_running | in_use(Text)
 
@@ -25,6 +26,20 @@ pub fn set(folder: LabFolder, name: Str, value: Value) -> Size {
   _value = locks.try_take(folder, [:tuning(name)]) else fail Refusal.in_use(name)
 
   saved = folder.load_records().with_value(lab, id, value)
+
+  // Rule 1: if this is killed just after the save, the status file mustn't still vouch for the
+  // setting, or for those above it.
+  var withdrawn = folder.load_ledger(lab)
+  withdrawn.forget_finding(id)
+  folder.save_status(Status.new(lab, withdrawn, Clock.now()))
   folder.save_records(saved)
+
+  // The value has been saved, so a failure here mustn't look like a refusal.
+  as_cleanup(
+    () => folder.save_status(Status.new(lab, folder.load_ledger(lab), Clock.now()))
+  ) catch _ {
+    Log.line("calkeeper: {name} was set, but status.json couldn't be brought up to date")
+  }
+
   saved.settings[name].version
 }
