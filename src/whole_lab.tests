@@ -159,6 +159,20 @@ fn trust_status_file() {
   }
 }
 
+// Only a running experiment may keep the value out. That experiment checks rule 6 for itself.
+fn set_by_hand(knob: Knob, value: Str) {
+  before = saved_value(knob)
+  result = run_command("set lab {knob.name} {value}")
+  if result.exit_code == 0 {
+    expect saved_value(knob) == value
+  } else {
+    expect result.stderr == "calkeeper: a running experiment relies on {knob.name}\n"
+    expect saved_value(knob) == before
+  }
+
+  trust_status_file()
+}
+
 type Action =
   | drift(Knob)
   | experiment(Knob)
@@ -166,6 +180,7 @@ type Action =
   | stop_keeper
   | kill_keeper
   | suspend_keeper(seconds: u8)
+  | set_by_hand(Knob, is_right: Bool)
 
 data Turn { action: Action, then_seconds: u8 }
 
@@ -198,6 +213,12 @@ fn play(turns: [Turn]) {
           wait(1s * seconds)
           keeper.signal(:cont)
         }
+        :set_by_hand(knob, is_right) => {
+          keeper.signal(:term)
+          expect keeper.wait_for_exit(1m) is not none
+          set_by_hand(knob, if is_right { Instruments.truth(knob) } else { "wrong" })
+          keeper = start_command("run lab")
+        }
       }
 
       wait(1s * (turn.then_seconds % 40))
@@ -229,6 +250,18 @@ test "the rules hold when the bottom setting drifts under a queue of experiments
     Turn { action: :experiment(:right), then_seconds: 0 },
     Turn { action: :drift(:gate), then_seconds: each(15, 25, 35) },
     Turn { action: each(:stop_keeper, :kill_keeper), then_seconds: 0 },
+    Turn { action: :experiment(:gate), then_seconds: 0 },
+  ])
+}
+
+test "the rules hold when values are set by hand before, during and after an experiment" {
+  is_right = each(true, false)
+  play([
+    Turn { action: :drift(:amplifier), then_seconds: 0 },
+    Turn { action: :set_by_hand(:amplifier, is_right), then_seconds: 39 },
+    Turn { action: :experiment(:left), then_seconds: 10 },
+    Turn { action: :set_by_hand(each(Knob.all), false), then_seconds: 39 },
+    Turn { action: :set_by_hand(:left, is_right), then_seconds: 0 },
     Turn { action: :experiment(:gate), then_seconds: 0 },
   ])
 }

@@ -40,3 +40,8 @@ timeout 120 "$PROGRAM" run lab 2> log & keeper=$!
 kill $keeper; wait
 test "$(grep -c '^q.*: pass' log)" = 2000
 test "$(wc -l < log)" = 2000
+
+# The longest value is set by hand at the bottom of a qubit, which withdraws it and its two gates.
+longest=$(printf '%4096s' '' | tr ' ' x)
+test "$("$PROGRAM" set lab q50_0 "$longest")" = "q50_0: set to $longest, version 1"
+test "$(grep -c '"reason": "q50_0 hasn.t been checked"' lab/status.json)" = 25
