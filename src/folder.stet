@@ -25,6 +25,18 @@ spec fn is_file_of(bytes: [u8], saved: Saved) -> Bool {
 
 // Damaged records stop the program. Starting afresh would overwrite the tuned values in them.
 pub fn LabFolder.load_records(self) -> Saved {
+  // It starts afresh only if there's no file. Otherwise it has what the file holds.
+  claim if succeeds {
+    io.read returned _ or io.read failed io.Error { reason: :missing, .. }
+  }
+
+  claim every io.read returned source {
+    every saved: Saved {
+      if is_file_of(source, saved) { succeeds and identical(result, saved) }
+    }
+  }
+
+  proof maps_go_by_entries()
   source = io.read("{@top}/records.json") catch io.Error { reason: :missing, .. } {
     return Saved.empty()
   }
@@ -51,6 +63,9 @@ pub fn LabFolder.load_ledger(self, lab: Lab) -> Ledger {
 
 // The file is replaced whole, so after a crash a value and its version are both old or both new.
 pub fn LabFolder.save_records(self, saved: Saved) {
+  claim before io.save(_, text) { is_file_of(text, saved) }
+  claim if succeeds { io.save returned _ }
+
   io.save("{@top}/records.json", json.pretty(json.encode(saved)) + "\n")
 }
 

@@ -45,10 +45,24 @@ fn Record.is_within(self, step: Int) -> Bool {
   @changed <= step and (@finding?.began else 0) <= step and (@suspicion?.step else 0) <= step
 }
 
+// The named setting has this value, as its next version. It hasn't been checked, and has changed
+// after every check so far. No other record is touched.
+pub spec fn Saved.is_set_from(self, was: Saved, name: Text, value: Text) -> Bool {
+  @settings.get(name) is some(record)
+    and record.value == value
+    and record.version == (was.settings.get(name)?.version else 0) + 1
+    and record.finding is none
+    and record.changed > was.step
+    and every other: Text {
+      other == name or @settings.get(other) == was.settings.get(other)
+    }
+}
+
 // Returns the records with setting `id` set by hand. It works on the saved records and not on a
 // Ledger, which would bring in the lab file's edits to other settings.
 pub fn Saved.with_value(self, lab: Lab, id: Size, value: Text) -> Saved {
   require id < lab.settings.size
+  claim result.is_set_from(self, lab.settings[id].name, value)
 
   setting = lab.settings[id]
   step = @step + 1
@@ -241,6 +255,7 @@ pub fn Ledger.forget_bad_findings(edit self) {
 
 pub fn Ledger.forget_finding(edit self, id: Size) {
   require id < @records.size
+  claim @records[id].finding is none
 
   @records[id].finding = none
 }
