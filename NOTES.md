@@ -13,6 +13,7 @@
 7. An experiment with a length never starts if a setting that it relies on would expire within that length.
 8. A value set by hand stays the setting's value until a finished tuning or another `set` replaces it.
 9. If `set` is killed, the setting has its old value and version or its new ones, and no other setting loses its own.
+10. A keeper never saves over records that it neither read at its start nor wrote.
 
 ## Other rules
 - If a check returns nonsense and every prerequisite passes its own check, the setting itself is tuned. A prerequisite that passes vouches for the settings below it, so those aren't checked.
@@ -32,6 +33,7 @@
 - Editing a setting's `check`, `needs` or `equipment` counts as a change to it, and so does editing `initial` before its first tuning or `set`. A value that was tuned or set is kept, even while its setting is missing from lab.json.
 - A keeper also refuses to start if a running experiment relies on a setting that's missing from records.json, since it can't tell which value the experiment has.
 - One keeper runs in a lab at a time. It stops if records.json is damaged, it can't write its files, or it reaches the hard limit on open files. A limit of 1,024 allows about 340 jobs at once. Each piece that's held back takes a file too, and so does each edited `initial` as the keeper starts.
+- A keeper compares records.json byte for byte, each time it would write that or status.json. So reformatting the file stops it, and putting back an exact copy doesn't. Results that it hasn't yet saved are lost. `set` stops in the same way.
 - `set` drops the setting's last finding and any doubt about it. Doubts about its prerequisites stand. It changes no other setting's record, so other edits of lab.json still wait for the next keeper.
 - `set` refuses a value that isn't UTF-8, as a tuning's would be. It trims nothing.
 - `set` refuses while a keeper is running, even a suspended one. Two `set`s take turns, and a keeper that starts during one is refused as if another keeper were running.

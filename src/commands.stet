@@ -1,6 +1,7 @@
 // Runs the lab's check and tuning commands, many at a time.
 import children
 import exec
+import io
 import system
 import ./answers { Stage }
 import ./folder { LabFolder }
@@ -29,13 +30,18 @@ pub data Ended { id: Size, outcome: Outcome, at: Moment }
 // The running jobs' processes, by the position of their setting.
 pub type Commands {
   folder: LabFolder,
+  in_lab: exec.Start,
   processes: children.Children<Size>,
   attempts: Map<Size, Attempt>,
 }
 
 pub fn Commands.new(folder: LabFolder) -> Commands {
+  // Starting a command takes a while, so it goes by the open folder, and not by its path.
+  top = io.open(folder.top())
+  in_lab = exec.Start {}.in_folder(top.handle) catch reason { fail top.error(reason) }
+
   // The commands aren't sent any input, so they need no room to queue it.
-  Commands { folder, processes: children.Children<Size>.new(0), attempts: Map() }
+  Commands { folder, in_lab, processes: children.Children<Size>.new(0), attempts: Map() }
 }
 
 // Returns the variables that hold these settings' values.
@@ -81,7 +87,7 @@ fn Commands.launch(edit self, id: Size, take attempt: Attempt) {
     variable(setting.name, attempt.value),
   ]
   options = exec.Start {
-    folder: @folder.top,
+    ..@in_lab,
     output: :pipe,
     error: :file(@folder.prepare_log("{setting.name}.{log_kind}.log"), :truncate),
     env: attempt.prerequisites + own,

@@ -5,7 +5,7 @@ import system
 import tasks
 import ./commands { Commands, Ended }
 import ./early
-import ./folder { LabFolder }
+import ./folder { LabFolder, OwnRecords }
 import ./freshness { Standing, is_ready_at }
 import ./lab { Lab }
 import ./ledger { Ledger, Outcome, Record, has_same_values }
@@ -30,6 +30,7 @@ type Keeper {
   lab: Lab,
   mode: Mode,
   ledger: Ledger,
+  own: OwnRecords,
   bench: Bench,
   commands: Commands,
   // The running jobs' locks, by the position of their setting.
@@ -44,7 +45,10 @@ type Keeper {
 // Works until the task is canceled or, for `:once`, until there's nothing left to do. Returns
 // whether every setting is then ready.
 pub fn run(folder: LabFolder, mode: Mode) -> Bool {
-  // The records are read once, when no other keeper can be writing them.
+  // The records are read once, when no other keeper can be writing them. Rule 10: what the file
+  // holds later is never taken for this keeper's own.
+  claim LabFolder.own_records.calls.size <= 1
+  claim before LabFolder.load_ledger { LabFolder.own_records returned _ }
   claim LabFolder.load_ledger.calls.size <= 1
   claim before LabFolder.load_ledger { LabFolder.lock_for_keeper returned _ }
 
@@ -65,11 +69,12 @@ pub fn run(folder: LabFolder, mode: Mode) -> Bool {
 
   lab = folder.load_lab()
   _lock = folder.lock_for_keeper()
+  var own = folder.own_records()
   var ledger = folder.load_ledger(lab)
   locks.prepare_all(folder, lab)
   changing = lock_changing_values(folder, lab, ledger)
   ledger.forget_bad_findings()
-  folder.save_ledger(lab, ledger)
+  folder.save_ledger(lab, ledger, edit own)
   _ = take changing
 
   var keeper = Keeper {
@@ -77,6 +82,7 @@ pub fn run(folder: LabFolder, mode: Mode) -> Bool {
     lab,
     mode,
     ledger,
+    own,
     bench: Bench.new(),
     commands: Commands.new(folder),
   }
@@ -285,7 +291,7 @@ fn Keeper.finish_jobs(edit self, edit place: Place) {
   }
 
   if ended.is_empty() { return }
-  @folder.save_ledger(@lab, @ledger)
+  @folder.save_ledger(@lab, @ledger, edit @own)
   for event in news { log(event) }
 
   // The locks go last, so that whoever gets the equipment next reads the new records, and can't
@@ -300,7 +306,7 @@ fn Keeper.publish(edit self, standings: [Standing], now: Moment) {
   }
 
   if @published is some((step, shown)) and step == @ledger.step and shown == standings { return }
-  @folder.save_status(Status.new(@lab, @ledger, now))
+  @folder.save_status(Status.new(@lab, @ledger, now), @own)
   @published = (@ledger.step, copy standings)
 }
 

@@ -65,7 +65,7 @@ pub fn Place.stand(edit self, stance: Stance, equipment: Set<Text>) {
 
 // A survey would take two experiments that came in the same millisecond for one.
 fn Place.reserve_ticket(edit self) {
-  file = io.open(@folder.top)
+  file = io.open(@folder.top())
   loop {
     locks.mark(file.handle, file.name, taken_tickets + @ticket)
     if not locks.is_marked(file, taken_tickets + @ticket, 1) { break }
@@ -177,7 +177,7 @@ pub type Notice = keeper_runs | checks_wanted
 pub fn Place.post(edit self, notice: Notice) {
   now = uptime_ms() / 1000
   if @notice is some((_, posted)) and posted == now { return }
-  file = io.open(@folder.top)
+  file = io.open(@folder.top())
   for second in now..now + seconds_marked {
     locks.mark(file.handle, file.name, front(Int(notice), second))
   }
@@ -186,5 +186,5 @@ pub fn Place.post(edit self, notice: Notice) {
 }
 
 pub fn is_posted(folder: LabFolder, notice: Notice) -> Bool {
-  locks.is_marked(io.open(folder.top), front(Int(notice), uptime_ms() / 1000), 1)
+  locks.is_marked(io.open(folder.top()), front(Int(notice), uptime_ms() / 1000), 1)
 }

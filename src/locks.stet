@@ -82,8 +82,8 @@ pub fn for_experiment(lab: Lab, ids: [Size]) -> List<Need> {
 
 fn path_of(folder: LabFolder, need: Need) -> Path {
   match need {
-    :equipment(name) => "{folder.top}/locks/equipment/{name}"
-    :reading(name) | :tuning(name) => "{folder.top}/locks/values/{name}"
+    :equipment(name) => "{folder.top()}/locks/equipment/{name}"
+    :reading(name) | :tuning(name) => "{folder.top()}/locks/values/{name}"
   }
 }
 

@@ -11,7 +11,7 @@ import ./commands
 import ./early { ChecksTakeTooLong }
 import ./experiment { CannotStart, GaveUp, OutOfTime }
 import ./keeper { ValuesInUse }
-import ./folder { BadFile, KeeperIsRunning, LabFolder }
+import ./folder { BadFile, KeeperIsRunning, LabFolder, Replaced }
 import ./freshness { is_ready_at }
 import ./guardian { CannotStartGuardian }
 import ./lab { UnknownPart, max_value_bytes }
@@ -78,7 +78,13 @@ const try_later: u8 = 75     // EX_TEMPFAIL, which an experiment's own command i
 const out_of_time: u8 = 124  // As with timeout(1).
 
 fn keep(folder: LabFolder, options: Run) -> u8 {
-  if keeper.run(folder, if options.once { :once } else { :until_stopped }) { 0 } else { not_ready }
+  mode: keeper.Mode = if options.once { :once } else { :until_stopped }
+  all_ready = keeper.run(folder, mode) catch io.Error(e) {
+    _ = folder.top()  // If the folder has just been replaced, that's the reason to give.
+    fail e
+  }
+
+  if all_ready { 0 } else { not_ready }
 }
 
 fn show_status(folder: LabFolder, named_parts: [Text]) -> u8 {
@@ -116,13 +122,13 @@ fn set_by_hand(folder: LabFolder, name: Str, argument: Str) -> u8 {
 
 fn perform(command: Calkeeper) -> u8 {
   match command {
-    :run(top, options) => keep(LabFolder { top: top.path() }, options)
-    :status(top, parts) => show_status(LabFolder { top: top.path() }, parts)
+    :run(top, options) => keep(LabFolder.new(top.path()).pin(), options)
+    :status(top, parts) => show_status(LabFolder.new(top.path()), parts)
     :experiment(top, words, options) => {
       request = Request { parts: options.parts, length: options.length }
-      experiment.run(LabFolder { top: top.path() }, request, options.wait else forever, words)
+      experiment.run(LabFolder.new(top.path()), request, options.wait else forever, words)
     }
-    :set(top, name, value) => set_by_hand(LabFolder { top: top.path() }, name, value)
+    :set(top, name, value) => set_by_hand(LabFolder.new(top.path()).pin(), name, value)
   }
 }
 
@@ -146,6 +152,8 @@ fn perform_and_report(command: Calkeeper) -> u8 {
       BadFile(e) => report(trouble, "{e.name}: {e.reason}")
       UnknownPart(e) => report(trouble, "there's no part named {e.name}")
       KeeperIsRunning(_) => report(trouble, "another keeper is running in this lab")
+      Replaced(:folder) => report(trouble, "stopped, since the lab's folder was moved or replaced")
+      Replaced(:records) => report(trouble, "stopped, since something else changed records.json")
       ValuesInUse(e) => report(
         trouble,
         "starting would change what a running experiment relies on: {e.names.join(", ")}",

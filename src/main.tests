@@ -534,7 +534,7 @@ test "whoever gets the equipment after a job sees its result" {
     wait(5s)
 
     // An experiment tries its luck before each of the keeper's file operations from here on.
-    operation = each(1..=170)
+    operation = each(1..=230)
     (_, trial) = sim.pause_at_file_operation(
       operation,
       1m,
@@ -542,7 +542,7 @@ test "whoever gets the equipment after a job sees its result" {
       _ => run_command("experiment lab -p a --wait 0s -- measure").exit_code,
     )
 
-    if operation == 170 { expect trial is none }  // So no operation was left out.
+    if operation == 230 { expect trial is none }  // So no operation was left out.
     expect (trial is none or trial == 75) and not commands_run().has(measure)
   })
 }
@@ -1303,7 +1303,7 @@ test "an experiment or a keeper that starts during a set neither undoes it nor h
   with_lab([entry("a"), entry("b", ["a"])], () => {
     _ = run_once()
     is_keeper = each(true, false)
-    operation = each(1..=70)
+    operation = each(1..=100)
     (result, rival) = sim.pause_at_file_operation(
       operation,
       1m,
@@ -1319,7 +1319,7 @@ test "an experiment or a keeper that starts during a set neither undoes it nor h
       },
     )
 
-    if operation == 70 { expect rival is none }  // So no operation was left out.
+    if operation == 100 { expect rival is none }  // So no operation was left out.
     wait(5s)
     is_rival_running = rival is some(none)
     expect (result.exit_code, value_of("a"))

@@ -63,18 +63,20 @@ pub fn set(folder: LabFolder, name: Str, value: Value) -> Size {
   // Rule 6: an experiment can outlast its keeper, so this takes the lock that a tuning would.
   _value = locks.try_take(folder, [:tuning(name)]) else fail Refusal.in_use(name)
 
+  var own = folder.own_records()
+
   // Rule 1: if this is killed just after the save, the status file mustn't still vouch for the
   // setting, or for those above it.
   var withdrawn = folder.load_ledger(lab)
   withdrawn.forget_finding(id)
-  folder.save_status(Status.new(lab, withdrawn, Clock.now()))
+  folder.save_status(Status.new(lab, withdrawn, Clock.now()), own)
 
   saved = folder.load_records().with_value(lab, id, value)
-  folder.save_records(saved)
+  folder.save_records(saved, edit own)
 
   // The value has been saved, so a failure here mustn't look like a refusal.
   as_cleanup(
-    () => folder.save_status(Status.new(lab, folder.load_ledger(lab), Clock.now()))
+    () => folder.save_status(Status.new(lab, folder.load_ledger(lab), Clock.now()), own)
   ) catch _ {
     Log.line("calkeeper: {name} was set, but status.json couldn't be brought up to date")
   }

@@ -72,6 +72,13 @@ test "whenever its lab or its records are replaced, a keeper stops, and leaves t
     before = contents_of(folder)
     Exec.calls.clear()
     expect keeper.wait_for_exit(4s) == 2
+    expect keeper.stderr().ends_with(
+      if change.is_of_folder() {
+        "calkeeper: stopped, since the lab's folder was moved or replaced\n"
+      } else {
+        "calkeeper: stopped, since something else changed records.json\n"
+      }
+    )
 
     after = contents_of(folder)
     expect ["records.json", "status.json"].all(name => after.get(name) == before.get(name))
@@ -87,5 +94,17 @@ test "records that are merely missing, or are put back as they were, don't stop 
     if each(true, false) { io.copy_file("kept.json", "own/records.json") }
     expect keeper.wait_for_exit(5s) is none
     expect read_file("own/records.json") is some(records) and records.contains(`"version": 1`)
+  })
+}
+
+test "a set that waits its turn doesn't follow the link to another lab" {
+  with_two_labs(() => {
+    io.make_folders("own/locks")
+    turn = io.lock("own/locks/")
+    setter = start_command("set lab a 7")
+    wait(1s)
+    before = contents_of(Change.link_moved.make())
+    _ = take turn
+    expect setter.wait_for_exit(1s) == 2 and contents_of("other") == before
   })
 }

@@ -193,7 +193,7 @@ test "no experiment slips in between a check and the one that it makes due" {
     wait(900ms)
 
     // An experiment tries its luck before each of the keeper's file operations from here on.
-    operation = each(1..=100)
+    operation = each(1..=140)
     (_, trial) = sim.pause_at_file_operation(
       operation,
       1m,
@@ -201,7 +201,7 @@ test "no experiment slips in between a check and the one that it makes due" {
       _ => try_now("q0").exit_code,
     )
 
-    if operation == 100 { expect trial is none }  // So no operation was left out.
+    if operation == 140 { expect trial is none }  // So no operation was left out.
     expect trial is none or trial == 75
   })
 }
