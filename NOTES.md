@@ -14,6 +14,7 @@
 8. A value set by hand stays the setting's value until a finished tuning or another `set` replaces it.
 9. If `set` is killed, the setting has its old value and version or its new ones, and no other setting loses its own.
 10. A keeper never saves over records that it neither read at its start nor wrote.
+11. A stopped experiment's processes all get SIGTERM, and 10 s to clean up, before its equipment is handed on.
 
 ## Other rules
 - If a check returns nonsense and every prerequisite passes its own check, the setting itself is tuned. A prerequisite that passes vouches for the settings below it, so those aren't checked.
@@ -48,12 +49,13 @@
 - An experiment asks for early checks once nothing else keeps it from starting, and asks for more only when those are all done. It gives up rather than ask for a fourth of one setting. What it has asked for stands for as long as it holds its equipment back.
 - Early checks don't keep other work waiting for ever. The keeper's due jobs go first, and one that waits for a running job keeps early checks off the rest of its equipment. An experiment doesn't ask for a check on equipment that an earlier one holds back, unless that one is waiting anyway for an experiment that came before it.
 - An experiment with a length may start on held-back equipment if it would end within the expected wait of all the work that holds it back. Equipment whose user has no stated end adds nothing to that wait, and takes nothing from it.
-- When its length is up, an experiment is stopped as at SIGTERM, so it can keep its equipment for 20 s more. A command that ends in time keeps its exit code, even if stopping its leftovers takes longer.
+- When its length is up, an experiment is stopped as at SIGTERM, so it can keep its equipment for 10 s more. A command that ends in time keeps its exit code, even if stopping its leftovers takes longer.
 - A tuning holds nothing back while it waits for those that rely on its setting.
 - A keeper or an experiment that's suspended, as by Ctrl-Z, holds nothing back after three seconds, and has its place again when it's resumed. Until then, such a keeper doesn't count as running.
 - An experiment isn't interrupted when a setting expires or is found to be off. It needs no keeper, so long as its parts are ready.
 - An experiment keeps a file open for each piece of its equipment and each setting that it relies on, and one more for each piece, and two for the lab, while it waits. If the hard limit on open files is lower than that, it exits with 2 and doesn't start.
 - An experiment gets the values of its parts and their prerequisites in `CAL_` variables, and handles Ctrl-C and Ctrl-\\ itself. What it leaves running is stopped before its equipment is released. SIGKILL of `calkeeper experiment` stops it as SIGTERM does.
+- An experiment's processes are suspended for a moment while they're signalled, so each also gets SIGCONT. One that was already suspended is thereby resumed, and can clean up.
 - If a leftover can't be stopped, `experiment` says so five seconds after it tried SIGKILL, and goes on waiting with the equipment and values reserved. Once that has gone, it exits as it would have.
 - An experiment is started through `sh`, which may drop exported bash functions, and variables whose names have a dot.
 - A process that calkeeper already had as a child, such as the gzip in `> >(gzip > data.gz)`, is left alone, and so is all that it starts.

@@ -135,14 +135,21 @@ fn supervise(words: [Text], variables: [exec.Variable], limit: Duration) -> exec
 
   // It's still running only if its length is up, or calkeeper has been told to stop.
   is_out_of_time = ending is :timed_out and not tasks.is_canceled()
+
+  // Rule 11: this is the only SIGTERM, so what the cleanups start is left to finish.
+  orphans.signal_all(command, :term)
+  grace_ends = Clock.monotonic() + commands.grace
   if ending is :timed_out {
-    _ = Exec.signal(command, :term, group: false)
     ending = tasks.uncanceled(commands.grace, () => orphans.reap_until_end(command))
   }
 
-  if ending is :timed_out { ending = exec.stop(command, :kill, 0s) }
-  _ = take command  // If it still hasn't ended, it now counts as an orphan.
-  orphans.stop(commands.grace)
+  if ending is :timed_out or not orphans.wait_until(grace_ends) {
+    orphans.signal_all(command, :kill)
+    if ending is :timed_out { ending = exec.stop(command, :kill, 0s) }
+    _ = take command  // If it still hasn't ended, it now counts as an orphan.
+    orphans.kill_all()
+  }
+
   if is_out_of_time { fail OutOfTime {} }
   ending
 }

@@ -18,7 +18,9 @@ with scenarios
 
 fn with_lab(entries: [Text], scene: fn()) {
   source = lab_file(entries)
-  files: [(Str, [u8])] = [("lab/lab.json", source.bytes)]
+
+  // This /proc shows no processes. test/families.sh has real ones.
+  files: [(Str, [u8])] = [("lab/lab.json", source.bytes), ("/proc/version", [])]
 
   // An experiment starts a second copy of calkeeper.
   scenarios.run(main, autostart: false, files: files, other_programs: _ => main(), () => {
@@ -1067,11 +1069,10 @@ test "when its length is up, an experiment and all that it started are stopped a
     add_strays(strays)
     expect Exec.signals.is_empty()
     wait(100ms)
-    expect Exec.signals == List.filled(if ignores_signals { 1 } else { 3 }, unix.SignalKind.term)
+    expect Exec.signals == List.filled(3, unix.SignalKind.term)
 
-    // The command has 10 seconds, and then its leftovers do.
-    for is_stubborn in [ignores_signals, strays.any(stray => stray.ignores_signals)] {
-      if not is_stubborn { continue }
+    // The command and its leftovers have the same 10 seconds.
+    if ignores_signals or strays.any(stray => stray.ignores_signals) {
       wait(9s)
       expect is_locked("a") and is_locked("a", kind: "values")
       wait(1s)

@@ -6,6 +6,7 @@ import exec
 import system
 import tasks
 import unix
+import ./descendants
 
 const reap_interval = 250ms
 const stop_interval = 20ms
@@ -50,29 +51,53 @@ pub fn reap_until_end(command: exec.Child, limit: Duration = forever) -> exec.St
   }
 }
 
-// Sends each orphan SIGTERM, and SIGKILL once `grace` is over. Returns when they're all gone, even
-// in a canceled task. One that won't die is reported, and waited for.
-pub fn stop(grace: Duration) {
-  grace_ends = Clock.monotonic() + grace
-  var warned = Set<Int>(), has_reported = false
+// Sends the signal once to the command, if it's still running, and to all that it has started.
+pub fn signal_all(command: exec.Child, signal: unix.SignalKind) {
+  if Exec.has_ended(command) and are_all_gone() { return }
+  leftovers = running_children()
+  reached = descendants.signal_all(signal)
+
+  // This process's own children can be reached even if /proc doesn't show them.
+  if not Exec.has_ended(command) and not reached.has(Exec.pid(command)) {
+    _ = Exec.signal(command, signal, group: false)
+  }
+
+  for pid in leftovers {
+    if not reached.has(pid) { send(pid, signal) }
+  }
+}
+
+fn are_all_gone() -> Bool {
+  leftovers = running_children()
+
+  // One that ended during that look may have left orphans of its own, which the look missed.
+  not reap() and leftovers.is_empty()
+}
+
+// Returns whether the orphans have all gone by the deadline. It waits even in a canceled task.
+pub fn wait_until(deadline: MonotonicTime) -> Bool {
+  while not are_all_gone() {
+    if Clock.monotonic() >= deadline { return false }
+    woke = tasks.uncanceled(forever, () => tasks.sleep(stop_interval))
+    if woke is not :woke { panic("nothing cuts an uncanceled sleep short") }
+  }
+
+  true
+}
+
+// Sends each orphan SIGKILL until they're all gone. One that won't die is reported, and waited for.
+pub fn kill_all() {
+  report_at = Clock.monotonic() + time_to_die
+  var has_reported = false
   loop {
     leftovers = running_children()
-
-    // One that ended during that look may have left orphans of its own, which the look missed.
-    if not reap() and leftovers.is_empty() { return }
-
-    now = Clock.monotonic()
-    if now >= grace_ends + time_to_die and not has_reported and not leftovers.is_empty() {
+    if Clock.monotonic() >= report_at and not has_reported and not leftovers.is_empty() {
       Log.line("calkeeper: waiting: can't stop what the experiment left running: {leftovers}")
       has_reported = true
     }
 
-    for pid in leftovers {
-      if now >= grace_ends { send(pid, :kill) } else if warned.add(pid) { send(pid, :term) }
-    }
-
-    woke = tasks.uncanceled(forever, () => tasks.sleep(stop_interval))
-    if woke is not :woke { panic("nothing cuts an uncanceled sleep short") }
+    for pid in leftovers { send(pid, :kill) }
+    if wait_until(Clock.monotonic() + stop_interval) { return }
   }
 }
 

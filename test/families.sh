@@ -16,13 +16,17 @@ clean_up() {
 stopped=
 trap clean_up TERM
 next=(bash "$0" "$name+" "$@")
+[ "$link" = suspended ] || touch "$name set"
 case $link in
   waiting) "${next[@]}" ;;
   jobs) set -m; "${next[@]}" ;;
   dying) trap - TERM; "${next[@]}"; echo "$name went on" >> events; exit ;;
   background) "${next[@]}" & ;;
   daemon) setsid -f "${next[@]}" ;;
-  suspended) "${next[@]}" & until [ -e began ]; do sleep 0.05; done; kill -STOP $! ;;
+  suspended)
+    "${next[@]}" &
+    until [ -e began ] && [ -e "$name+ set" ]; do sleep 0.05; done
+    kill -STOP $!; touch "$name set" ;;
   *) touch began ;;
 esac
 for _ in {1..300}; do [ $stopped ] && break; sleep 0.1; done
