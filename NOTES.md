@@ -56,6 +56,7 @@
 - An experiment keeps a file open for each piece of its equipment and each setting that it relies on, and one more for each piece, and two for the lab, while it waits. If the hard limit on open files is lower than that, it exits with 2 and doesn't start.
 - An experiment gets the values of its parts and their prerequisites in `CAL_` variables, and handles Ctrl-C and Ctrl-\\ itself. What it leaves running is stopped before its equipment is released. SIGKILL of `calkeeper experiment` stops it as SIGTERM does.
 - An experiment's processes are suspended for a moment while they're signalled, so each also gets SIGCONT. One that was already suspended is thereby resumed, and can clean up.
+- If SIGTERM is sent to an experiment's whole process group, as by `kill %1` or `timeout`, calkeeper sends it only to the processes outside that group. It tells by an idle `cat` that it keeps in the group. If there's no such program, the group gets SIGTERM a second time.
 - If a leftover can't be stopped, `experiment` says so five seconds after it tried SIGKILL, and goes on waiting with the equipment and values reserved. Once that has gone, it exits as it would have.
 - An experiment is started through `sh`, which may drop exported bash functions, and variables whose names have a dot.
 - A process that calkeeper already had as a child, such as the gzip in `> >(gzip > data.gz)`, is left alone, and so is all that it starts.

@@ -4,6 +4,6 @@ stet 55 sha384:26ddffcae810c9e652173bd82c143449b901fbec22662ef3d37be99e9c436ea6b
 limits src/main.stet
   may read /proc
   may edit $1
-  may run sh -c *, /proc/self/exe *
+  may run sh -c *, /proc/self/exe *, cat *
   only src/commands, src/experiment, src/guardian may use exec.any_program
   only src/descendants may use ProcessControl

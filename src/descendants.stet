@@ -1,4 +1,5 @@
 // Signals all the processes below this one, at any depth and in any process group.
+import exec
 import io
 import system
 import tasks
@@ -11,18 +12,48 @@ const time_to_freeze = 1s
 data Member { pid: Int, start_time: Int }
 
 // `is_active` says that it's on a processor or waiting for one, and so may be starting another.
-data Sighting { member: Member, parent: Int, is_active: Bool }
+data Sighting { member: Member, parent: Int, group: Int, is_active: Bool }
 
-// Sends each of them the signal once, as if at one instant, and returns their IDs.
+// An idle process in this one's process group. Nothing else shows whether a signal came to this
+// process alone, or to the whole group, as from `kill %1` or timeout(1).
+pub type Witness { started: exec.StartResult }
+
+pub fn Witness.start() -> Witness {
+  options = exec.Start { input: :pipe, group: :inherit, input_permit: exec.any_input() }
+  Witness { started: exec.start("cat", options) }
+}
+
+// Call this now and then, since Ctrl-C or `killall cat` may have ended it.
+pub fn Witness.renew(edit self) {
+  if @started is :started(child) and Exec.has_ended(child) { self = Witness.start() }
+}
+
+// Ends the witness, and says whether both it and this process have had SIGTERM. Of two signals that
+// are pending, the lower number is acted on. This task may be canceled a moment after that.
+pub fn Witness.has_group_had_sigterm(take self) -> Bool {
+  @started is :started(child)
+    and exec.stop(child, :vtalrm, 1s) == :killed(SignalKind.term.number)
+    and tasks.sleep(1s) is not :woke
+}
+
+// Sends each of them the signal once, as if at one instant, and returns their IDs. It leaves out
+// those in this process's group if `has_group_had_it`.
 //
 // They're frozen meanwhile. So none is missed for starting too late, and what one starts on getting
 // the signal doesn't get it too. Parents freeze first and resume last, so that a shell with job
 // control doesn't see its job suspended.
-pub fn signal_all(signal: SignalKind) -> Set<Int> {
-  members = tasks.uncanceled(forever, () => freeze())
-  for member in members { _ = member.send(signal) }
-  for member in reverse members { _ = member.send(:cont) }
-  Set.of(members.map(member => member.pid))
+pub fn signal_all(signal: SignalKind, has_group_had_it: Bool) -> Set<Int> {
+  tasks.uncanceled(forever, () => {
+    members = freeze()
+    group = Process.identity().process_group
+    for member in members {
+      if has_group_had_it and look_at(member.pid)?.group == group { continue }
+      _ = member.send(signal)
+    }
+
+    for member in reverse members { _ = member.send(:cont) }
+    Set.of(members.map(member => member.pid))
+  })
 }
 
 // Returns them all, with parents before their children.
@@ -85,6 +116,7 @@ fn look_at(pid: Int) -> Sighting? {
   Sighting {
     member: Member { pid, start_time: try (try fields.get(19)).to_int() },
     parent: try fields[1].to_int(),
+    group: try fields[2].to_int(),
     is_active: fields[0] == "R",
   }
 }

@@ -6,6 +6,7 @@ import system
 import tasks
 import unix { SignalKind }
 import ./commands
+import ./descendants { Witness }
 import ./early { Asks }
 import ./folder { LabFolder }
 import ./gaps { Survey }
@@ -130,17 +131,19 @@ fn exit_code_for(ending: exec.StopResult) -> u8 {
 // Returns when the command, and all that it started, have ended.
 fn supervise(words: [Text], variables: [exec.Variable], limit: Duration) -> exec.StopResult {
   orphans.adopt()
+  var witness = Witness.start()
   command = start(words, variables)
-  var ending = orphans.reap_until_end(command, limit)
+  var ending = orphans.reap_until_end(command, limit, () => witness.renew())
 
   // It's still running only if its length is up, or calkeeper has been told to stop.
   is_out_of_time = ending is :timed_out and not tasks.is_canceled()
 
   // Rule 11: this is the only SIGTERM, so what the cleanups start is left to finish.
-  orphans.signal_all(command, :term)
+  orphans.signal_all(command, :term, witness.has_group_had_sigterm())
   grace_ends = Clock.monotonic() + commands.grace
   if ending is :timed_out {
-    ending = tasks.uncanceled(commands.grace, () => orphans.reap_until_end(command))
+    ending =
+      tasks.uncanceled(commands.grace, () => orphans.reap_until_end(command, forever, () => {}))
   }
 
   if ending is :timed_out or not orphans.wait_until(grace_ends) {

@@ -25,6 +25,7 @@ fn with_lab(entries: [Text], scene: fn()) {
   // An experiment starts a second copy of calkeeper.
   scenarios.run(main, autostart: false, files: files, other_programs: _ => main(), () => {
     Exec.register("sh", says("pass"))
+    Exec.register("cat", samples.idle)
     scene()
   })
 }
@@ -1069,7 +1070,8 @@ test "when its length is up, an experiment and all that it started are stopped a
     add_strays(strays)
     expect Exec.signals.is_empty()
     wait(100ms)
-    expect Exec.signals == List.filled(3, unix.SignalKind.term)
+    witness_signals: List<unix.SignalKind> = [:vtalrm, :cont, :kill]
+    expect Exec.signals == witness_signals + List.filled(3, unix.SignalKind.term)
 
     // The command and its leftovers have the same 10 seconds.
     if ignores_signals or strays.any(stray => stray.ignores_signals) {

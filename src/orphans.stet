@@ -16,8 +16,8 @@ const time_to_die = 5s
 
 pub data CannotSupervise { cause: system.FsError }
 
-// Call this before the command starts. A guardian has no other children, so every orphan that it
-// finds is the experiment's.
+// Call this before the command starts. Nothing else that a guardian starts has children, so every
+// orphan that it finds is the experiment's.
 pub fn adopt() {
   if Exec.adopt_orphans() is :failed(cause) { fail CannotSupervise { cause } }
 }
@@ -38,7 +38,7 @@ fn reap() -> Bool {
 
 // Waits as exec.wait_for_end does, for at most `limit`, and collects orphans meanwhile. One that
 // has ended keeps its process ID, and looks alive to a script, until it's collected.
-pub fn reap_until_end(command: exec.Child, limit: Duration = forever) -> exec.StopResult {
+pub fn reap_until_end(command: exec.Child, limit: Duration, meanwhile: fn()) -> exec.StopResult {
   deadline = Clock.monotonic() + limit
   loop {
     interval = min(reap_interval, deadline - Clock.monotonic())
@@ -47,15 +47,16 @@ pub fn reap_until_end(command: exec.Child, limit: Duration = forever) -> exec.St
       return ending
     }
 
+    meanwhile()
     _ = reap()
   }
 }
 
 // Sends the signal once to the command, if it's still running, and to all that it has started.
-pub fn signal_all(command: exec.Child, signal: unix.SignalKind) {
+pub fn signal_all(command: exec.Child, signal: unix.SignalKind, has_group_had_it: Bool = false) {
   if Exec.has_ended(command) and are_all_gone() { return }
   leftovers = running_children()
-  reached = descendants.signal_all(signal)
+  reached = descendants.signal_all(signal, has_group_had_it)
 
   // This process's own children can be reached even if /proc doesn't show them.
   if not Exec.has_ended(command) and not reached.has(Exec.pid(command)) {

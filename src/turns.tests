@@ -60,6 +60,7 @@ fn with_lab(entries: [Text], scene: fn()) {
   source = lab_file(entries)
   files: [(Str, [u8])] = [("lab/lab.json", source.bytes)]
   scenarios.run(main.main, autostart: false, files: files, other_programs: program, () => {
+    Exec.register("cat", samples.idle)
     expect run_command("run lab --once").exit_code == 0
     Logbook.runs.clear()
     scene()

@@ -191,6 +191,7 @@ fn play(turns: [Turn]) {
 
   files: [(Str, [u8])] = [("lab/lab.json", source.bytes)]
   scenarios.run(main.main, autostart: false, files: files, other_programs: program, () => {
+    Exec.register("cat", samples.idle)
     expect run_command("run lab --once").exit_code == 0
     var keeper = start_command("run lab"), trials = List<(HostProcess, Int)>()
     for turn in turns {
