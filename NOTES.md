@@ -15,6 +15,7 @@
 9. If `set` is killed, the setting has its old value and version or its new ones, and no other setting loses its own.
 10. A keeper never saves over records that it neither read at its start nor wrote.
 11. A stopped experiment's processes all get SIGTERM, and 10 s to clean up, before its equipment is handed on.
+12. status.json never calls ready what the saved findings rule out, going by `ready_until`.
 
 ## Other rules
 - If a check returns nonsense and every prerequisite passes its own check, the setting itself is tuned. A prerequisite that passes vouches for the settings below it, so those aren't checked.
@@ -38,6 +39,7 @@
 - `set` drops the setting's last finding and any doubt about it. Doubts about its prerequisites stand. It changes no other setting's record, so other edits of lab.json still wait for the next keeper.
 - `set` refuses a value that isn't UTF-8, as a tuning's would be. It trims nothing.
 - `set` refuses while a keeper is running, even a suspended one. Two `set`s take turns, and a keeper that starts during one is refused as if another keeper were running.
+- The keeper withdraws from status.json whatever a result or an edit makes unready, before it saves that in the records. If it's interrupted in between, the result is lost, and the file stays too cautious until the next keeper or `set`.
 - `set` withdraws the setting, and those above it, from status.json before it saves the value, and then writes the file again. If it's killed or fails in between, that file calls them unready, with the old value, until the next keeper or `set`.
 - Once the value is saved, `set` exits with 0, and only warns if it can't write status.json again or print its line. If the disk fails just as records.json is replaced, it exits with 2 though the new value may be there.
 - SIGTERM, SIGHUP, SIGXCPU, Ctrl-C and Ctrl-\\ stop calkeeper in good order, and it ignores signals such as SIGUSR1. A second Ctrl-C, or SIGKILL of the keeper, kills its commands with no time to clean up. Their locks then go a moment before they do.

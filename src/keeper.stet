@@ -38,7 +38,9 @@ type Keeper {
   // What's been seen of the equipment in this tick. Looking after every job would slow a large lab.
   others: Map<Text, Other> = Map(),
   tick_began: MonotonicTime = MonotonicTime.distant_past(),
-  // The ledger's step and the standings that the status file was last written from.
+  // What the status file has.
+  shown: Status,
+  // The ledger's step and the standings that the status file was last brought up to date with.
   published: (Size, List<Standing>)? = none,
 }
 
@@ -58,6 +60,14 @@ pub fn run(folder: LabFolder, mode: Mode) -> Bool {
       and (Ledger.enter called or has_same_values(loaded, ledger))
   }
 
+  // Rule 12: the first save comes after a status that it backs. Keeper.finish_jobs makes the rest.
+  claim before LabFolder.save_ledger(_, lab, ledger) {
+    Ledger.enter called
+      or (last LabFolder.save_status(_, shown) returned _
+        and last Clock.now returned now
+        and shown.is_backed_by(lab, ledger.records, now))
+  }
+
   // Rule 6: nothing is saved or run until the values that the start changes have been locked.
   claim before LabFolder.save_ledger { lock_changing_values returned _ }
   claim before Keeper.work { lock_changing_values returned _ }
@@ -74,6 +84,10 @@ pub fn run(folder: LabFolder, mode: Mode) -> Bool {
   locks.prepare_all(folder, lab)
   changing = lock_changing_values(folder, lab, ledger)
   ledger.forget_bad_findings()
+
+  // Rule 12: saving turns the lab file's edits into changes, so the status file goes first.
+  shown = Status.new(lab, ledger, Clock.now())
+  folder.save_status(shown, own)
   folder.save_ledger(lab, ledger, edit own)
   _ = take changing
 
@@ -85,6 +99,7 @@ pub fn run(folder: LabFolder, mode: Mode) -> Bool {
     own,
     bench: Bench.new(),
     commands: Commands.new(folder),
+    shown,
   }
 
   all_ready = keeper.work() catch e {
@@ -136,10 +151,13 @@ fn Keeper.work(edit self) -> Bool {
 
   claim before schedule.due_jobs(_, _, now) { last Clock.now returned clock and clock == now }
 
-  // The status file is written from Status.new, as of the present.
+  // The status file is written from Status.new, as of the present, or just withdraws readiness.
   claim before LabFolder.save_status(_, status) {
     last Status.new(_, _, now) returned truth
-      and identical(status, truth)
+      and (identical(status, truth)
+        or (last Status.limited_by(_, limit) returned limited
+          and identical(limit, truth)
+          and identical(status, limited)))
       and last Clock.now returned clock
       and clock == now
   }
@@ -279,6 +297,15 @@ fn Keeper.finish_jobs(edit self, edit place: Place) {
     after Ledger.enter returned _ { LabFolder.save_ledger returned _ }
   }
 
+  // Rule 12: by the time of the save, the status file calls nothing ready that it rules out.
+  claim before LabFolder.save_ledger(_, lab, ledger) {
+    last Clock.now returned now
+      and ((last LabFolder.save_status(_, shown) returned _
+          and shown.is_backed_by(lab, ledger.records, now))
+        or (LabFolder.save_status never called
+          and (old @shown).is_backed_by(lab, ledger.records, now)))
+  }
+
   claim if fails {
     every id: Size { @held.has(id) == old @held.has(id) }
   }
@@ -291,6 +318,10 @@ fn Keeper.finish_jobs(edit self, edit place: Place) {
   }
 
   if ended.is_empty() { return }
+
+  // Rule 12: the keeper may be killed or held up just after the save, so bad news goes out first.
+  next = Status.new(@lab, @ledger, Clock.now())
+  if @shown.outlasts(next) { @show(@shown.limited_by(next)) }
   @folder.save_ledger(@lab, @ledger, edit @own)
   for event in news { log(event) }
 
@@ -305,9 +336,18 @@ fn Keeper.publish(edit self, standings: [Standing], now: Moment) {
     identical(lab, old @lab) and identical(ledger, old @ledger)
   }
 
-  if @published is some((step, shown)) and step == @ledger.step and shown == standings { return }
-  @folder.save_status(Status.new(@lab, @ledger, now), @own)
+  if @published is some((step, had)) and step == @ledger.step and had == standings { return }
+  @show(Status.new(@lab, @ledger, now))
   @published = (@ledger.step, copy standings)
+}
+
+fn Keeper.show(edit self, take status: Status) {
+  claim if succeeds {
+    last LabFolder.save_status(_, written) returned _ and identical(written, @shown)
+  }
+
+  @folder.save_status(status, @own)
+  @shown = status
 }
 
 fn describe(lab: Lab, id: Size, record: Record, outcome: Outcome) -> Text {

@@ -93,6 +93,8 @@ pub fn Status.new(lab: Lab, ledger: Ledger, now: Moment) -> Status {
   claim every setting in lab.settings { result.parts.has(setting.part) }
   claim every name, entry in result.parts { is_true_of_part(entry, lab, ledger.records, name, now) }
 
+  claim result.is_backed_by(lab, ledger.records, now)
+
   // Nothing else is listed.
   claim every name, _ in result.settings {
     any setting in lab.settings { setting.name == name }
@@ -111,6 +113,55 @@ pub fn Status.new(lab: Lab, ledger: Ledger, now: Moment) -> Status {
   }
 
   Status { updated_at: now, parts: parts_of(entries), settings }
+}
+
+// Rule 12: going by `ready_until`, it calls nothing ready that these records rule out.
+pub spec fn Status.is_backed_by(self, lab: Lab, records: [Record], now: Moment) -> Bool {
+  (every id, setting in lab.settings {
+    every later: Moment {
+      if @settings.get(setting.name)?.ready_until is some(until) and now <= later < until {
+        is_ready_at(lab, records, id, later)
+      }
+    }
+  })
+    and every setting in lab.settings {
+      every later: Moment {
+        if @parts.get(setting.part)?.ready_until is some(until) and now <= later < until {
+          is_part_ready_at(lab, records, setting.part, later)
+        }
+      }
+    }
+}
+
+// Says whether it calls anything ready for longer than `next`, a status of the same lab, does.
+pub fn Status.outlasts(self, next: Status) -> Bool {
+  claim result or @is_within(next)
+
+  @parts.any((name, own) => ends_sooner(next.parts[name].ready_until, own.ready_until))
+    or @settings.any((name, own) => ends_sooner(next.settings[name].ready_until, own.ready_until))
+}
+
+// Returns this status, less the readiness that `next` takes away. It gains no readiness and no
+// values, so it holds both before and after the records behind `next` are saved.
+pub fn Status.limited_by(self, next: Status) -> Status {
+  claim result.is_within(next) and result.is_within(self)
+
+  var limited = copy self
+  for name, edit part in limited.parts {
+    limit = next.parts[name]
+    if ends_sooner(limit.ready_until, part.ready_until) { part = limit }
+  }
+
+  for name, edit entry in limited.settings {
+    limit = next.settings[name]
+    if ends_sooner(limit.ready_until, entry.ready_until) {
+      entry.ready = limit.ready
+      entry.ready_until = limit.ready_until
+      entry.reason = limit.reason
+    }
+  }
+
+  limited
 }
 
 // Returns each setting's entry, in the Lab's order.
@@ -188,15 +239,16 @@ fn parts_of(entries: [SettingStatus]) -> Map<Text, PartStatus> {
 
     own = PartStatus { ready: entry.ready, ready_until: entry.ready_until, reason: entry.reason }
     edit part = parts.get_or_insert(entry.part, own)
-    if own.is_worse_than(part) { part = own }
+    if ends_sooner(own.ready_until, part.ready_until) { part = own }
   }
 
   parts
 }
 
-fn PartStatus.is_worse_than(self, other: PartStatus) -> Bool {
-  other_end = other.ready_until else return false
-  own_end = @ready_until else return true
+// Compares two entries' `ready_until`.
+fn ends_sooner(own: Moment?, other: Moment?) -> Bool {
+  other_end = other else return false
+  own_end = own else return true
   own_end < other_end
 }
 

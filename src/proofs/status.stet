@@ -25,3 +25,17 @@ spec fn is_worst_of(part: PartStatus, entries: [SettingStatus], name: Str) -> Bo
       }
     }
 }
+
+// Whatever this status calls ready, the other does for at least as long.
+pub spec fn Status.is_within(self, other: Status) -> Bool {
+  (every name: Text {
+    if @settings.get(name)?.ready_until is some(until) {
+      other.settings.get(name)?.ready_until is some(limit) and until <= limit
+    }
+  })
+    and every name: Text {
+      if @parts.get(name)?.ready_until is some(until) {
+        other.parts.get(name)?.ready_until is some(limit) and until <= limit
+      }
+    }
+}
