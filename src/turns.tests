@@ -566,6 +566,32 @@ test "an experiment that would fit a gap has its settings checked early" {
   })
 }
 
+// A gate's check waits behind a long experiment on q0, which leaves a gap on q1. That rests on a
+// bias, whose equipment `monitor` uses too.
+fn with_gap(bias_lifetime: Str, scene: fn()) {
+  settings = [
+    entry("q0"),
+    entry("bias", on: ["dac"], lifetime: bias_lifetime),
+    entry("monitor", on: ["dac"]),
+    entry("q1", ["bias"], lifetime: "10s"),
+    entry("gate", on: ["q0", "q1"], lifetime: "4s"),
+  ]
+
+  with_lab(settings, () => {
+    _ = queue("q0", "--for 10m", 9m)
+    _ = start_command("run lab")
+    wait(5s)
+    scene()
+  })
+}
+
+test "eight experiments that wait for one gap all run" {
+  with_gap("1h", () => {
+    trials = List.filled_by(8, _ => queue("q1", "--for 6s", 5s))
+    expect trials.map(trial => trial.wait_for_exit(1m)) == List.filled(8, some(0))
+  })
+}
+
 test "fillers on both sides of a gate don't keep it waiting past the end that was first stated" {
   with_chip("10m", () => {
     _ = queue("q0", "--for 6s", 2s)

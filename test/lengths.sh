@@ -167,3 +167,23 @@ lacking_only_a_check_holds_equipment_back() {
   kill $bad $keeper; wait
 }
 scene lacking_only_a_check_holds_equipment_back 'q1 75' 'q3 0' 'g0 0'
+
+# Each runs for long enough that the next needs a new early check.
+losing_a_gap_to_others_is_no_reason_to_give_up() {
+  set -- "$(qubit 0)" "$(setting q1 '"d1"' 60s)"
+  checked_lab "$@"
+  occupy q0 --for 10m
+  describe "$@" "$(setting gate '"d0", "d1"' 1h)"
+  "$PROGRAM" run lab & others=$!
+  await grep gate lab/status.json
+  sleep 0.5; touch ran said
+  for _ in $(seq 16); do
+    "$PROGRAM" experiment lab --part q1 --for 59300ms -- sh -c 'echo ran >> ran; sleep 0.6' 2>> said &
+    others="$others $!"
+  done
+  await sh -c '[ $(wc -l < ran) -ge 6 ] || grep "didn.t start" said'
+  echo "gave up: $(grep -c "didn't start" said)"
+  [ "$(wc -l < ran)" -ge 6 ] && echo six ran
+  kill $others; touch end_q0; wait
+}
+scene losing_a_gap_to_others_is_no_reason_to_give_up 'gave up: 0' 'six ran'
