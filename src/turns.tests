@@ -592,6 +592,55 @@ test "eight experiments that wait for one gap all run" {
   })
 }
 
+// The times are in tenths of a second. The length leaves room for a check of a second, and more.
+data Filler { length: FillerLength, pause: FillerPause }
+
+type FillerLength = Int where 30 <= it <= 80
+type FillerPause = Int where 0 <= it <= 20
+
+test "however many experiments share a gap, none is dropped if its length leaves room for the checks" (
+  fillers: [Filler; 7],
+  has_short_lived_bias: Bool,
+) {
+  set_time_limit(120s)
+  with_gap(if has_short_lived_bias { "11s" } else { "1h" }, () => {
+    var trials = List<HostProcess>()
+    for Filler { length, pause } in fillers {
+      trials.push(queue("q1", "--for {100ms * length}", 100ms * (length - 1)))
+      wait(100ms * pause)
+    }
+
+    for trial in trials { expect trial.wait_for_exit(2m) == 0 }
+  })
+}
+
+test "an experiment isn't dropped while earlier ones keep its early checks waiting" {
+  pieces: List<Text> = ["dac", "adc"]
+  settings =
+    pieces.flat_map(piece => [entry(piece, lifetime: "1m"), entry("on_{piece}", on: [piece])])
+  with_lab(settings + [entry("q0", pieces)], () => {
+    move_clock(10s)
+    _ = start_command("run lab")
+
+    // The two pieces come free by turns, so each check is stale by the time of the other.
+    _ = queue("on_dac", "", 3s)
+    for _ in 0..4 {
+      for piece in pieces { _ = queue("on_{piece}", "", 6s) }
+    }
+
+    expect queue("q0", "--for 58s").wait_for_exit(1m) == 0
+  })
+}
+
+test "an experiment still gives up on checks that are too slow for it, while others start on them" {
+  with_gap("1h", () => {
+    others = List.filled_by(8, _ => queue("q1", "--for 6s", 5s))
+    hopeless = queue("q1", "--for 9999ms")
+    expect hopeless.wait_for_exit(2m) == 75 and hopeless.stderr().contains("checks take too long")
+    for other in others { expect other.wait_for_exit(1m) == 0 }
+  })
+}
+
 test "fillers on both sides of a gate don't keep it waiting past the end that was first stated" {
   with_chip("10m", () => {
     _ = queue("q0", "--for 6s", 2s)
