@@ -48,7 +48,7 @@
 - In the two seconds after a check, an experiment that's free to start first gives earlier ones on its equipment 0.75 s to see whether they're now ready. It does so even with `--wait 0s`, and exits with 75 only if one is. One whose wait ends on held-back equipment looks once more, 0.2 s later.
 - An experiment goes before a waiting job of the keeper's in one case, which rule 5 needs: the job is waiting for an experiment that came after this one was first held back, and that didn't itself pass waiting work.
 - While a keeper runs, an experiment whose parts lack only checks, early or not, holds its equipment back. It doesn't while a setting that it relies on is off, nonsense or failed, or while it or one of those checks needs a piece that's locked by hand. Nor does it if such a setting was added after the keeper started, or edited in a way that counts as a change, since that keeper won't check it. A gate that no experiment waits for may stay unchecked.
-- An experiment asks for early checks once nothing else keeps it from starting, and asks for more only when those are all done. It gives up rather than ask for a fourth of one setting. What it has asked for stands for as long as it holds its equipment back.
+- An experiment asks for early checks once nothing else keeps it from starting, and asks for more only when those are all done. It gives up rather than ask again for a setting that has had three which were too slow for it. One was too slow if the experiment lacked it again before it could start, and hadn't lost its turn by then. What it has asked for stands for as long as it holds its equipment back.
 - Early checks don't keep other work waiting for ever. The keeper's due jobs go first, and one that waits for a running job keeps early checks off the rest of its equipment. An experiment doesn't ask for a check on equipment that an earlier one holds back, unless that one is waiting anyway for an experiment that came before it.
 - An experiment with a length may start on held-back equipment if it would end within the expected wait of all the work that holds it back. Equipment whose user has no stated end adds nothing to that wait, and takes nothing from it.
 - When its length is up, an experiment is stopped as at SIGTERM, so it can keep its equipment for 10 s more. A command that ends in time keeps its exit code, even if stopping its leftovers takes longer.

@@ -9,27 +9,43 @@ import ./ledger { Ledger }
 import ./line
 import ./locks
 
-const max_early_checks = 3
+const max_slow_checks = 3
 
 pub data ChecksTakeTooLong { name: Text }
 
 // Each of a setting's jobs begins at a later step than the last. Byte 0 is left to src/locks.stet.
 fn byte_for(ledger: Ledger, id: Size) -> Int { 1 + (ledger.records[id].finding?.began else 0) }
 
-// An experiment's asks, by the setting's name. `made` has the bytes of all that it has ever made.
-pub type Asks { standing: Map<Text, (Int, io.File)> = Map(), made: Map<Text, Set<Int>> = Map() }
+// An experiment's asks, by the setting's name. An `answered` one was too slow if it has to be made
+// again, unless it has been excused by then.
+pub type Asks {
+  standing: Map<Text, (Int, io.File)> = Map(),
+  answered: Set<Text> = Set(),
+  too_slow: Map<Text, Int> = Map(),
+}
 
 pub fn Asks.new() -> Asks { Asks {} }
 
 pub fn Asks.is_waiting(self) -> Bool { not @standing.is_empty() }
 
-pub fn Asks.withdraw(edit self) { @standing.clear() }
+pub fn Asks.has_answers(self) -> Bool { not @answered.is_empty() }
+
+// Call this when checks aren't what keeps the experiment waiting.
+pub fn Asks.withdraw(edit self) {
+  @standing.clear()
+  @answered.clear()
+}
+
+pub fn Asks.excuse(edit self, name: Str) { _ = @answered.swap_remove(name) }
 
 pub fn Asks.drop_answered(edit self, lab: Lab, ledger: Ledger) {
   var unanswered = Set<Text>()
   for id, setting in lab.settings {
-    if @standing.get(setting.name) is some((byte, _)) and byte == byte_for(ledger, id) {
+    (byte, _) = @standing.get(setting.name) else continue
+    if byte == byte_for(ledger, id) {
       _ = unanswered.add(setting.name)
+    } else {
+      _ = @answered.add(setting.name)
     }
   }
 
@@ -40,9 +56,10 @@ pub fn Asks.ask(edit self, folder: LabFolder, lab: Lab, ledger: Ledger, ids: [Si
   for id in ids {
     name = lab.settings[id].name
     byte = byte_for(ledger, id)
-    edit made = @made.get_or_insert(name, Set())
-    _ = made.add(byte)
-    if made.size > max_early_checks { fail ChecksTakeTooLong { name } }
+    if @answered.swap_remove(name) {
+      @too_slow.increment(name)
+      if @too_slow[name] == max_slow_checks { fail ChecksTakeTooLong { name } }
+    }
 
     file = locks.find(folder, :reading(name)) else continue
     locks.mark(file.handle, file.name, byte)

@@ -131,6 +131,12 @@ pub fn has_experiment(folder: LabFolder, name: Str) -> Bool {
     and locks.is_marked(file, taken_tickets, tickets)
 }
 
+// Says whether an experiment that came before this one is using the piece.
+pub fn Place.has_earlier_user(self, name: Str) -> Bool {
+  locks.find(@folder, :equipment(name)) is some(file)
+    and locks.is_marked(file, taken_tickets, @ticket)
+}
+
 // Finds all the work that's ahead and holds equipment back, and what's running, in the whole lab.
 // It's read afresh each time, since a gap closes the moment that an experiment ends early.
 pub fn Place.survey(self, lab: Lab) -> Survey {

@@ -104,6 +104,13 @@ pub fn Request.checks_lacking(self, lab: Lab, ledger: Ledger, now: Moment) -> Ch
   checks
 }
 
+// Returns the settings that it relies on whose latest check would have covered a start at `start`.
+pub fn Request.covered_from(self, lab: Lab, ledger: Ledger, start: Moment) -> List<Size> {
+  @relies_on(lab).filter(id => {
+    ledger.records[id].finding is not none and expiry(lab, ledger, id) - start > (@length else 0s)
+  })
+}
+
 fn expiry(lab: Lab, ledger: Ledger, id: Size) -> Moment {
   finding = ledger.records[id].finding else panic("what's fresh has been checked")
   finding.at + lab.settings[id].lifetime

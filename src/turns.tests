@@ -614,21 +614,39 @@ test "however many experiments share a gap, none is dropped if its length leaves
   })
 }
 
-test "an experiment isn't dropped while earlier ones keep its early checks waiting" {
+// q0 rests on two settings, whose pieces are about to come free by turns. So the check of each is
+// too old by the time of the other.
+fn with_checks_kept_apart(scene: fn()) {
   pieces: List<Text> = ["dac", "adc"]
   settings =
     pieces.flat_map(piece => [entry(piece, lifetime: "1m"), entry("on_{piece}", on: [piece])])
   with_lab(settings + [entry("q0", pieces)], () => {
     move_clock(10s)
     _ = start_command("run lab")
-
-    // The two pieces come free by turns, so each check is stale by the time of the other.
     _ = queue("on_dac", "", 3s)
-    for _ in 0..4 {
-      for piece in pieces { _ = queue("on_{piece}", "", 6s) }
-    }
+    _ = queue("on_adc", "", 6s)
+    scene()
+  })
+}
 
+fn queue_on_both_pieces(count: Int) {
+  for _ in 0..count {
+    for part in ["on_dac", "on_adc"] { _ = queue(part, "", 6s) }
+  }
+}
+
+test "an experiment isn't dropped while earlier ones keep its early checks waiting" {
+  with_checks_kept_apart(() => {
+    queue_on_both_pieces(4)
     expect queue("q0", "--for 58s").wait_for_exit(1m) == 0
+  })
+}
+
+test "later experiments can't make one hold its equipment back for ever, by keeping its checks apart" {
+  with_checks_kept_apart(() => {
+    trial = queue("q0", "--for 58s")
+    queue_on_both_pieces(8)
+    expect trial.wait_for_exit(40s) == 75
   })
 }
 
