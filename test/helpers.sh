@@ -18,3 +18,43 @@ a_helper_has_two_seconds_to_end() {
 }
 scene a_helper_has_two_seconds_to_end 'keeper 1' 'd: failed: the check left a process running' \
   1 'b 0' 9 'c 0' 'd 75' helper b
+
+limited() { sed 's/}$/, "check_timeout": "900ms"}/'; }
+
+# However a helper is detached, the answer stands just if it ends in time, and the equipment is
+# reserved until then. The check's own time limit is for the check.
+every_kind_of_helper_is_treated_alike() {
+  echo 'sleep ${CAL_SETTING##*_}; flock -n locks/equipment/$CAL_SETTING true || echo $CAL_SETTING >> ../kept' > helper.sh
+  set --
+  for seconds in 1 5; do
+    for kind in 'job sh ../helper.sh &' 'quiet sh ../helper.sh > /dev/null &' \
+        'daemon setsid -f sh ../helper.sh;' 'nested (sh ../helper.sh & wait) &'; do
+      name=${kind%% *}_$seconds
+      set -- "$@" "$(setting $name $name 1h "${kind#* } echo pass" | limited)"
+    done
+  done
+  describe lab "$@" "$(setting slow slow 1h 'sleep 1.5; echo pass' | limited)"
+  "$PROGRAM" run lab --once 2>&1 | sed 's/failed: the check //' | sort
+  sort kept
+}
+left='left a process running'
+scene every_kind_of_helper_is_treated_alike 'daemon_1: pass' "daemon_5: $left" 'job_1: pass' "job_5: $left" \
+  'nested_1: pass' "nested_5: $left" 'quiet_1: pass' "quiet_5: $left" 'slow: took too long' \
+  daemon_1 job_1 nested_1 quiet_1
+
+# Rule 1: waiting for a helper doesn't make a check last longer.
+a_check_is_dated_no_later_than_its_own_end() {
+  describe lab "$(setting a d0 1h 'sleep 1.5 & echo pass; sleep 0.3; date +%s%3N > ../ended')"
+  "$PROGRAM" run lab --once 2>&1
+  dated=$(date -d "$(sed -n 's/.*"checked_at": "\(.*\)".*/\1/p' lab/status.json)" +%s%3N)
+  [ "$dated" -le $(($(cat ended) + 500)) ] || echo "dated $((dated - $(cat ended))) ms late"
+}
+scene a_check_is_dated_no_later_than_its_own_end 'a: pass'
+
+a_command_that_leaves_nothing_is_not_delayed() {
+  set --
+  for n in $(seq 20); do set -- "$@" "$(setting s$n d0 1h)"; done
+  describe lab "$@"
+  timeout 15 "$PROGRAM" run lab --once; echo "keeper $?"
+}
+scene a_command_that_leaves_nothing_is_not_delayed 'keeper 0'
