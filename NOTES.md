@@ -43,7 +43,8 @@
 - `set` withdraws the setting, and those above it, from status.json before it saves the value, and then writes the file again. If it's killed or fails in between, that file calls them unready, with the old value, until the next keeper or `set`.
 - Once the value is saved, `set` exits with 0, and only warns if it can't write status.json again or print its line. If the disk fails just as records.json is replaced, it exits with 2 though the new value may be there.
 - SIGTERM, SIGHUP, SIGXCPU, Ctrl-C and Ctrl-\\ stop calkeeper in good order, and it ignores signals such as SIGUSR1. A second Ctrl-C, or SIGKILL of the keeper, kills its commands with no time to clean up. Their locks then go a moment before they do.
-- A command that's stopped gets SIGTERM, and SIGKILL 10 seconds later. A check or a tuning that leaves a process running has failed, and that process is killed.
+- A command that's stopped gets SIGTERM, and SIGKILL 10 seconds later.
+- The 2 s that a check's or a tuning's leftovers get don't count toward its time limit, and don't date a check any later. What they print in that time is part of its answer.
 - The keeper's waiting jobs go before experiments, and experiments that hold equipment back go in the order in which they came. Those that fit the same gap take it in no set order. It can take half a second for equipment to be held back, or let go, once a setting's standing changes, a keeper starts or stops, or a lock by hand begins or ends.
 - In the two seconds after a check, an experiment that's free to start first gives earlier ones on its equipment 0.75 s to see whether they're now ready. It does so even with `--wait 0s`, and exits with 75 only if one is. One whose wait ends on held-back equipment looks once more, 0.2 s later.
 - An experiment goes before a waiting job of the keeper's in one case, which rule 5 needs: the job is waiting for an experiment that came after this one was first held back, and that didn't itself pass waiting work.

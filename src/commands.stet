@@ -3,7 +3,9 @@ import children
 import exec
 import io
 import system
+import tasks
 import ./answers { Stage }
+import ./descendants
 import ./folder { LabFolder }
 import ./lab { Calibration, Lab }
 import ./ledger { Ledger, Outcome }
@@ -12,14 +14,18 @@ import ./schedule { Running }
 // How long a command has to put its equipment in a safe state, between SIGTERM and SIGKILL.
 pub const grace = 10s
 
+// How long what a command leaves running has to end by itself.
+const time_for_helpers = 2s
+
 // `value` is the one that the command is given as the setting's own. `last_seen` is a time at which
-// it hadn't yet ended.
+// it hadn't yet ended. `deadline` is its time limit, until that has been acted on.
 type Attempt {
   setting: Calibration,
   stage: Stage,
   value: Text,
   prerequisites: List<exec.Variable>,
   last_seen: Moment,
+  deadline: MonotonicTime? = none,
   output: List<u8> = [],
 }
 
@@ -91,26 +97,39 @@ fn Commands.launch(edit self, id: Size, take attempt: Attempt) {
     output: :pipe,
     error: :file(@folder.prepare_log("{setting.name}.{log_kind}.log"), :truncate),
     env: attempt.prerequisites + own,
-    // Nothing that a command starts may go on using the equipment after the command has ended.
-    group: :tree(0s),
+    // Nothing that a command starts may go on using the equipment after its job has ended.
+    group: :tree(time_for_helpers),
   }
 
   started = exec.start(exec.any_program("sh", ["-c", step.shell_line]), options)
-  if not @processes.add(id, started, step.timeout, exec.StopOptions { grace }) {
+
+  // Commands.wait keeps the time limit, which isn't for helpers. This later one is for any of those
+  // that can't be killed.
+  if not @processes.add(id, started, step.timeout + grace, exec.StopOptions { grace }) {
     panic("a setting's equipment is never in two jobs")
   }
 
-  @attempts[id] = attempt
+  @attempts[id] = Attempt { ..attempt, deadline: Clock.monotonic() + step.timeout }
 }
 
-// Waits until a command has printed something or ended.
+// Waits until a command has printed something, ended or run out of time.
 pub fn Commands.wait(edit self) {
   now = Clock.now()
+  var patience = forever
   for id, edit attempt in @attempts {
-    if @processes.child(id) is some(child) and not Exec.has_ended(child) { attempt.last_seen = now }
+    child = @processes.child(id) else continue
+    if descendants.has_exited(child) { continue }
+    attempt.last_seen = now
+    left = (attempt.deadline else continue) - Clock.monotonic()
+    if left > 0s {
+      patience = min(patience, left)
+    } else {
+      @processes.set_time_limit(id, 0s)
+      attempt.deadline = none
+    }
   }
 
-  @processes.wait()
+  tasks.limit_waits(patience, () => @processes.wait())
 }
 
 // Returns a job that has ended, if there is one.

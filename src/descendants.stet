@@ -1,4 +1,4 @@
-// Signals all the processes below this one, at any depth and in any process group.
+// Looks at and signals the processes below this one, at any depth and in any process group.
 import exec
 import io
 import system
@@ -11,8 +11,10 @@ const time_to_freeze = 1s
 // An ID can be reused, but not with the same start time.
 data Member { pid: Int, start_time: Int }
 
-// `is_active` says that it's on a processor or waiting for one, and so may be starting another.
-data Sighting { member: Member, parent: Int, group: Int, is_active: Bool }
+// An active one is on a processor or waiting for one, and so may be starting another.
+type State = active | exited | other
+
+data Sighting { member: Member, parent: Int, group: Int, state: State }
 
 // An idle process in this one's process group. Nothing else shows whether a signal came to this
 // process alone, or to the whole group, as from `kill %1` or timeout(1).
@@ -70,7 +72,7 @@ fn freeze() -> List<Member> {
 
       if not freezing.is_empty() { has_frozen_more = true }
       for member in freezing {
-        while look_at(member.pid)?.is_active == true and Clock.monotonic() < deadline {
+        while look_at(member.pid)?.state == :active and Clock.monotonic() < deadline {
           _ = tasks.sleep(1ms)
         }
       }
@@ -107,6 +109,11 @@ fn generations() -> List<List<Member>> {
   found
 }
 
+// Says whether the child itself has exited. Exec.has_ended also waits for the rest of its tree.
+pub fn has_exited(child: exec.ChildId) -> Bool {
+  Exec.has_ended(child) or look_at(Exec.pid(child))?.state == :exited
+}
+
 // Returns none if the process has gone, or is hidden from this user.
 fn look_at(pid: Int) -> Sighting? {
   line = io.read("/proc/{pid}/stat") catch _ { return none }
@@ -117,7 +124,7 @@ fn look_at(pid: Int) -> Sighting? {
     member: Member { pid, start_time: try (try fields.get(19)).to_int() },
     parent: try fields[1].to_int(),
     group: try fields[2].to_int(),
-    is_active: fields[0] == "R",
+    state: if fields[0] == "R" { :active } else if fields[0] == "Z" { :exited } else { :other },
   }
 }
 
