@@ -1,7 +1,8 @@
 # Notes
 
 ## Open questions about the spec
-- **Should `set` wait for a running experiment that relies on the setting?** The ticket doesn't mention one, and rule 6 forbids the change. So `set` refuses at once, even for the same value, which would be a new version.
+- **Should a keeper empty status.json when a backup is copied over records.json?** The ticket says that it must save nothing more, but rule 12 is about the saved findings, which are now the backup's. It saves nothing, so status.json has the keeper's last values and readiness until the next keeper or `set`.
+- **Has an experiment lost its turn if its early checks wait for later experiments, on equipment that it doesn't use itself?** Here it hasn't, so that wait can count toward the limit of three. Otherwise later experiments could keep its checks apart for ever while it holds its own equipment back, which rule 5 forbids.
 
 ## Rules that must always hold
 1. A setting is called ready only if it passed its check within its lifetime, after the latest change to every prerequisite, and they're all ready too.
@@ -38,6 +39,7 @@
 - A keeper compares records.json byte for byte, each time it would write that or status.json. So reformatting the file stops it, and putting back an exact copy doesn't. Results that it hasn't yet saved are lost. `set` stops in the same way.
 - `set` drops the setting's last finding and any doubt about it. Doubts about its prerequisites stand. It changes no other setting's record, so other edits of lab.json still wait for the next keeper.
 - `set` refuses a value that isn't UTF-8, as a tuning's would be. It trims nothing.
+- `set` refuses at once while a running experiment relies on the setting, even for the same value.
 - `set` refuses while a keeper is running, even a suspended one. Two `set`s take turns, and a keeper that starts during one is refused as if another keeper were running.
 - The keeper withdraws from status.json whatever a result or an edit makes unready, before it saves that in the records. If it's interrupted in between, the result is lost, and the file stays too cautious until the next keeper or `set`.
 - `set` withdraws the setting, and those above it, from status.json before it saves the value, and then writes the file again. If it's killed or fails in between, that file calls them unready, with the old value, until the next keeper or `set`.

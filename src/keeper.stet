@@ -60,11 +60,13 @@ pub fn run(folder: LabFolder, mode: Mode) -> Bool {
       and (Ledger.enter called or has_same_values(loaded, ledger))
   }
 
-  // Rule 12: the first save comes after a status that it backs. Keeper.finish_jobs makes the rest.
+  // Rule 12: the first save comes after its own status. Keeper.finish_jobs makes the rest.
   claim before LabFolder.save_ledger(_, lab, ledger) {
     Ledger.enter called
       or (last LabFolder.save_status(_, shown) returned _
         and last Clock.now returned now
+        and last Status.new(_, _, now) returned truth
+        and identical(shown, truth)
         and shown.is_backed_by(lab, ledger.records, now))
   }
 
