@@ -7,9 +7,10 @@ import system
 import tasks
 import time
 import unix { SignalKind }
+import ./booking { GaveUp }
 import ./commands
 import ./early { ChecksTakeTooLong }
-import ./experiment { CannotStart, GaveUp, OutOfTime }
+import ./experiment { CannotStart, OutOfTime }
 import ./keeper { ValuesInUse }
 import ./folder { BadFile, KeeperIsRunning, LabFolder, Replaced }
 import ./freshness { is_ready_at }
