@@ -91,19 +91,11 @@ pub fn wait_for_booking(folder: LabFolder, request: Request, patience: Duration)
   claim if succeeds { is_cleared(request) and has_its_turn(request) }
 
   deadline = Clock.monotonic() + patience
-  var place = Place.for_experiment(folder), asks = Asks.new()
-  var gives_way = true, is_last_look = false, told = "", looked_at = Clock.now()
+  var place = Place.for_experiment(folder), asks = Asks.new(folder, request)
+  var gives_way = true, is_last_look = false, told = ""
   loop {
     now = Clock.monotonic()
-    since = replace(edit looked_at, Clock.now())
-    (delay, equipment) = match try_to_book(
-      folder,
-      request,
-      edit place,
-      edit asks,
-      gives_way,
-      since,
-    ) {
+    (delay, equipment) = match try_to_book(folder, request, edit place, edit asks, gives_way) {
       :booked(booking) => return booking
       :delayed(delay, equipment) => (delay, equipment)
     }
@@ -148,39 +140,35 @@ pub fn wait_for_booking(folder: LabFolder, request: Request, patience: Duration)
 }
 
 // The lab file is read each time, since mending it may be what the experiment is waiting for.
-// `since` is the time of the look before this one.
 fn try_to_book(
   folder: LabFolder,
   request: Request,
   edit place: Place,
   edit asks: Asks,
   gives_way: Bool,
-  since: Moment,
 ) -> Availability {
   claim if succeeds and result is :booked(_) { is_cleared(request) and has_its_turn(request) }
 
+  asks.begin_look()
   lab = folder.load_lab()
   ids = lab.settings_in(request.parts)
   request.refuse_if_too_long(lab)
   equipment = lab.equipment_of(ids)
 
   glance = folder.load_ledger(lab)
-  asks.drop_answered(lab, glance)
+  asks.note_answers(lab, glance)
   ends = request.length.map(length => line.end_after(length))
   if request.obstacle(lab, glance, Clock.now()) is some(why) {
     checks =
       checks_to_come(folder, lab, glance, request) else return :delayed(:not_ready(why), equipment)
 
     // It asks only when nothing else keeps it from starting, which includes what it asked for last.
-    has_to_ask = checks.due.is_empty() and not asks.is_waiting()
-    if has_to_ask
+    if asks.are_needed(checks)
         and hindrance(folder, lab, edit place, equipment, ends) is none
         and may_check_early(lab, place, lab.equipment_of(checks.early)) {
-      asks.ask(folder, lab, glance, checks.early)
-    } else if asks.has_answers()
-        and (has_to_ask or waits_for_experiment(folder, lab, place, equipment, checks)) {
-      // It has lost its turn. A check that was good enough until then wasn't too slow.
-      for id in request.covered_from(lab, glance, since) { asks.excuse(lab.settings[id].name) }
+      asks.ask(lab, glance, checks.early)
+    } else {
+      asks.put_off(lab, glance, place, checks)
     }
 
     return :delayed(:lacks_checks(why), equipment)
@@ -245,19 +233,6 @@ fn checks_to_come(folder: LabFolder, lab: Lab, ledger: Ledger, request: Request)
   needed = lab.equipment_of(lab.settings_in(request.parts) + checks.due + checks.early)
   if needed.any(name => locks.usage(folder, :equipment(name)) is :locked_by_hand) { return none }
   checks
-}
-
-// Says whether another experiment has this one's equipment, or an earlier one has that of a check
-// which it lacks. Rule 5: later ones could keep those checks apart for ever.
-fn waits_for_experiment(
-  folder: LabFolder,
-  lab: Lab,
-  place: Place,
-  equipment: Set<Text>,
-  checks: Checks,
-) -> Bool {
-  equipment.any(name => line.has_experiment(folder, name))
-    or lab.equipment_of(checks.due + checks.early).any(name => place.has_earlier_user(name))
 }
 
 fn may_check_early(lab: Lab, place: Place, equipment: Set<Text>) -> Bool {

@@ -20,7 +20,7 @@ pub spec fn Request.is_met_at(self, lab: Lab, records: [Record], now: Moment) ->
 }
 
 // Returns the parts' settings, and their prerequisites at every depth.
-fn Request.relies_on(self, lab: Lab) -> List<Size> {
+pub fn Request.relies_on(self, lab: Lab) -> List<Size> {
   lab.with_prerequisites(lab.settings_in(@parts))
 }
 
@@ -102,13 +102,6 @@ pub fn Request.checks_lacking(self, lab: Lab, ledger: Ledger, now: Moment) -> Ch
   }
 
   checks
-}
-
-// Returns the settings that it relies on whose latest check would have covered a start at `start`.
-pub fn Request.covered_from(self, lab: Lab, ledger: Ledger, start: Moment) -> List<Size> {
-  @relies_on(lab).filter(id => {
-    ledger.records[id].finding is not none and expiry(lab, ledger, id) - start > (@length else 0s)
-  })
 }
 
 fn expiry(lab: Lab, ledger: Ledger, id: Size) -> Moment {
