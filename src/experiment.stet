@@ -17,10 +17,10 @@ pub data CannotStart { reason: Text }
 pub data OutOfTime {}
 
 // Ends the program with the command's exit code, or returns that if the task was canceled.
-pub fn run(folder: LabFolder, request: Request, patience: Duration, words: [Text]) -> u8 {
+pub fn run(folder: LabFolder, request: Request, time_to_wait: Duration, words: [Text]) -> u8 {
   claim before exec.start { is_cleared(request) and has_its_turn(request) }
 
-  booked = wait_for_booking(folder, request, patience)
+  booked = wait_for_booking(folder, request, time_to_wait)
   if guardian.is_abandoned() { fail GaveUp { reason: "calkeeper was killed" } }
 
   // Ctrl-C and Ctrl-\ are the command's to handle, and don't cut the cleanup short either.

@@ -1,6 +1,5 @@
 // The keeper's loop. It alone changes the ledger, while the commands that it starts run side by
 // side.
-import io
 import system
 import tasks
 import ./commands { Commands, Ended }
@@ -34,7 +33,7 @@ type Keeper {
   bench: Bench,
   commands: Commands,
   // The running jobs' locks, by the position of their setting.
-  held: Map<Size, List<io.Lock>> = Map(),
+  held: Map<Size, List<locks.Held>> = Map(),
   // What's been seen of the equipment in this tick. Looking after every job would slow a large lab.
   others: Map<Text, Other> = Map(),
   tick_began: MonotonicTime = MonotonicTime.distant_past(),
@@ -114,7 +113,7 @@ pub fn run(folder: LabFolder, mode: Mode) -> Bool {
 }
 
 // Locks each value that saving this ledger would replace, as a tuning does.
-fn lock_changing_values(folder: LabFolder, lab: Lab, ledger: Ledger) -> List<io.Lock> {
+fn lock_changing_values(folder: LabFolder, lab: Lab, ledger: Ledger) -> List<locks.Held> {
   require ledger.origins.size == lab.settings.size
   claim if succeeds {
     every id, setting in lab.settings {
@@ -124,7 +123,7 @@ fn lock_changing_values(folder: LabFolder, lab: Lab, ledger: Ledger) -> List<io.
     }
   }
 
-  var held = List<io.Lock>(), in_use = List<Text>()
+  var held = List<locks.Held>(), in_use = List<Text>()
   for id, setting in lab.settings {
     need: locks.Need = :tuning(setting.name)
     match ledger.origins[id] {

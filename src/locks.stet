@@ -102,15 +102,18 @@ pub fn prepare_all(folder: LabFolder, lab: Lab) {
   }
 }
 
+// A lock that has been taken, and lasts until this is dropped.
+pub data Held { need: Need, lock: io.Lock }
+
 // Takes all of the locks, or none if one is busy.
-pub fn try_take(folder: LabFolder, needs: [Need]) -> List<io.Lock>? {
+pub fn try_take(folder: LabFolder, needs: [Need]) -> List<Held>? {
   // It leaves none out, and shares a lock only to read a value.
   claim if succeeds and result is some(locks) { locks.size == needs.size }
   claim before io.lock(_, _, shared) {
     last prepare(_, need) returned _ and shared == (need is :reading(_))
   }
 
-  var held = List<io.Lock>()
+  var held = List<Held>()
   for need in needs {
     path = prepare(folder, need)
     lock = io.lock(path, 0s, shared: need is :reading(_)) catch io.Error { reason: :busy, .. } {
@@ -118,7 +121,7 @@ pub fn try_take(folder: LabFolder, needs: [Need]) -> List<io.Lock>? {
     }
 
     mark(lock.file, "{path}", signature)
-    held.push(lock)
+    held.push(Held { need, lock })
   }
 
   held
