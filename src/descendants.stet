@@ -16,35 +16,13 @@ type State = active | exited | other
 
 data Sighting { member: Member, parent: Int, group: Int, state: State }
 
-// An idle process in this one's process group. Nothing else shows whether a signal came to this
-// process alone, or to the whole group, as from `kill %1` or timeout(1).
-pub type Witness { started: exec.StartResult }
-
-pub fn Witness.start() -> Witness {
-  options = exec.Start { input: :pipe, group: :inherit, input_permit: exec.any_input() }
-  Witness { started: exec.start("cat", options) }
-}
-
-// Call this now and then, since Ctrl-C or `killall cat` may have ended it.
-pub fn Witness.renew(edit self) {
-  if @started is :started(child) and Exec.has_ended(child) { self = Witness.start() }
-}
-
-// Ends the witness, and says whether both it and this process have had SIGTERM. Of two signals that
-// are pending, the lower number is acted on. This task may be canceled a moment after that.
-pub fn Witness.has_group_had_sigterm(take self) -> Bool {
-  @started is :started(child)
-    and exec.stop(child, :vtalrm, 1s) == :killed(SignalKind.term.number)
-    and tasks.sleep(1s) is not :woke
-}
-
 // Sends each of them the signal once, as if at one instant, and returns their IDs. It leaves out
 // those in this process's group if `has_group_had_it`.
 //
 // They're frozen meanwhile. So none is missed for starting too late, and what one starts on getting
 // the signal doesn't get it too. Parents freeze first and resume last, so that a shell with job
 // control doesn't see its job suspended.
-pub fn signal_all(signal: SignalKind, has_group_had_it: Bool) -> Set<Int> {
+pub fn signal_together(signal: SignalKind, has_group_had_it: Bool) -> Set<Int> {
   tasks.uncanceled(forever, () => {
     members = freeze()
     group = Process.identity().process_group

@@ -10,7 +10,7 @@ import unix { SignalKind }
 import ./booking { GaveUp }
 import ./commands
 import ./early { ChecksTakeTooLong }
-import ./experiment { CannotStart, OutOfTime }
+import ./experiment { CannotStart }
 import ./keeper { ValuesInUse }
 import ./folder { BadFile, KeeperIsRunning, LabFolder, Replaced }
 import ./freshness { is_ready_at }
@@ -22,6 +22,7 @@ import ./manual { Refusal }
 import ./orphans { CannotSupervise }
 import ./request { Request, TooLong }
 import ./status { Status }
+import ./stopping { OutOfTime }
 
 // Keeps a lab's calibrations fresh. LAB is a folder that has a lab.json.
 type Calkeeper =
