@@ -3,7 +3,7 @@
 set -u
 . "$(dirname "$0")/scenes.sh"
 
-checked_lab() { describe lab "$(setting q0 d0 1h)"; "$PROGRAM" run lab --once; }
+q0=$(setting q0 equipment=d0)
 
 night_scripts() {
   echo 'trap "echo measure stopped; exit 1" TERM; touch began; for n in $(seq 80); do sleep 0.1; done' > measure.sh
@@ -12,7 +12,7 @@ night_scripts() {
 }
 
 all_three_traps_run() {
-  checked_lab; night_scripts
+  checked_lab "$q0"; night_scripts
   "$PROGRAM" experiment lab --part q0 --for 1s -- sh night.sh; echo "over $?"
   rm began
   "$PROGRAM" experiment lab --part q0 -- sh -c 'sh night.sh & until [ -e began ]; do sleep 0.05; done; exit 7'
@@ -22,7 +22,7 @@ scene all_three_traps_run 'measure stopped' 'RF off' 'data saved' 'over 124' \
   'measure stopped' 'RF off' 'data saved' 'ended 7'
 
 cleanups_outlast_the_outermost_script() {
-  checked_lab; night_scripts
+  checked_lab "$q0"; night_scripts
   for signal in TERM KILL; do
     rm -f began
     "$PROGRAM" experiment lab --part q0 -- sh -c 'sh run.sh; echo never' & first=$!
@@ -36,7 +36,7 @@ scene cleanups_outlast_the_outermost_script 'measure stopped' 'RF off' next 'mea
 
 # `kill %1` and timeout(1) signal the whole process group. Only the daemon has then been left out.
 nobody_is_told_twice_when_the_whole_group_is() {
-  checked_lab
+  checked_lab "$q0"
   echo 'trap "echo $1 told >> events; sleep 0.5 && echo $1 parked >> events; exit" TERM
     touch began_$1; for n in $(seq 80); do sleep 0.1; done' > park.sh
   setsid "$PROGRAM" experiment lab --part q0 -- sh -c 'setsid -f sh park.sh daemon; sh park.sh child; :' &
@@ -50,7 +50,7 @@ scene nobody_is_told_twice_when_the_whole_group_is 'stopped 143' 'child parked' 
 
 # calkeeper's own idle process is the guardian's other child.
 killing_the_witness_costs_nobody_their_signal() {
-  checked_lab; night_scripts
+  checked_lab "$q0"; night_scripts
   stray='for pid in $(sed -n "s/ (cat) . $PPID .*//p" /proc/[0-9]*/stat); do kill $pid && echo killed; done'
   "$PROGRAM" experiment lab --part q0 -- sh -c "$stray; sleep 1; sh run.sh; :" &
   await test -e began

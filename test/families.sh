@@ -33,13 +33,13 @@ for _ in {1..300}; do [ $stopped ] && break; sleep 0.1; done
 END
 
 run=("$PROGRAM" experiment lab --part q0)
-checked_lab() { describe lab "$(setting q0 d0 1h)"; "$PROGRAM" run lab --once; }
+q0=$(setting q0 equipment=d0)
 
-# try WAY LINK...
-try() {
+# stop_family WAY LINK...
+stop_family() {
   way=$1
   shift
-  checked_lab
+  checked_lab "$q0"
   command=(flock running bash ../member.sh m "$@")
   case $way in
     length) "${run[@]}" --for 3s -- "${command[@]}" & ;;
@@ -64,14 +64,14 @@ for first in "${links[@]}"; do
   for second in "${links[@]}"; do
     trial="${ways[RANDOM % 4]} $first $second ${links[RANDOM % 6]}"
     mkdir "$trial"
-    (cd "$trial" && try $trial > log 2>&1 || { echo "$trial:"; cat log; } >> ../failures) &
+    (cd "$trial" && (stop_family $trial) > log 2>&1 || { echo "$trial:"; cat log; } >> ../failures) &
   done
   wait
   [ ! -e failures ] || { cat failures; exit 1; }
 done
 
 none_is_missed_while_more_are_being_started() {
-  checked_lab
+  checked_lab "$q0"
   "${run[@]}" -- sh -c 'for _ in 1 2 3; do (for _ in $(seq 300); do sleep 30 & touch began; done; wait) & done; wait' &
   await test -e began
   kill $!
@@ -81,7 +81,7 @@ scene none_is_missed_while_more_are_being_started next
 
 # Three scripts in a chain ignore SIGTERM, and so does one that a cleanup starts.
 all_that_remains_is_killed_after_ten_seconds() {
-  checked_lab
+  checked_lab "$q0"
   echo 'trap "" TERM; if [ $1 = 0 ]; then sleep 60; else sh deaf.sh $(($1 - 1)); fi; echo went on' > deaf.sh
   SECONDS=0
   "${run[@]}" --for 1s -- flock -F running sh -c 'trap "sh deaf.sh 0" TERM; sh deaf.sh 2 & wait'

@@ -1,28 +1,15 @@
 #!/bin/sh
 # Tests experiments with a length, with the built program, $PROGRAM, and real locks and signals.
 set -u
+. "$(dirname "$0")/scenes.sh"
 
-# setting NAME EQUIPMENT LIFETIME [NEEDS [CHECK]]: its commands are noted in `order`.
-setting() {
-  printf '{"name": "%s", "equipment": [%s], "lifetime": "%s", "needs": [%s], "initial": "1",' "$1" "$2" "$3" "${4:-}"
-  printf ' "check": "echo %s checked >> ../order; %s",' "$1" "${5:-echo pass}"
-  printf ' "tune": "echo %s tuned >> ../order; echo 9"}' "$1"
+# noted NAME [FIELD=VALUE...] prints a setting whose commands are noted in `order`.
+noted() {
+  setting "$@" | sed -e "s|\"check\": \"|&echo $1 checked >> ../order; |" \
+    -e "s|\"tune\": \"|&echo $1 tuned >> ../order; |"
 }
-qubit() { setting "q$1" "\"d$1\"" 1h; }
-gate() { setting "g$1" "\"d$1\", \"d$(($1 + 1))\"" 1h "\"q$1\", \"q$(($1 + 1))\""; }
-
-describe() { (IFS=,; echo "{\"settings\": [$*]}") > lab/lab.json; }
-checked_lab() { describe "$@"; "$PROGRAM" run lab --once; rm order; }
-
-# await COMMAND... waits until that succeeds.
-await() { for _ in $(seq 600); do "$@" > /dev/null && break || sleep 0.05; done; }
-
-# occupy PART [OPTION...] starts an experiment that runs until there's a file named end_PART.
-occupy() {
-  "$PROGRAM" experiment lab --part "$@" -- sh -c \
-    "touch began_$1; for _ in \$(seq 1200); do [ -e end_$1 ] && break || sleep 0.05; done" &
-  await test -e "began_$1"
-}
+qubit() { noted "q$1" equipment="d$1"; }
+gate() { noted "g$1" equipment="d$1 d$(($1 + 1))" needs="q$1 q$(($1 + 1))"; }
 
 # queue LABEL PART [OPTION...] starts an experiment that notes its label, and has to wait for that.
 queue() {
@@ -32,25 +19,9 @@ queue() {
   await test -s "said_$label"
 }
 
-# try PART WAIT [OPTION...] prints an empty experiment's exit code, and keeps its words in `said`.
-try() {
-  part=$1 patience=$2
-  shift 2
-  "$PROGRAM" experiment lab --part "$part" --wait "$patience" "$@" -- true 2> said
-  echo "$part $?"
-}
-
-# scene NAME LINE...: in a new folder, the function NAME prints those lines.
-scene() {
-  name=$1
-  shift
-  mkdir -p "$name/lab"
-  printed=$(cd "$name" && exec 2> log && $name)
-  [ "$printed" = "$(printf '%s\n' "$@")" ] || { echo "$name printed: $printed"; cat "$name/log"; exit 1; }
-}
-
 it_starts_only_if_everything_will_last() {
-  checked_lab "$(setting bias '"dac"' 60s)" "$(setting freq '"d0"' 1h '"bias"')" "$(setting q0 '"d0"' 1h '"freq"')"
+  checked_lab "$(noted bias equipment=dac lifetime=60s)" "$(noted freq equipment=d0 needs=bias)" \
+    "$(noted q0 equipment=d0 needs=freq)"
   try q0 0s --for 40s
   try q0 5s --for 60s; grep -o bias said
   try q0 5s --for 0s
@@ -63,8 +34,8 @@ it_starts_only_if_everything_will_last() {
 scene it_starts_only_if_everything_will_last 'q0 0' 'q0 2' bias 'q0 2' 'q0 75' bias 'q0 0'
 
 only_what_is_needed_is_checked_early() {
-  checked_lab "$(setting amp '"amp"' 1h)" "$(setting bias '"dac"' 60s '"amp"')" \
-    "$(setting q0 '"d0"' 1h '"bias"')" "$(setting q1 '"d1"' 60s)"
+  checked_lab "$(noted amp equipment=amp)" "$(noted bias equipment=dac lifetime=60s needs=amp)" \
+    "$(noted q0 equipment=d0 needs=bias)" "$(noted q1 equipment=d1 lifetime=60s)"
   "$PROGRAM" run lab & keeper=$!
   occupy q0
   queue short q0 --for 30s; short=$!
@@ -80,8 +51,8 @@ scene only_what_is_needed_is_checked_early freed 'short ran' 'bias checked' 'lon
 
 an_early_check_finds_drift() {
   echo 1 > truth
-  checked_lab "$(setting bias '"dac"' 60s '' '[ $CAL_VALUE = $(cat ../truth) ] && echo pass || echo off')" \
-    "$(setting q0 '"d0"' 1h '"bias"')"
+  checked_lab "$(noted bias equipment=dac lifetime=60s check='[ $CAL_VALUE = $(cat ../truth) ] && echo pass || echo off')" \
+    "$(noted q0 equipment=d0 needs=bias)"
   echo 9 > truth
   "$PROGRAM" run lab & keeper=$!
   sleep 3
@@ -93,7 +64,8 @@ scene an_early_check_finds_drift 'bias checked' 'bias tuned' 'bias checked' 'q0 
 
 it_gives_up_on_slow_checks() {
   slow='sleep 0.2; echo pass'
-  checked_lab "$(setting freq '"d0"' 60s '' "$slow")" "$(setting q0 '"d0"' 60s '"freq"' "$slow")"
+  checked_lab "$(noted freq equipment=d0 lifetime=60s check="$slow")" \
+    "$(noted q0 equipment=d0 lifetime=60s needs=freq check="$slow")"
   "$PROGRAM" run lab & keeper=$!
   try q0 30s --for 59950ms; grep -o 'the checks take too long' said
   sleep 1
@@ -138,7 +110,7 @@ a_due_check_leaves_a_gap() {
   checked_lab "$@"
   occupy q0 --for 10m
   occupy q2
-  describe "$@" "$(gate 0)" "$(gate 2)"
+  describe lab "$@" "$(gate 0)" "$(gate 2)"
   "$PROGRAM" run lab & keeper=$!
   await grep g0 lab/status.json
   sleep 1
@@ -152,8 +124,8 @@ a_due_check_leaves_a_gap() {
 scene a_due_check_leaves_a_gap 'q1 75' 'q1 0' 'q3 75' 'g0 0'
 
 lacking_only_a_check_holds_equipment_back() {
-  describe "$(setting q0 '"d0"' 3s)" "$(qubit 1)" "$(setting q2 '"d2"' 1h '' 'exit 1')" "$(qubit 3)" \
-    "$(gate 0)" "$(gate 2)"
+  describe lab "$(noted q0 equipment=d0 lifetime=3s)" "$(qubit 1)" \
+    "$(noted q2 equipment=d2 check='exit 1')" "$(qubit 3)" "$(gate 0)" "$(gate 2)"
   "$PROGRAM" run lab & keeper=$!
   await "$PROGRAM" status lab g0 q3
   occupy q0
@@ -170,10 +142,10 @@ scene lacking_only_a_check_holds_equipment_back 'q1 75' 'q3 0' 'g0 0'
 
 # Each runs for long enough that the next needs a new early check.
 losing_a_gap_to_others_is_no_reason_to_give_up() {
-  set -- "$(qubit 0)" "$(setting q1 '"d1"' 60s)"
+  set -- "$(qubit 0)" "$(noted q1 equipment=d1 lifetime=60s)"
   checked_lab "$@"
   occupy q0 --for 10m
-  describe "$@" "$(setting gate '"d0", "d1"' 1h)"
+  describe lab "$@" "$(noted gate equipment='d0 d1')"
   "$PROGRAM" run lab & others=$!
   await grep gate lab/status.json
   sleep 0.5; touch ran said

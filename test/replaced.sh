@@ -3,7 +3,7 @@
 set -u
 . "$(dirname "$0")/scenes.sh"
 
-labs() { for lab; do describe "$lab" "$(setting bias d0 1500ms 'touch checked; echo pass')"; done; }
+labs() { for lab; do describe "$lab" "$(setting bias lifetime=1500ms check='touch checked; echo pass')"; done; }
 
 the_link_is_pointed_at_another_lab() {
   labs one two

@@ -5,8 +5,8 @@ set -u
 
 # Once there's a file named drift, the gate returns nonsense, and the qubit is slow to be cleared.
 drifting_lab() {
-  describe lab "$(setting q0 d0 1h '[ -e ../drift ] && sleep 20; echo pass')" \
-    "$(setting cz d0 500ms '[ -e ../drift ] && echo nonsense || echo pass' '' '"q0"')"
+  describe lab "$(setting q0 equipment=d0 check='[ -e ../drift ] && sleep 20; echo pass')" \
+    "$(setting cz equipment=d0 needs=q0 lifetime=500ms check='[ -e ../drift ] && echo nonsense || echo pass')"
   mkfifo pipe; exec 3<> pipe
 }
 

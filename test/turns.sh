@@ -1,37 +1,15 @@
 #!/bin/sh
 # Tests who gets the equipment when, with the built program, $PROGRAM, and real locks.
 set -u
+. "$(dirname "$0")/scenes.sh"
 
-setting() {
-  printf '{"name": "%s", "equipment": [%s], "needs": [%s], "lifetime": "1h", "initial": "1",' "$1" "$2" "$3"
-  printf ' "check": "%s echo pass", "tune": "echo 9"}' "$4"
-}
-qubits="$(setting q0 '"d0"' '' ''), $(setting q1 '"d1"' '' ''), $(setting q2 '"d2"' '' '')"
-gate=$(setting cz '"d0", "d1"' '"q0", "q1"' 'echo cz checked >> ../order;')
+qubits=$(for n in 0 1 2; do setting q$n equipment=d$n; done | paste -sd ,)
+gate=$(setting cz equipment='d0 d1' needs='q0 q1' check='echo cz checked >> ../order; echo pass')
 
-add_gate() { echo "{\"settings\": [$qubits, $gate]}" > lab/lab.json; }
-
-await() { for _ in $(seq 600); do [ -e "$1" ] && break || sleep 0.05; done; }
-
-# until_file NAME is a command that says it has begun, and runs until there's a file named end_NAME.
-until_file() { echo "touch began_$1; for _ in \$(seq 1200); do [ -e end_$1 ] && break || sleep 0.05; done"; }
-
-occupy() { "$PROGRAM" experiment lab --part "$1" -- sh -c "$(until_file "$1")" & await "began_$1"; }
-
-# try PART WAIT prints the exit code of an empty experiment.
-try() { "$PROGRAM" experiment lab --part "$1" --wait "$2" -- true; echo "$1 $?"; }
-
-# scene NAME LINE...: in a new lab of three checked qubits, the function NAME prints those lines.
-scene() {
-  name=$1
-  shift
-  mkdir -p "$name/lab"
-  echo "{\"settings\": [$qubits]}" > "$name/lab/lab.json"
-  printed=$(cd "$name" && exec 2> log && "$PROGRAM" run lab --once && $name)
-  [ "$printed" = "$(printf '%s\n' "$@")" ] || { echo "$name printed: $printed"; cat "$name/log"; exit 1; }
-}
+add_gate() { describe lab "$qubits" "$gate"; }
 
 a_due_check_goes_first() {
+  checked_lab "$qubits"
   occupy q0
   add_gate
   "$PROGRAM" run lab & keeper=$!
@@ -48,6 +26,7 @@ a_due_check_goes_first() {
 scene a_due_check_goes_first 'q1 75' 'q2 0' 'cz checked' 'q1 used'
 
 a_ready_experiment_goes_first() {
+  checked_lab "$qubits"
   add_gate
   "$PROGRAM" run lab --once
   rm order
@@ -65,8 +44,9 @@ a_ready_experiment_goes_first() {
 scene a_ready_experiment_goes_first 'q1 75' 'q2 0' 'cz used' 'q1 used'
 
 a_repair_idles_nothing_else() {
+  checked_lab "$qubits"
   flock lab/locks/equipment/d0 sh -c "$(until_file repair)" &
-  await began_repair
+  await test -e began_repair
   add_gate
   "$PROGRAM" run lab & keeper=$!
   "$PROGRAM" experiment lab --part q0 --part q1 --wait 30s -- true & both=$!
@@ -80,6 +60,7 @@ a_repair_idles_nothing_else() {
 scene a_repair_idles_nothing_else 'q1 0' 'both 0' 'cz 0'
 
 work_that_is_gone_or_unready_holds_nothing() {
+  checked_lab "$qubits"
   occupy q0
   "$PROGRAM" experiment lab --part q0 --part q1 --wait 1s -- true; echo "both $?"
   try q1 0s
@@ -96,18 +77,18 @@ scene work_that_is_gone_or_unready_holds_nothing 'both 75' 'q1 0' 'q1 0'
 
 # with_bias BIAS Q1 gives those two settings these initial values. q0 needs bias.
 with_bias() {
-  bias=$(setting bias '"dac"' '' 'echo $CAL_VALUE >> ../applied;' | sed "s/\"1\"/\"$1\"/")
-  q1=$(setting q1 '"d1"' '' '' | sed "s/\"1\"/\"$2\"/")
-  echo "{\"settings\": [$bias, $(setting q0 '"d0"' '"bias"' ''), $q1]}" > lab/lab.json
+  describe lab "$(setting bias equipment=dac initial=$1 check='echo $CAL_VALUE >> ../applied; echo pass')" \
+    "$(setting q0 equipment=d0 needs=bias)" "$(setting q1 equipment=d1 initial=$2)"
 }
 
 a_new_initial_value_waits_for_the_experiment() {
+  checked_lab "$qubits"
   with_bias 1 1
   "$PROGRAM" run lab --once
   occupy q0
   with_bias 1 2
   "$PROGRAM" run lab --once; echo "keeper $?"
-  "$PROGRAM" experiment lab --part q1 --wait 1s -- printenv CAL_q1
+  given q1 1s
   cat lab/records.json lab/status.json > before
   with_bias 2 2
   timeout 30 "$PROGRAM" run lab --once 2> said; echo "keeper $?"
