@@ -1,17 +1,9 @@
 #!/usr/bin/env bash
 # Sends SIGKILL to `$PROGRAM experiment`, and tests that what it started still has the equipment.
 set -eu
+. "$(dirname "$0")/scenes.sh"
 
-mkdir lab
-cat > lab/lab.json <<'END'
-{"settings": [{
-  "name": "q0", "equipment": ["d0"], "lifetime": "1h", "initial": "1",
-  "check": "echo pass", "tune": "echo 9"
-}]}
-END
-"$PROGRAM" run lab --once 2> /dev/null
-
-await() { for _ in $(seq 600); do [ -e "$1" ] && return || sleep 0.05; done; false; }
+checked_lab "$(setting q0 equipment=d0)" 2> /dev/null
 
 # Closes the files that it inherited, and drives the equipment for three seconds.
 cat > driver.sh <<'END'
@@ -23,7 +15,7 @@ END
 kill_during() {
   rm -f began
   ${2:-} "$PROGRAM" experiment lab --part q0 -- sh -c "$1" > /dev/null &
-  await began
+  await test -e began
   kill -KILL $!
   wait $! 2> /dev/null || true
 }
@@ -34,7 +26,7 @@ expect_alone() {
 }
 
 kill_during 'bash driver.sh & wait'
-expect_alone "the ticket's case"
+expect_alone "a driver that had closed its inherited files"
 
 # This one needs time to park the equipment, and looks at whether it's still reserved then.
 cat > parking.sh <<'END'

@@ -2,27 +2,20 @@
 # Runs the built program, $PROGRAM, on a chip of 100 qubits, with 20 settings for each qubit and a
 # gate for each pair of neighbors. One setting in each qubit has drifted.
 set -eu
+. "$(dirname "$0")/scenes.sh"
 
-awk 'function setting(name, part, needs, equipment, check) {
-  printf ",{\"name\":\"%s\",\"part\":\"%s\",\"needs\":[%s],\"equipment\":[%s],", name, part, needs, equipment
-  printf "\"lifetime\":\"1h\",\"initial\":\"0\",\"check\":\"%s\",\"tune\":\"echo 1\"}\n", check
-}
-function quoted(name) { return "\"" name "\"" }
-BEGIN {
-  drifted = "[ $CAL_VALUE = 1 ] && echo pass || echo off"
-  for (q = 0; q < 100; q++) {
-    for (s = 0; s < 20; s++) {
-      needs = s ? quoted("q" q "_" (s - 1)) : ""
-      setting("q" q "_" s, "q" q, needs, quoted("drive" q), s == q % 20 ? drifted : "echo pass")
-    }
-    if (q > 0) {
-      needs = quoted("q" q "_19") "," quoted("q" (q - 1) "_19")
-      setting("gate" q, "gate" q, needs, quoted("drive" q) "," quoted("drive" (q - 1)), "echo pass")
-    }
-  }
-}' | sed '1s/^,//' > settings
-mkdir lab
-echo "{\"settings\":[$(cat settings)]}" > lab/lab.json
+drifted='[ $CAL_VALUE = 1 ] && echo pass || echo off'
+for q in $(seq 0 99); do
+  below=
+  for s in $(seq 0 19); do
+    if [ $s = $((q % 20)) ]; then check=$drifted; else check='echo pass'; fi
+    setting q${q}_$s part=q$q needs=$below equipment=drive$q initial=0 check="$check" tune='echo 1'
+    below=q${q}_$s
+  done
+  [ $q = 0 ] || setting gate$q needs="q${q}_19 q$((q - 1))_19" equipment="drive$q drive$((q - 1))" \
+    initial=0 tune='echo 1'
+done > settings
+describe lab "$(paste -sd , settings)"
 
 "$PROGRAM" run lab --once 2> log || { tail log; exit 1; }
 test "$(grep -c ': tuned to 1, version 1' log)" = 100

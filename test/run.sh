@@ -1,16 +1,7 @@
 #!/bin/sh
 # Tests the built program, $PROGRAM, with real processes, locks and signals. It runs in an empty folder.
 set -eu
-
-# wait_for TEST...: waits up to 30 seconds for the test to pass.
-wait_for() {
-  for _ in $(seq 300); do
-    if "$@" > /dev/null; then return; fi
-    sleep 0.1
-  done
-  echo "still not true: $*"
-  exit 1
-}
+. "$(dirname "$0")/scenes.sh"
 
 expect_exit() {
   expected=$1
@@ -41,7 +32,7 @@ grep -q 'sweeping around 5200' lab/logs/q1_frequency.tune.log
 echo 5013 > lab/truth/q0_frequency
 "$PROGRAM" run lab 2> log &
 keeper=$!
-wait_for grep 'q0_frequency: tuned to 5013, version 1 (traced from cz_phase)' log
+await grep 'q0_frequency: tuned to 5013, version 1 (traced from cz_phase)' log
 expect_exit 2 "$PROGRAM" run lab --once
 
 # An experiment gets the values, its input and its arguments as they are, and has the equipment.
@@ -86,22 +77,17 @@ expect_exit 0 "$PROGRAM" experiment lab -p q0 --wait 30s -- sh -c '
 test -e kept
 
 # This tuning prints a value at once, and even exits with 0 when it's told to stop.
-mkdir slow
-cat > slow/lab.json <<'END'
-{"settings": [{
-  "name": "gain", "equipment": ["amplifier"], "lifetime": "1h", "initial": "20",
-  "check": "if [ $CAL_VALUE = 21 ]; then echo pass; else echo off; fi",
-  "tune": "trap 'touch parked; exit 0' TERM; echo 21; flock running sh -c 'touch started; sleep 60' & wait"
-}]}
-END
+describe slow "$(setting gain initial=20 \
+  check='if [ $CAL_VALUE = 21 ]; then echo pass; else echo off; fi' \
+  tune="trap 'touch parked; exit 0' TERM; echo 21; flock running sh -c 'touch started; sleep 60' & wait")"
 for signal in TERM KILL; do
   rm -f slow/started
   "$PROGRAM" run slow 2> log &
   keeper=$!
-  wait_for test -e slow/started
+  await test -e slow/started
   kill -$signal $keeper
   wait $keeper || true
-  wait_for is_free slow/running
+  await is_free slow/running
   has_value slow gain 0 20
 done
 

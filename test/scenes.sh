@@ -1,5 +1,5 @@
-# The helpers that all the scripts share. They run the built program, $PROGRAM, and all but
-# `describe` work on the lab in ./lab.
+# The helpers that all the scripts share. Those that run the built program, $PROGRAM, work on the
+# lab in ./lab.
 
 # scene NAME LINE...: in a new folder, the function NAME prints those lines.
 scene() {

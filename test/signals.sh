@@ -3,6 +3,7 @@
 # free the equipment before what's using it has had SIGTERM, and time to park it.
 set -eu
 ulimit -c 0
+. "$(dirname "$0")/scenes.sh"
 
 cat > drive.sh <<'END'
 trap 'sleep 0.3; flock -n "$1/locks/equipment/amplifier" true || touch "$1/parked"; exit' TERM
@@ -16,15 +17,9 @@ start() { env --default-signal "$PROGRAM" "$@" & }
 # try_signal USER SIGNAL: USER is what drives the equipment, a tuning or an experiment.
 try_signal() {
   lab=$PWD/$1-$2
-  mkdir "$lab"
   verdict=pass
   [ "$1" = experiment ] || verdict=off
-  cat > "$lab/lab.json" <<END
-{"settings": [{
-  "name": "gain", "equipment": ["amplifier"], "lifetime": "1h", "initial": "20",
-  "check": "echo $verdict", "tune": "sh ../drive.sh . & wait"
-}]}
-END
+  describe "$lab" "$(setting gain equipment=amplifier check="echo $verdict" tune='sh ../drive.sh . & wait')"
   if [ "$1" = experiment ]; then
     "$PROGRAM" run "$lab" --once
     start experiment "$lab" -p gain -- sh -c 'sh drive.sh "$0" & wait' "$lab"
@@ -32,7 +27,7 @@ END
     start run "$lab"
   fi
 
-  for _ in $(seq 600); do [ -e "$lab/started" ] && break || sleep 0.05; done
+  await test -e "$lab/started"
   kill -"$2" $!
   sleep 0.1
   kill -TERM $! || true  # In case it's a signal that calkeeper ignores.
@@ -54,6 +49,7 @@ done
 for _ in $(seq 20); do
   rm -f guardian
   start experiment experiment-HUP -p gain -- sh -c 'echo $PPID > guardian; sleep 0.1; exit 5'
+  # The command lasts a tenth of a second, so `await` doesn't look often enough.
   for _ in $(seq 3000); do [ -s guardian ] && break || sleep 0.01; done
   guardian=$(cat guardian)
   while kill -INT "$guardian" 2> /dev/null; do :; done

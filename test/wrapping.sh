@@ -1,15 +1,9 @@
 #!/usr/bin/env bash
 # Tests that a researcher's shell line does the same under `$PROGRAM experiment` as it does alone.
 set -eu
+. "$(dirname "$0")/scenes.sh"
 
-mkdir lab
-cat > lab/lab.json <<'END'
-{"settings": [{
-  "name": "gain", "equipment": ["amplifier"], "lifetime": "1h", "initial": "20",
-  "check": "echo pass", "tune": "echo 20"
-}]}
-END
-"$PROGRAM" run lab --once 2> /dev/null
+checked_lab "$(setting gain)" 2> /dev/null
 printf '#!/bin/sh\nexec "$PROGRAM" experiment lab -p gain --wait 30s -- "$@"\n' > experiment
 chmod +x experiment
 
