@@ -44,9 +44,10 @@ nobody_is_told_twice_when_the_whole_group_is() {
   kill -TERM -$!
   wait $!; echo "stopped $?"
   sort events
+  try q0 0s
 }
 scene nobody_is_told_twice_when_the_whole_group_is 'stopped 143' 'child parked' 'child told' \
-  'daemon parked' 'daemon told'
+  'daemon parked' 'daemon told' 'q0 0'
 
 # calkeeper's own idle process is the guardian's other child.
 killing_the_witness_costs_nobody_their_signal() {

@@ -41,6 +41,17 @@ scene every_kind_of_helper_is_treated_alike 'daemon_1: pass' "daemon_5: $left" '
   'nested_1: pass' "nested_5: $left" 'quiet_1: pass' "quiet_5: $left" 'slow: took too long' \
   daemon_1 job_1 nested_1 quiet_1
 
+a_helper_adds_to_the_answer_but_not_to_the_time() {
+  describe lab "$(setting helped check='sleep 1.4 & echo pass' check_timeout=800ms)" \
+    "$(setting slow check='sleep 5; echo pass' check_timeout=800ms)" \
+    "$(setting chatty check='(sleep 0.3; echo more) & echo pass')"
+  "$PROGRAM" run lab --once 2> said; echo "run $?"
+  sort said
+}
+scene a_helper_adds_to_the_answer_but_not_to_the_time 'run 1' \
+  "chatty: failed: the check didn't print just one line of 1 to 4096 bytes" 'helped: pass' \
+  'slow: failed: the check took too long'
+
 # Rule 1: waiting for a helper doesn't make a check last longer.
 a_check_is_dated_no_later_than_its_own_end() {
   describe lab "$(setting a check='sleep 1.5 & echo pass; sleep 0.3; date +%s%3N > ../ended')"

@@ -33,3 +33,19 @@ the_folder_or_the_records_are_replaced() {
 }
 scene the_folder_or_the_records_are_replaced 'bias: set to 5300, version 1' \
   'bias: set to 5400, version 1' 'keeper 2' 'keeper 2' 5400 5300
+
+has_passed() { [ "$(grep -c pass said)" -ge "$1" ]; }
+
+an_exact_copy_or_a_missing_file_is_no_replacement() {
+  labs lab
+  "$PROGRAM" set lab bias 5400
+  "$PROGRAM" run lab 2> said & keeper=$!
+  await grep -s pass said
+  cp lab/records.json copy; mv copy lab/records.json
+  await has_passed 2
+  rm lab/records.json; await test -e lab/records.json
+  kill $keeper; wait $keeper; echo "keeper $?"
+  row bias | cut -d ' ' -f 1-3
+}
+scene an_exact_copy_or_a_missing_file_is_no_replacement 'bias: set to 5400, version 1' 'keeper 143' \
+  'bias 1 5400'

@@ -59,6 +59,9 @@ checked_lab() {
   rm -f order
 }
 
+# row SETTING prints its line of `status`, without the time that's left.
+row() { "$PROGRAM" status lab | grep "^$1 " | tail -n 1 | tr -s ' ' | sed 's/, for .*//'; }
+
 # try PART WAIT [OPTION...] prints an empty experiment's exit code, and keeps its words in `said`.
 try() {
   part=$1 patience=$2

@@ -12,7 +12,6 @@ knob() {
 # q0 starts at its true value.
 new_lab() { describe lab "$(knob q0 1)"; echo 1 > truth; }
 
-row() { "$PROGRAM" status lab | grep "^$1 " | tail -n 1 | tr -s ' ' | sed 's/, for .*//'; }
 run_once() { "$PROGRAM" run lab --once; echo "run $?"; }
 
 # refused SETTING VALUE prints the exit code, and says so if no reason was given.

@@ -44,3 +44,15 @@ prints 1 "$batch 'kill -INT 0'"
 prints $'1\n2' "$batch 'trap \"exit 130\" INT; kill -INT 0'"
 
 prints 137 '$run sh -c "kill -KILL \$\$"; echo $?'
+
+# It gets just the values that it relies on, and its failures are its own.
+input_arguments_and_exit_codes_pass_through() {
+  checked_lab "$(setting amp initial=20)" "$(setting freq part=q0 needs=amp initial=5000)" "$(setting other)"
+  echo pulses | "$PROGRAM" experiment lab --part q0 -- \
+    sh -c 'cat; echo "$1"; echo "$CAL_amp $CAL_freq ${CAL_other-unset}"; exit 3' sh 'a  $b'; echo "exit $?"
+  "$PROGRAM" experiment lab --part q0 -- ./missing; echo "exit $?"
+  "$PROGRAM" experiment lab --part q0 -- sh -c 'kill -KILL $$'; echo "exit $?"
+  "$PROGRAM" experiment lab --part freq -- true 2>&1; echo "exit $?"
+}
+scene input_arguments_and_exit_codes_pass_through pulses 'a  $b' '20 5000 unset' 'exit 3' 'exit 127' \
+  'exit 137' "calkeeper: there's no part named freq" 'exit 2'
