@@ -42,7 +42,7 @@ fn pieces(bits: u8) -> List<Text> {
   [0, 1, 2, 3, 4].filter(n => (bits >> n) % 2 == 1).map(n => "d{n}")
 }
 
-// The ticket's words, with no care for speed.
+// How long a waiter expects to wait, in README.md's words and with no care for speed.
 fn expected_wait(survey: Survey, at: Size) -> Int {
   waiter = survey.waiters[at]
   var until = waiter.equipment.filter_map(name => survey.stated_ends.get(name)).max() else -1

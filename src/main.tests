@@ -12,27 +12,10 @@ import server/scenarios {
   set_disk_fault, start_command, wait, write_file,
 }
 import ./ledger { Saved }
+import ./machine { run_once, says, with_new_lab }
 import ./samples { chain, entry, lab_file }
 
 with scenarios
-
-fn with_lab(entries: [Text], scene: fn()) {
-  source = lab_file(entries)
-
-  // This /proc shows no processes. test/families.sh has real ones.
-  files: [(Str, [u8])] = [("lab/lab.json", source.bytes), ("/proc/version", [])]
-
-  // An experiment starts a second copy of calkeeper.
-  scenarios.run(main, autostart: false, files: files, other_programs: _ => main(), () => {
-    Exec.register("sh", says("pass"))
-    Exec.register("cat", samples.idle)
-    scene()
-  })
-}
-
-fn says(line: Str, after: Duration = 1s) -> Script {
-  Script { steps: [:stdout("{line}\n"), :sleep(after)] }
-}
 
 // Sets what the next runs of a command print. After those, a check passes.
 fn answer(command: Str, lines: [Text]) {
@@ -50,10 +33,8 @@ fn status_file() -> Status {
   json.decode<Status>(read_file("lab/status.json") else "") catch e { panic("{e}") }
 }
 
-fn run_once() -> CommandResult { run_command("run lab --once") }
-
 test "nothing is ready in a new lab" {
-  with_lab(chain(), () => {
+  with_new_lab(chain(), () => {
     expect run_command("status lab gate") == CommandResult {
       exit_code: 1,
       stdout: """
@@ -69,7 +50,7 @@ test "nothing is ready in a new lab" {
 }
 
 test "status exits with 0 only if every part that was asked for is ready" {
-  with_lab([entry("a"), entry("broken"), entry("c")], () => {
+  with_new_lab([entry("a"), entry("broken"), entry("c")], () => {
     Exec.register("sh", Script { code: 3 }, ["check broken"])
     expect run_once().exit_code == 1
     for parts in ["", "broken", "a broken", "broken a", "a broken c"] {
@@ -96,7 +77,7 @@ fn refusal(message: Str) -> CommandResult {
 }
 
 test "a missing lab, a bad lab file and an unknown part are refused" {
-  with_lab(chain(), () => {
+  with_new_lab(chain(), () => {
     expect run_command("status nowhere") == refusal("nowhere/lab.json: no such file or folder")
     expect run_command("status lab qubit") == refusal("there's no part named qubit")
     write_file("lab/lab.json", lab_file([entry("a", ["b"])]))
@@ -105,7 +86,7 @@ test "a missing lab, a bad lab file and an unknown part are refused" {
 }
 
 test "a healthy lab is checked in order, never tuned, and then left alone" {
-  with_lab(chain(), () => {
+  with_new_lab(chain(), () => {
     expect run_once().exit_code == 0
     expect commands_run() == ["check readout", "check pulse", "check gate"]
     expect status_file().parts.all((_, part) => part.ready)
@@ -115,7 +96,7 @@ test "a healthy lab is checked in order, never tuned, and then left alone" {
 }
 
 test "nonsense is traced to the setting that drifted, and only that is tuned" {
-  with_lab(
+  with_new_lab(
     [entry("readout"), entry("pulse", ["readout"]), entry("gate", ["pulse"], lifetime: "1m")],
     () => {
       _ = run_once()
@@ -144,7 +125,7 @@ test "nonsense is traced to the setting that drifted, and only that is tuned" {
 }
 
 test "a check that was already running when the nonsense came doesn't vouch for its setting" {
-  with_lab([entry("a", lifetime: "1m"), entry("b", ["a"], lifetime: "30s")], () => {
+  with_new_lab([entry("a", lifetime: "1m"), entry("b", ["a"], lifetime: "30s")], () => {
     _ = run_once()
     _ = commands_run()
 
@@ -160,7 +141,7 @@ test "a check that was already running when the nonsense came doesn't vouch for 
 }
 
 test "a second keeper is refused" {
-  with_lab(chain(), () => {
+  with_new_lab(chain(), () => {
     _ = start_command("run lab")
     wait(1s)
     expect run_once() == refusal("another keeper is running in this lab")
@@ -168,7 +149,7 @@ test "a second keeper is refused" {
 }
 
 test "damaged records stop the keeper, and aren't overwritten" {
-  with_lab(chain(), () => {
+  with_new_lab(chain(), () => {
     damaged = each(`{"step": 3, "sett`, `{}`)
     write_file("lab/records.json", damaged)
     result = run_once()
@@ -178,7 +159,7 @@ test "damaged records stop the keeper, and aren't overwritten" {
 }
 
 test "a command gets its own value and its prerequisites', and the last check gets the new value" {
-  with_lab(chain() + [entry("other")], () => {
+  with_new_lab(chain() + [entry("other")], () => {
     answer("check readout", ["off"])
     answer("tune readout", ["7.2"])
     _ = run_once()
@@ -197,7 +178,7 @@ test "a command gets its own value and its prerequisites', and the last check ge
 }
 
 test "work on separate equipment proceeds together, and on shared equipment in turn" {
-  with_lab([entry("a", on: ["awg"]), entry("b", on: ["awg", "adc"]), entry("c")], () => {
+  with_new_lab([entry("a", on: ["awg"]), entry("b", on: ["awg", "adc"]), entry("c")], () => {
     Exec.register("sh", says("pass", after: 10s))
     keeper = start_command("run lab --once")
     wait(5s)
@@ -209,7 +190,7 @@ test "work on separate equipment proceeds together, and on shared equipment in t
 }
 
 test "a running keeper withdraws a setting when it expires, and checks it again" {
-  with_lab([entry("a", lifetime: "30s")], () => {
+  with_new_lab([entry("a", lifetime: "30s")], () => {
     Exec.register("sh", says("pass", after: 10s))
     _ = start_command("run lab")
     wait(35s)
@@ -222,7 +203,7 @@ test "a running keeper withdraws a setting when it expires, and checks it again"
 }
 
 test "a failure holds up only what depends on it, and is retried later" {
-  with_lab([entry("a"), entry("b", ["a"]), entry("other")], () => {
+  with_new_lab([entry("a"), entry("b", ["a"]), entry("other")], () => {
     Exec.register_once("sh", Script { code: 3 }, ["check a"])
     _ = start_command("run lab")
     wait(30s)
@@ -235,7 +216,7 @@ test "a failure holds up only what depends on it, and is retried later" {
 }
 
 test "a check is stopped at its own time limit, and is retried after the lab's retry_after" {
-  with_lab([], () => {
+  with_new_lab([], () => {
     source = lab_file([entry("a", more: `, "check_timeout": "20s", "tune_timeout": "1h"`)])
     write_file("lab/lab.json", source.replace(`"settings"`, `"retry_after": "1m", "settings"`))
     Exec.register_once("sh", says("pass", after: 30s))
@@ -248,7 +229,7 @@ test "a check is stopped at its own time limit, and is retried after the lab's r
 }
 
 test "with --once, a failure isn't retried, however long the rest takes" {
-  with_lab([entry("a"), entry("slow")], () => {
+  with_new_lab([entry("a"), entry("slow")], () => {
     Exec.register("sh", Script { code: 3 }, ["check a"])
     Exec.register("sh", says("pass", after: 10s), ["check slow"])
     keeper = start_command("run lab --once")
@@ -264,7 +245,7 @@ fn value_of(name: Str) -> (Text, Size) {
 }
 
 test "a tuning that crashes, hangs or gives a bad value changes nothing" {
-  with_lab([entry("a", more: `, "tune_timeout": "20s"`)], () => {
+  with_new_lab([entry("a", more: `, "tune_timeout": "20s"`)], () => {
     (tuning, verdict, reason) = each(
       (Script { steps: [:stdout("9\n")], code: 1 }, "pass", "the tuning exited with code 1"),
       (says("9", after: 1h), "pass", "the tuning took too long"),
@@ -279,7 +260,7 @@ test "a tuning that crashes, hangs or gives a bad value changes nothing" {
 }
 
 test "a value that's printed in pieces is adopted whole" {
-  with_lab([entry("a")], () => {
+  with_new_lab([entry("a")], () => {
     answer("check a", ["off"])
     Exec.register("sh", Script { steps: [:stdout("50"), :sleep(1s), :stdout("13\n")] }, ["tune a"])
     expect run_once().exit_code == 0 and value_of("a") == ("5013", 1)
@@ -287,7 +268,7 @@ test "a value that's printed in pieces is adopted whole" {
 }
 
 test "a keeper records an edit of the lab file as it starts, before any check ends" {
-  with_lab([entry("a")], () => {
+  with_new_lab([entry("a")], () => {
     _ = run_once()
     write_file("lab/lab.json", lab_file([entry("a").replace(`"0"`, `"3"`)]))
     Exec.register("sh", says("pass", after: 10s))
@@ -298,7 +279,7 @@ test "a keeper records an edit of the lab file as it starts, before any check en
 }
 
 test "a keeper that's stopped during a tuning, or the check after it, keeps the earlier tuning's value" {
-  with_lab([entry("a")], () => {
+  with_new_lab([entry("a")], () => {
     answer("check a", ["off", "pass", "off"])
     answer("tune a", ["5"])
     _ = run_once()
@@ -319,7 +300,7 @@ test "a keeper that's stopped during a tuning, or the check after it, keeps the 
 }
 
 test "a tuned value and its version outlast restarts, whatever is found and however the lab is edited" {
-  with_lab([entry("a"), entry("b")], () => {
+  with_new_lab([entry("a"), entry("b")], () => {
     answer("check a", ["off"])
     answer("tune a", ["5"])
     _ = run_once()
@@ -352,7 +333,7 @@ test "a tuned value and its version outlast restarts, whatever is found and howe
 
 test "whatever fails, a value and its version change together, and the next run finishes the work" {
   set_time_limit(120s)
-  with_lab([entry("a"), entry("b", ["a"])], () => {
+  with_new_lab([entry("a"), entry("b", ["a"])], () => {
     _ = run_once()
     move_clock(2h)
     answer("check a", ["off"])
@@ -367,7 +348,7 @@ test "whatever fails, a value and its version change together, and the next run 
 }
 
 test "the keeper works around equipment that someone else has locked, until it's released" {
-  with_lab([entry("a"), entry("b")], () => {
+  with_new_lab([entry("a"), entry("b")], () => {
     io.make_folders("lab/locks/equipment/a")
     lock = io.lock("lab/locks/equipment/a/")
     keeper = start_command("run lab --once")
@@ -387,7 +368,7 @@ fn start_experiment(options: Str) -> HostProcess {
 const measure = `exec "$@"`
 
 test "an experiment waits until its part is ready, gets the values, and passes on its exit code" {
-  with_lab(chain(), () => {
+  with_new_lab(chain(), () => {
     trial = start_experiment("--part pulse")
     wait(10s)
     expect commands_run().is_empty()
@@ -404,7 +385,7 @@ test "an experiment waits until its part is ready, gets the values, and passes o
 }
 
 test "an experiment gives up when its time to wait is over" {
-  with_lab(chain(), () => {
+  with_new_lab(chain(), () => {
     expect run_command("experiment lab -p gate --wait 0s -- measure") == CommandResult {
       exit_code: 75,
       stderr: "calkeeper: the experiment didn't start: readout hasn't been checked\n",
@@ -417,7 +398,7 @@ test "an experiment gives up when its time to wait is over" {
 }
 
 test "experiments take turns on equipment, and share a prerequisite" {
-  with_lab([entry("amplifier"), entry("a", ["amplifier"]), entry("b", ["amplifier"])], () => {
+  with_new_lab([entry("amplifier"), entry("a", ["amplifier"]), entry("b", ["amplifier"])], () => {
     _ = run_once()
     _ = commands_run()
     trials = ["a", "a", "b"].map(part => start_experiment("-p {part}"))
@@ -428,7 +409,7 @@ test "experiments take turns on equipment, and share a prerequisite" {
 }
 
 test "during an experiment, its equipment isn't checked and its prerequisites aren't tuned" {
-  with_lab(
+  with_new_lab(
     [
       entry("amplifier", lifetime: "10s"),
       entry("a", ["amplifier"]),
@@ -450,7 +431,7 @@ test "during an experiment, its equipment isn't checked and its prerequisites ar
 }
 
 test "an experiment's setting isn't tuned, even if the lab file moves it to other equipment" {
-  with_lab([entry("a")], () => {
+  with_new_lab([entry("a")], () => {
     _ = run_once()
     _ = commands_run()
     trial = start_experiment("-p a")
@@ -467,7 +448,7 @@ test "an experiment's setting isn't tuned, even if the lab file moves it to othe
 }
 
 test "a check that's due runs between experiments, but they go on if there's no keeper" {
-  with_lab([entry("a"), entry("neighbor", on: ["a"], lifetime: "15s")], () => {
+  with_new_lab([entry("a"), entry("neighbor", on: ["a"], lifetime: "15s")], () => {
     _ = run_once()
     _ = commands_run()
     has_keeper = each(true, false)
@@ -484,7 +465,7 @@ test "a check that's due runs between experiments, but they go on if there's no 
 }
 
 test "an experiment doesn't start while any of its parts isn't ready" {
-  with_lab([entry("a"), entry("broken"), entry("c")], () => {
+  with_new_lab([entry("a"), entry("broken"), entry("c")], () => {
     Exec.register("sh", Script { code: 3 }, ["check broken"])
     _ = run_once()
     _ = commands_run()
@@ -501,7 +482,7 @@ fn pair_on_shared_equipment() -> List<Text> {
 }
 
 test "an experiment goes by the records as they are once it has the equipment" {
-  with_lab(pair_on_shared_equipment(), () => {
+  with_new_lab(pair_on_shared_equipment(), () => {
     _ = run_once()
     move_clock(2m)
     answer("check above", ["nonsense"])
@@ -528,7 +509,7 @@ test "an experiment goes by the records as they are once it has the equipment" {
 }
 
 test "whoever gets the equipment after a job sees its result" {
-  with_lab(pair_on_shared_equipment(), () => {
+  with_new_lab(pair_on_shared_equipment(), () => {
     _ = run_once()
     move_clock(2m)
     Exec.register_once("sh", says("nonsense", after: 10s), ["check above"])
@@ -556,7 +537,7 @@ fn is_locked(name: Str, kind: Str = "equipment") -> Bool {
 }
 
 test "the end of one job frees only its own equipment" {
-  with_lab([entry("quick"), entry("slow")], () => {
+  with_new_lab([entry("quick"), entry("slow")], () => {
     Exec.register("sh", says("pass", after: 20s), ["check slow"])
     _ = start_command("run lab")
     wait(10s)
@@ -565,7 +546,7 @@ test "the end of one job frees only its own equipment" {
 }
 
 test "a keeper that can't save stops, and keeps the equipment until its commands have ended" {
-  with_lab([entry("a"), entry("b", ["a"]), entry("stubborn")], () => {
+  with_new_lab([entry("a"), entry("b", ["a"]), entry("stubborn")], () => {
     Exec.register("sh", says("pass", after: 10s), ["check a"])
     Exec.register("sh", Script { steps: [:sleep(1h)], ignores_signals: true }, ["check stubborn"])
     keeper = start_command("run lab")
@@ -580,7 +561,7 @@ test "a keeper that can't save stops, and keeps the equipment until its commands
 }
 
 test "an experiment that's stopped keeps the equipment until its command has ended" {
-  with_lab([entry("a")], () => {
+  with_new_lab([entry("a")], () => {
     _ = run_once()
     Exec.register("sh", Script { steps: [:sleep(1h)], ignores_signals: true }, ["measure"])
     trial = start_command("experiment lab -p a -- measure")
@@ -593,7 +574,7 @@ test "an experiment that's stopped keeps the equipment until its command has end
 }
 
 test "an experiment doesn't wait for work that's due on other equipment" {
-  with_lab([entry("a"), entry("other", lifetime: "1m")], () => {
+  with_new_lab([entry("a"), entry("other", lifetime: "1m")], () => {
     _ = run_once()
     _ = commands_run()
     move_clock(2m)
@@ -605,7 +586,7 @@ test "an experiment doesn't wait for work that's due on other equipment" {
 
 test "a keeper that's stopped keeps the equipment locked until its commands have ended" {
   names: List<Text> = ["a", "b", "c", "d", "e"]
-  with_lab(names.map(name => entry(name)), () => {
+  with_new_lab(names.map(name => entry(name)), () => {
     Exec.register("sh", Script { steps: [:sleep(1h)], ignores_signals: true })
     keeper = start_command("run lab")
     wait(5s)
@@ -642,7 +623,7 @@ test "however an experiment ends, what it started is stopped, before its locks a
   strays: [Stray; 4],
   ending: Ending,
 ) {
-  with_lab([entry("a")], () => {
+  with_new_lab([entry("a")], () => {
     _ = run_once()
     trial = start_experiment("-p a")
     wait(5s)
@@ -666,7 +647,7 @@ test "whenever a stray process ends during an experiment, it's gone within a sec
   pauses: [u8; 4],
   strays: [Stray; 4],
 ) {
-  with_lab([entry("a")], () => {
+  with_new_lab([entry("a")], () => {
     _ = run_once()
     trial = start_experiment("-p a")
     wait(1s)
@@ -685,10 +666,23 @@ test "whenever a stray process ends during an experiment, it's gone within a sec
   })
 }
 
+test "an experiment and its strays are still stopped if there's no /proc" {
+  with_new_lab([entry("a")], () => {
+    _ = run_once()
+    trial = start_experiment("-p a")
+    wait(5s)
+    add_strays([Stray { ignores_signals: false }])
+    io.remove_tree("/proc")
+    trial.signal(:term)
+    expect trial.wait_for_exit(1s) == 143 and not is_running(1000) and not is_locked("a")
+    expect trial.stderr().starts_with("calkeeper: can't find all that the experiment started")
+  })
+}
+
 const stubborn_leftover = [Stray { ignores_signals: true }]
 
 test "an experiment handles Ctrl-\\ itself" {
-  with_lab([entry("a")], () => {
+  with_new_lab([entry("a")], () => {
     _ = run_once()
     trial = start_experiment("-p a")
     wait(5s)
@@ -699,7 +693,7 @@ test "an experiment handles Ctrl-\\ itself" {
 }
 
 test "pressing Ctrl-C again and again doesn't cut an experiment's cleanup short" {
-  with_lab([entry("a")], () => {
+  with_new_lab([entry("a")], () => {
     _ = run_once()
     trial = start_experiment("-p a")
     wait(5s)
@@ -715,7 +709,7 @@ test "pressing Ctrl-C again and again doesn't cut an experiment's cleanup short"
 }
 
 test "a check's lifetime counts from its end, even if the keeper was suspended then" {
-  with_lab([entry("a", lifetime: "1m")], () => {
+  with_new_lab([entry("a", lifetime: "1m")], () => {
     Exec.register("sh", says("pass", after: 10s))
     keeper = start_command("run lab")
     wait(5s)
@@ -730,7 +724,7 @@ test "a check's lifetime counts from its end, even if the keeper was suspended t
 }
 
 test "equipment that was locked by hand before the keeper ever used it is used once it's free" {
-  with_lab([entry("a")], () => {
+  with_new_lab([entry("a")], () => {
     _ = run_once()
     _ = commands_run()
     write_file("lab/lab.json", lab_file([entry("a"), entry("new")]))
@@ -743,7 +737,7 @@ test "equipment that was locked by hand before the keeper ever used it is used o
 }
 
 test "a lock keeps out a tuning, and then lets it and an experiment in, whatever is at its path" {
-  with_lab([entry("a")], () => {
+  with_new_lab([entry("a")], () => {
     path: Path = "lab/locks/{each("equipment", "values")}/a"
     io.make_folders("lab/locks/equipment")
     io.make_folders("lab/locks/values")
@@ -764,7 +758,7 @@ test "a lock keeps out a tuning, and then lets it and an experiment in, whatever
 }
 
 test "a researcher who may only read the keeper's files can run an experiment" {
-  with_lab([entry("a")], () => {
+  with_new_lab([entry("a")], () => {
     _ = run_once()
     file_details.chmod("lab/locks", 0o555)
     expect start_experiment("-p a").wait_for_exit(30s) == 7
@@ -772,7 +766,7 @@ test "a researcher who may only read the keeper's files can run an experiment" {
 }
 
 test "once a keeper has run, researchers need to write nothing in the lab, whatever was tuned" {
-  with_lab(chain(), () => {
+  with_new_lab(chain(), () => {
     for name in ["readout", "pulse", "gate"] {
       if each(true, false) {
         answer("check {name}", ["off"])
@@ -789,7 +783,7 @@ test "once a keeper has run, researchers need to write nothing in the lab, whate
 }
 
 test "an experiment that's being stopped can still wait for a daemon to go" {
-  with_lab([entry("a")], () => {
+  with_new_lab([entry("a")], () => {
     _ = run_once()
     Exec.register("sh", Script { steps: [:sleep(1h)], ignores_signals: true }, ["measure"])
     trial = start_command("experiment lab -p a -- measure")
@@ -803,7 +797,7 @@ test "an experiment that's being stopped can still wait for a daemon to go" {
 }
 
 test "the status file has the latest reason, even if a setting stands as it did" {
-  with_lab([], () => {
+  with_new_lab([], () => {
     source = lab_file([entry("a")]).replace(`"settings"`, `"retry_after": "1us", "settings"`)
     write_file("lab/lab.json", source)
     for code in [3, 4, 5] {
@@ -817,7 +811,7 @@ test "the status file has the latest reason, even if a setting stands as it did"
 }
 
 test "a tuning holds nothing back while it waits for an experiment that relies on its value" {
-  with_lab(
+  with_new_lab(
     [entry("bias", lifetime: "5s"), entry("a", ["bias"]), entry("neighbor", on: ["bias"])],
     () => {
       _ = run_once()
@@ -832,7 +826,7 @@ test "a tuning holds nothing back while it waits for an experiment that relies o
 }
 
 test "a keeper holds nothing back while it's stopping its commands" {
-  with_lab([entry("a"), entry("b")], () => {
+  with_new_lab([entry("a"), entry("b")], () => {
     _ = run_once()
     slow = [entry("stubborn", on: ["a"]), entry("both", on: ["a", "b"])]
     write_file("lab/lab.json", lab_file([entry("a"), entry("b")] + slow))
@@ -847,7 +841,7 @@ test "a keeper holds nothing back while it's stopping its commands" {
 }
 
 test "however an experiment ends, it keeps its equipment for as long as a leftover can't be stopped" {
-  with_lab([entry("a")], () => {
+  with_new_lab([entry("a")], () => {
     _ = run_once()
     trial = start_experiment("-p a")
     wait(5s)
@@ -883,7 +877,7 @@ fn biased_lab(bias: Int, q1: Int = 0) -> List<Text> {
 }
 
 test "a keeper won't start with a new initial value under an experiment that relies on it" {
-  with_lab(biased_lab(1), () => {
+  with_new_lab(biased_lab(1), () => {
     _ = run_once()
     trial = start_experiment("-p q0")
     wait(1s)
@@ -901,7 +895,7 @@ test "a keeper won't start with a new initial value under an experiment that rel
 }
 
 test "a keeper starts with a new initial value that no running experiment relies on" {
-  with_lab(biased_lab(1), () => {
+  with_new_lab(biased_lab(1), () => {
     _ = run_once()
     trial = start_experiment("-p q0")
     wait(1s)
@@ -931,7 +925,7 @@ test "however the lab is edited, a keeper starts just if that keeps an experimen
 ) {
   names: List<Text> = ["readout", "pulse", "gate"]
   relied_on = names.first_items(top % 3 + 1)
-  with_lab(chain(), () => {
+  with_new_lab(chain(), () => {
     for id, name in names {
       if was_tuned[id] {
         answer("check {name}", ["off"])
@@ -975,7 +969,7 @@ test "however the lab is edited, a keeper starts just if that keeps an experimen
 }
 
 test "losing the records doesn't let a keeper reset a value under an experiment" {
-  with_lab([entry("a")], () => {
+  with_new_lab([entry("a")], () => {
     answer("check a", ["off"])
     answer("tune a", ["5"])
     _ = run_once()
@@ -987,7 +981,7 @@ test "losing the records doesn't let a keeper reset a value under an experiment"
 }
 
 test "an experiment and a keeper with a new initial value can't both start, however they race" {
-  with_lab(biased_lab(1), () => {
+  with_new_lab(biased_lab(1), () => {
     _ = run_once()
     write_file("lab/lab.json", lab_file(biased_lab(2)))
 
@@ -1015,7 +1009,7 @@ fn short_lived_bias() -> List<Text> {
 }
 
 test "with no keeper, an experiment starts only if all that it relies on will last for its length" {
-  with_lab(short_lived_bias(), () => {
+  with_new_lab(short_lived_bias(), () => {
     _ = run_once()
     expect start_experiment("-p q0 --for 50s --wait 0s").wait_for_exit(30s) == 7
     _ = commands_run()
@@ -1033,7 +1027,7 @@ test "with no keeper, an experiment starts only if all that it relies on will la
 }
 
 test "a length that's not above zero, or that a lifetime can't cover, is refused at once" {
-  with_lab(short_lived_bias(), () => {
+  with_new_lab(short_lived_bias(), () => {
     expect run_command("experiment lab -p q0 --for {each("1m", "2h")} -- measure")
       == refusal("--for has to be shorter than the lifetime of bias, 1m0s")
     refused = run_command("experiment lab -p q0 --for={each("0s", "-1s", "soon")} -- measure")
@@ -1042,7 +1036,7 @@ test "a length that's not above zero, or that a lifetime can't cover, is refused
 }
 
 test "an experiment that's held up as it takes its locks doesn't start with too little time left" {
-  with_lab(short_lived_bias(), () => {
+  with_new_lab(short_lived_bias(), () => {
     _ = run_once()
     Exec.register("sh", Script { code: 7 }, ["measure"])
     operation = each(1..=70)
@@ -1062,7 +1056,7 @@ test "when its length is up, an experiment and all that it started are stopped a
   strays: [Stray; 2],
   ignores_signals: Bool,
 ) {
-  with_lab([entry("a")], () => {
+  with_new_lab([entry("a")], () => {
     _ = run_once()
     Exec.register("sh", Script { steps: [:sleep(1h)], ignores_signals }, ["measure"])
     trial = start_command("experiment lab -p a --for 5100ms -- measure")
@@ -1086,7 +1080,7 @@ test "when its length is up, an experiment and all that it started are stopped a
 }
 
 test "a length counts from the command's start, and ending sooner frees the equipment at once" {
-  with_lab([entry("a")], () => {
+  with_new_lab([entry("a")], () => {
     _ = run_once()
     _ = start_experiment("-p a")
     wait(1s)
@@ -1096,7 +1090,7 @@ test "a length counts from the command's start, and ending sooner frees the equi
 }
 
 test "a command that ends in time keeps its code, though its leftovers outlast the length" {
-  with_lab([entry("a")], () => {
+  with_new_lab([entry("a")], () => {
     _ = run_once()
     trial = start_experiment("-p a --for 21s")
     wait(5s)
@@ -1106,7 +1100,7 @@ test "a command that ends in time keeps its code, though its leftovers outlast t
 }
 
 test "an early check that finds drift has its usual effects, and the experiment gets the new value" {
-  with_lab(short_lived_bias(), () => {
+  with_new_lab(short_lived_bias(), () => {
     _ = run_once()
     _ = commands_run()
     move_clock(30s)
@@ -1122,7 +1116,7 @@ test "an early check that finds drift has its usual effects, and the experiment 
 }
 
 test "a quick early check isn't used up while a slow one is still running" {
-  with_lab([entry("slow", lifetime: "2m"), entry("a", ["slow"], lifetime: "65s")], () => {
+  with_new_lab([entry("slow", lifetime: "2m"), entry("a", ["slow"], lifetime: "65s")], () => {
     _ = run_once()
     _ = commands_run()
     move_clock(1m)
@@ -1138,7 +1132,7 @@ fn set(name: Str, value: Str) -> CommandResult {
 }
 
 test "a value can be set where no keeper has run, and is then kept whatever initial says" {
-  with_lab([entry("q0")], () => {
+  with_new_lab([entry("q0")], () => {
     expect run_command("set lab q0 5013")
       == CommandResult { stdout: "q0: set to 5013, version 1\n" }
     expect run_command("status lab") == CommandResult {
@@ -1160,7 +1154,7 @@ test "a value can be set where no keeper has run, and is then kept whatever init
 }
 
 test "after a set, the keeper checks the setting and those above it, and tunes only if it has to" {
-  with_lab(chain(), () => {
+  with_new_lab(chain(), () => {
     answer("check pulse", [each("pass", "off", "nonsense", "garbage")])
     Exec.register_once("sh", Script { code: 1 }, ["tune pulse"])
     _ = run_once()
@@ -1175,7 +1169,7 @@ test "after a set, the keeper checks the setting and those above it, and tunes o
 }
 
 test "a value that was set by hand is replaced by a finished tuning, and not by a failed one" {
-  with_lab([entry("a")], () => {
+  with_new_lab([entry("a")], () => {
     _ = set("a", "8")
     (verdict, expected) = each(("pass", ("9", 2)), ("off", ("8", 1)))
     answer("check a", ["off", verdict])
@@ -1186,7 +1180,7 @@ test "a value that was set by hand is replaced by a finished tuning, and not by 
 }
 
 test "a value is taken exactly as it's given" {
-  with_lab([entry("a")], () => {
+  with_new_lab([entry("a")], () => {
     value = each(`-0.25  $HOME "V"`, " 5\t", " ", "--", "--help", "5 µs", "é".repeat(2048))
     expect set("a", value) == CommandResult { stdout: "a: set to {value}, version 1\n" }
     expect value_of("a") == (value, 1)
@@ -1194,7 +1188,7 @@ test "a value is taken exactly as it's given" {
 }
 
 test "a bad value, an unknown setting and damaged records are refused, and nothing changes" {
-  with_lab([entry("a", more: `, "part": "qubit"`)], () => {
+  with_new_lab([entry("a", more: `, "part": "qubit"`)], () => {
     _ = run_once()
     before = keepers_files()
     not_utf8 = system.decode_file_name([0xb5])
@@ -1213,7 +1207,7 @@ test "a bad value, an unknown setting and damaged records are refused, and nothi
 }
 
 test "set refuses while a keeper is running, even a suspended one" {
-  with_lab([entry("a")], () => {
+  with_new_lab([entry("a")], () => {
     keeper = start_command("run lab")
     wait(5s)
     if each(true, false) { keeper.signal(:stop) }
@@ -1227,7 +1221,7 @@ test "set refuses while a keeper is running, even a suspended one" {
 }
 
 test "set refuses just the settings that a running experiment relies on, until it has ended" {
-  with_lab(chain() + [entry("neighbor", on: ["pulse"])], () => {
+  with_new_lab(chain() + [entry("neighbor", on: ["pulse"])], () => {
     _ = run_once()
     trial = start_experiment("-p pulse")
     wait(1s)
@@ -1243,7 +1237,7 @@ test "set refuses just the settings that a running experiment relies on, until i
 }
 
 test "setting one value doesn't slip an edited initial in under a running experiment" {
-  with_lab(biased_lab(1), () => {
+  with_new_lab(biased_lab(1), () => {
     _ = run_once()
     _ = start_experiment("-p q0")
     wait(1s)
@@ -1254,14 +1248,14 @@ test "setting one value doesn't slip an edited initial in under a running experi
 }
 
 test "sets that come together take turns, and none is lost" {
-  with_lab([entry("a"), entry("b")], () => {
+  with_new_lab([entry("a"), entry("b")], () => {
     other = each("a", "b")
     check_concurrent("set lab a 1", "set lab {other} 2", reads: ["status lab"])
   })
 }
 
 test "the status file has the new value at once, and withdraws the setting and those above it" {
-  with_lab(chain(), () => {
+  with_new_lab(chain(), () => {
     _ = run_once()
     _ = set("pulse", "7")
     expect status_file().settings.map((_, setting) => (setting.value, setting.version))
@@ -1273,7 +1267,7 @@ test "the status file has the new value at once, and withdraws the setting and t
 
 test "whatever fails during a set, no value is lost, and nothing is wrongly called ready" {
   set_time_limit(120s)
-  with_lab(chain(), () => {
+  with_new_lab(chain(), () => {
     _ = set("readout", "3")
     _ = set("pulse", "5")
     _ = run_once()
@@ -1294,7 +1288,7 @@ test "whatever fails during a set, no value is lost, and nothing is wrongly call
 }
 
 test "a set that can't write the status file is refused, and changes no value" {
-  with_lab([entry("a")], () => {
+  with_new_lab([entry("a")], () => {
     _ = run_once()
     before = keepers_files()
     file_details.chmod("lab/status.json", 0o444)
@@ -1303,7 +1297,7 @@ test "a set that can't write the status file is refused, and changes no value" {
 }
 
 test "an experiment or a keeper that starts during a set neither undoes it nor has the old value" {
-  with_lab([entry("a"), entry("b", ["a"])], () => {
+  with_new_lab([entry("a"), entry("b", ["a"])], () => {
     _ = run_once()
     is_keeper = each(true, false)
     operation = each(1..=100)

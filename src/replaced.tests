@@ -1,21 +1,16 @@
 // Replaces a lab, or its records, while calkeeper is at work there.
-import exec { Script }
 import file_details
 import io
 import server/scenarios { read_file, run_command, start_command, wait, write_file }
-import ./main
+import ./machine { says, with_scripted_machine }
 import ./samples { entry, lab_file }
 
 with scenarios
 
-fn says(line: Str) -> Script { Script { steps: [:stdout("{line}\n"), :sleep(1s)] } }
-
 // `lab` is a link to `own`. In `other`, a value has been set by hand, and nothing else done.
 fn with_two_labs(scene: fn()) {
   source = lab_file([entry("a", lifetime: "3s"), entry("b", ["a"])])
-  files: [(Str, [u8])] = [("own/lab.json", source.bytes), ("other/lab.json", source.bytes)]
-  scenarios.run(main.main, autostart: false, files: files, () => {
-    Exec.register("sh", says("pass"))
+  with_scripted_machine([("own/lab.json", source.bytes), ("other/lab.json", source.bytes)], () => {
     Exec.register_once("sh", says("off"), ["check a"])
     file_details.make_symlink("own", "lab")
     expect run_command("set other a 5400").exit_code == 0

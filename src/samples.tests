@@ -1,5 +1,4 @@
 // Lab files and ledgers for the tests.
-import exec { Script }
 import json
 import ./lab { Lab }
 import ./ledger { Ledger, Outcome, Saved }
@@ -29,9 +28,6 @@ pub fn lab_of(entries: [Text]) -> Lab {
 pub fn chain() -> List<Text> {
   [entry("readout"), entry("pulse", ["readout"]), entry("gate", ["pulse"])]
 }
-
-// What `cat` does, as an experiment's witness.
-pub const idle = Script { steps: [:read_to_end] }
 
 pub const start = Moment.epoch() + 1000h
 

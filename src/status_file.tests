@@ -1,17 +1,14 @@
 // Compares status.json with records.json at every moment of a keeper's work, since it could be
 // killed or held up at any of them.
-import exec { Script }
 import json
-import server/scenarios { move_clock, read_file, run_command, start_command, wait, write_file }
+import server/scenarios { move_clock, read_file, start_command, wait, write_file }
 import ./lab
 import ./ledger { Ledger, Saved }
-import ./main
+import ./machine { run_once, says, with_new_lab }
 import ./samples { entry, lab_file }
 import ./status { Status }
 
 with scenarios
-
-fn says(line: Str) -> Script { Script { steps: [:stdout("{line}\n"), :sleep(1s)] } }
 
 fn settings() -> List<Text> {
   in_qubit = `, "part": "qubit"`
@@ -24,13 +21,9 @@ fn settings() -> List<Text> {
 }
 
 // The scene begins half an hour after the lab was checked.
-fn with_checked_lab(scene: fn()) {
-  source = lab_file(settings())
-  files: [(Str, [u8])] = [("lab/lab.json", source.bytes)]
-  scenarios.run(main.main, autostart: false, files: files, other_programs: _ => main.main(), () => {
-    Exec.register("sh", says("pass"))
-    Exec.register("cat", samples.idle)
-    expect run_command("run lab --once").exit_code == 0
+fn with_aging_lab(scene: fn()) {
+  with_new_lab(settings(), () => {
+    expect run_once().exit_code == 0
     move_clock(30m)
     scene()
   })
@@ -72,7 +65,7 @@ fn watch(period: Duration) {
 }
 
 test "whatever an early check finds, status.json never calls ready what that rules out" {
-  with_checked_lab(() => {
+  with_aging_lab(() => {
     Exec.register_once("sh", says(each("pass", "off", "nonsense", "garbage")), ["check freq"])
     Exec.register("sh", says("7"), ["tune freq"])
     _ = start_command("run lab")
@@ -86,7 +79,7 @@ test "whatever an early check finds, status.json never calls ready what that rul
 }
 
 test "however lab.json was edited, status.json never calls ready what the saved change rules out" {
-  with_checked_lab(() => {
+  with_aging_lab(() => {
     var edited = settings()
     id = each(0..4)
     (before, after) =

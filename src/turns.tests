@@ -7,7 +7,7 @@ import unix
 import server/scenarios {
   CommandResult, HostProcess, move_clock, read_file, run_command, start_command, wait, write_file,
 }
-import ./main
+import ./machine { run_once, with_machine }
 import ./samples { entry, lab_file }
 
 // A command's time on the equipment. Its label is a check's setting, or an experiment's own word.
@@ -43,25 +43,19 @@ fn shell() -> u8 {
   0
 }
 
-fn program(name: Str) -> u8 {
-  if name == "sh" { shell() } else { main.main() }
-}
-
 // Three qubits, and a gate between the first two.
 fn chip(gate_lifetime: Str) -> List<Text> {
   qubits = [0, 1, 2].map(n => entry("q{n}", on: ["d{n}"]))
   qubits + [entry("cz", ["q0", "q1"], ["d0", "d1"], gate_lifetime)]
 }
 
-fn with_chip(gate_lifetime: Str, scene: fn()) { with_lab(chip(gate_lifetime), scene) }
+fn with_chip(gate_lifetime: Str, scene: fn()) { with_checked_lab(chip(gate_lifetime), scene) }
 
 // The scene begins with the lab just checked, and no keeper running.
-fn with_lab(entries: [Text], scene: fn()) {
+fn with_checked_lab(entries: [Text], scene: fn()) {
   source = lab_file(entries)
-  files: [(Str, [u8])] = [("lab/lab.json", source.bytes)]
-  scenarios.run(main.main, autostart: false, files: files, other_programs: program, () => {
-    Exec.register("cat", samples.idle)
-    expect run_command("run lab --once").exit_code == 0
+  with_machine([("lab/lab.json", source.bytes)], shell, () => {
+    expect run_once().exit_code == 0
     Logbook.runs.clear()
     scene()
   })
@@ -178,7 +172,7 @@ test "work that needs a piece which is locked by hand holds nothing back while t
 test "the keeper's jobs use equipment that's held back for an experiment" {
   with_waiter(:experiment, _ => {
     write_file("lab/lab.json", lab_file(chip("10m") + [entry("new", on: ["d1"])]))
-    expect run_command("run lab --once").exit_code == 0 and labels() == ["first", "new"]
+    expect run_once().exit_code == 0 and labels() == ["first", "new"]
     expect try_now("q1") == held_back
   })
 }
@@ -259,7 +253,7 @@ test "an experiment that waited for a check isn't passed by one that comes just 
     move_clock(10m)
     gate = start("gate", "-p cz", 1s)
     wait(100ms * each(1..=5))
-    expect run_command("run lab --once").exit_code == 0
+    expect run_once().exit_code == 0
     expect try_now("q1").exit_code == 75 and gate.wait_for_exit(5s) == 0
   })
 }
@@ -294,7 +288,7 @@ test "an experiment on a short-lived gate between two busy qubits gets its turn"
 
 test "an experiment on a gate gets its turn, though its busy qubits are never ready together" {
   qubits = [0, 1].map(n => entry("q{n}", on: ["d{n}"], lifetime: "5s"))
-  with_lab(qubits + [entry("cz", ["q0", "q1"], ["d0", "d1"])], () => {
+  with_checked_lab(qubits + [entry("cz", ["q0", "q1"], ["d0", "d1"])], () => {
     _ = start_command("run lab")
     _ = tasks.all(
       () => keep_busy([12s, 17s], 30s),
@@ -319,7 +313,7 @@ fn biased_chip() -> List<Text> {
 
 // An experiment on the gate lacks a check of the bias, due or early, whose equipment is in use.
 fn with_gate_lacking_check(scene: fn(HostProcess)) {
-  with_lab(biased_chip(), () => {
+  with_checked_lab(biased_chip(), () => {
     _ = start("monitor", "-p monitor", 20s)
     wait(1s)
     (age, options) = each((1m, ""), (30s, "--for 40s"))
@@ -357,7 +351,7 @@ test "an experiment holds nothing back for a setting that the running keeper doe
 }
 
 test "an experiment holds nothing back while it, or a check that it lacks, needs a piece that's locked by hand" {
-  with_lab(biased_chip(), () => {
+  with_checked_lab(biased_chip(), () => {
     repair = io.lock("lab/locks/equipment/{each("dac", "d0")}")
     _ = start("monitor", "-p monitor", 20s)
     wait(1s)
@@ -374,7 +368,7 @@ test "an experiment holds nothing back while it, or a check that it lacks, needs
 }
 
 test "an experiment holds nothing back while a setting that it relies on is off, nonsense or failed" {
-  with_lab(biased_chip(), () => {
+  with_checked_lab(biased_chip(), () => {
     // An experiment that relies on the bias keeps it from being tuned.
     _ = start("first", "-p q0", 30s)
     wait(1s)
@@ -391,7 +385,7 @@ test "an experiment holds nothing back while a setting that it relies on is off,
 
 // The bias has 30 s left, and a keeper is running with nothing to do.
 fn with_aging_bias(scene: fn()) {
-  with_lab(biased_chip() + [entry("other", lifetime: "1m")], () => {
+  with_checked_lab(biased_chip() + [entry("other", lifetime: "1m")], () => {
     move_clock(28s)
     _ = start_command("run lab")
     wait(500ms)
@@ -423,13 +417,16 @@ test "a setting stays ready during its early check, which researchers who only r
 }
 
 test "one early check serves all the experiments that want it" {
-  with_lab([entry("bias", lifetime: "1m"), entry("a", ["bias"]), entry("b", ["bias"])], () => {
-    move_clock(30s)
-    trials = ["a", "b"].map(part => start(part, "-p {part} --for 50s", 1s))
-    _ = start_command("run lab")
-    expect trials.all(trial => trial.wait_for_exit(5s) == 0)
-    expect labels().sorted() == ["a", "b", "bias"]
-  })
+  with_checked_lab(
+    [entry("bias", lifetime: "1m"), entry("a", ["bias"]), entry("b", ["bias"])],
+    () => {
+      move_clock(30s)
+      trials = ["a", "b"].map(part => start(part, "-p {part} --for 50s", 1s))
+      _ = start_command("run lab")
+      expect trials.all(trial => trial.wait_for_exit(5s) == 0)
+      expect labels().sorted() == ["a", "b", "bias"]
+    },
+  )
 }
 
 test "nothing is checked early for an experiment that has given up or been killed" {
@@ -458,7 +455,7 @@ test "an early check that was asked for is dropped while a lock by hand lets oth
 
 test "an experiment gives up once three early checks of a setting haven't been enough" {
   part = `, "part": "q0"`
-  with_lab(["freq", "pulse"].map(name => entry(name, [], ["d0"], "1m", part)), () => {
+  with_checked_lab(["freq", "pulse"].map(name => entry(name, [], ["d0"], "1m", part)), () => {
     _ = start_command("run lab")
     wait(500ms)
 
@@ -471,7 +468,7 @@ test "an experiment gives up once three early checks of a setting haven't been e
 }
 
 test "ordinary checks don't count toward the three, however long an experiment waits" {
-  with_lab([entry("bias", lifetime: "5s"), entry("a", ["bias"])], () => {
+  with_checked_lab([entry("bias", lifetime: "5s"), entry("a", ["bias"])], () => {
     _ = start_command("run lab")
     _ = start("first", "-p a", 1s * each(30..36))
     wait(1s)
@@ -483,7 +480,7 @@ test "ordinary checks don't count toward the three, however long an experiment w
 fn with_row(scene: fn()) {
   qubits = [0, 1, 2, 3].map(n => entry("q{n}", on: ["d{n}"], lifetime: "9h"))
   gates = [0, 1, 2].map(n => entry("g{n}", ["q{n}", "q{n + 1}"], ["d{n}", "d{n + 1}"]))
-  with_lab(qubits + gates, () => {
+  with_checked_lab(qubits + gates, () => {
     wait(2s)
     scene()
   })
@@ -577,7 +574,7 @@ fn with_gap(bias_lifetime: Str, scene: fn()) {
     entry("gate", on: ["q0", "q1"], lifetime: "4s"),
   ]
 
-  with_lab(settings, () => {
+  with_checked_lab(settings, () => {
     _ = queue("q0", "--for 10m", 9m)
     _ = start_command("run lab")
     wait(5s)
@@ -620,7 +617,7 @@ fn with_checks_kept_apart(scene: fn()) {
   pieces: List<Text> = ["dac", "adc"]
   settings =
     pieces.flat_map(piece => [entry(piece, lifetime: "1m"), entry("on_{piece}", on: [piece])])
-  with_lab(settings + [entry("q0", pieces)], () => {
+  with_checked_lab(settings + [entry("q0", pieces)], () => {
     move_clock(10s)
     _ = start_command("run lab")
     _ = queue("on_dac", "", 3s)
@@ -679,7 +676,7 @@ fn with_endless_early_checks(pieces: [Text], scene: fn()) {
     entries.push(entry("q{n}", pieces.map(piece => "{piece}{n}")))
   }
 
-  with_lab(entries, () => {
+  with_checked_lab(entries, () => {
     _ = start_command("run lab")
     keep_busy([400ms, 400ms], 3s, "--for 59500ms")
     _ = tasks.all(() => keep_busy([400ms, 400ms], 15s, "--for 59500ms"), () => scene())
@@ -702,7 +699,7 @@ test "an early check doesn't take what a due job needs, while that waits for the
     entry("uses_b", ["b"]),
   ]
 
-  with_lab(settings, () => {
+  with_checked_lab(settings, () => {
     move_clock(10s)
     _ = start_command("run lab")
     wait(500ms)
@@ -725,7 +722,7 @@ test "an early check does use equipment that's held back for work which has to w
 // The checks of the gates on either side of q1 are nearly always due.
 fn with_two_short_lived_gates(scene: fn()) {
   qubits = [0, 1, 2].map(n => entry("q{n}", on: ["d{n}"]))
-  with_lab(qubits + [0, 1].map(n => entry("g{n}", [], ["d{n}", "d{n + 1}"], "3s")), () => {
+  with_checked_lab(qubits + [0, 1].map(n => entry("g{n}", [], ["d{n}", "d{n + 1}"], "3s")), () => {
     _ = queue("q0", "--for 20s", 10s)
     _ = queue("q2", "", 15s)
     _ = start_command("run lab")
@@ -748,7 +745,7 @@ test "later experiments can't keep one waiting by holding up the gates on either
 }
 
 test "an experiment doesn't pass a check that's held up only by a later one that filled its gap" {
-  with_lab(chip("1h") + [entry("wide", [], ["d0", "d1", "d2"], "10m")], () => {
+  with_checked_lab(chip("1h") + [entry("wide", [], ["d0", "d1", "d2"], "10m")], () => {
     _ = queue("q0", "--for 1m", 5s)
     _ = start_waiter(:keeper)
     wait(1s)

@@ -5,7 +5,7 @@ import json
 import tasks
 import server/scenarios { HostProcess, becomes_true, read_file, run_command, start_command, wait }
 import ./ledger { Saved }
-import ./main
+import ./machine { run_once, with_machine }
 import ./samples { entry, lab_file }
 import ./status { Status }
 
@@ -141,10 +141,6 @@ fn shell() -> u8 {
   0
 }
 
-fn program(name: Str) -> u8 {
-  if name == "sh" { shell() } else { main.main() }
-}
-
 // Plays a researcher, who uses whatever the status file calls ready, up to the last moment.
 fn trust_status_file() {
   status = json.decode<Status>(read_file("lab/status.json") else "") catch e { panic("{e}") }
@@ -189,10 +185,8 @@ fn play(turns: [Turn]) {
     entry(knob.name, needs(knob).map(need => Text(need.name)), equipment(knob), "{knob.lifetime}")
   })).replace(`{"settings"`, `{"retry_after": "10s", "settings"`)
 
-  files: [(Str, [u8])] = [("lab/lab.json", source.bytes)]
-  scenarios.run(main.main, autostart: false, files: files, other_programs: program, () => {
-    Exec.register("cat", samples.idle)
-    expect run_command("run lab --once").exit_code == 0
+  with_machine([("lab/lab.json", source.bytes)], shell, () => {
+    expect run_once().exit_code == 0
     var keeper = start_command("run lab"), trials = List<(HostProcess, Int)>()
     for turn in turns {
       match turn.action {
