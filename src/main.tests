@@ -2,36 +2,21 @@
 import exec { Orphan, Script }
 import file_details
 import io
-import json
 import shlex
 import sim
 import system
 import unix
 import server/scenarios {
-  CommandResult, HostProcess, check_concurrent, move_clock, power_loss, read_file, run_command,
-  set_disk_fault, start_command, wait, write_file,
+  CommandResult, check_concurrent, move_clock, power_loss, read_file, run_command, set_disk_fault,
+  start_command, wait, write_file,
 }
-import ./ledger { Saved }
-import ./machine { run_once, says, with_new_lab }
-import ./samples { chain, entry, lab_file }
+import ./machine {
+  answer, commands_run, is_locked, keepers_files, measure, refusal, run_once, says,
+  start_experiment, status_file, value_of, with_new_lab,
+}
+import ./samples { biased_lab, chain, entry, lab_file, starting_at }
 
 with scenarios
-
-// Sets what the next runs of a command print. After those, a check passes.
-fn answer(command: Str, lines: [Text]) {
-  for line in lines { Exec.register_once("sh", says(line), [command]) }
-}
-
-// Returns the commands that have been started since the last call.
-fn commands_run() -> List<Text> {
-  lines = Exec.calls.filter(words => words[0] == "sh").map(words => words[2])
-  Exec.calls.clear()
-  lines
-}
-
-fn status_file() -> Status {
-  json.decode<Status>(read_file("lab/status.json") else "") catch e { panic("{e}") }
-}
 
 test "nothing is ready in a new lab" {
   with_new_lab(chain(), () => {
@@ -70,10 +55,6 @@ test "status exits with 0 only if every part that was asked for is ready" {
         """,
     }
   })
-}
-
-fn refusal(message: Str) -> CommandResult {
-  CommandResult { exit_code: 2, stderr: "calkeeper: {message}\n" }
 }
 
 test "a missing lab, a bad lab file and an unknown part are refused" {
@@ -239,11 +220,6 @@ test "with --once, a failure isn't retried, however long the rest takes" {
   })
 }
 
-fn value_of(name: Str) -> (Text, Size) {
-  saved = json.decode<Saved>(read_file("lab/records.json") else "") catch e { panic("{e}") }
-  (saved.settings[name].value, saved.settings[name].version)
-}
-
 test "a tuning that crashes, hangs or gives a bad value changes nothing" {
   with_new_lab([entry("a", more: `, "tune_timeout": "20s"`)], () => {
     (tuning, verdict, reason) = each(
@@ -358,14 +334,6 @@ test "the keeper works around equipment that someone else has locked, until it's
     expect keeper.wait_for_exit(10s) == 0 and commands_run() == ["check a"]
   })
 }
-
-// Starts an experiment that takes 20 s, and returns its process.
-fn start_experiment(options: Str) -> HostProcess {
-  Exec.register("sh", Script { steps: [:sleep(20s)], code: 7 }, ["measure"])
-  start_command("experiment lab {options} -- measure")
-}
-
-const measure = `exec "$@"`
 
 test "an experiment waits until its part is ready, gets the values, and passes on its exit code" {
   with_new_lab(chain(), () => {
@@ -529,11 +497,6 @@ test "whoever gets the equipment after a job sees its result" {
     if operation == 230 { expect trial is none }  // So no operation was left out.
     expect (trial is none or trial == 75) and not commands_run().has(measure)
   })
-}
-
-fn is_locked(name: Str, kind: Str = "equipment") -> Bool {
-  _ = io.lock("lab/locks/{kind}/{name}/", 0s) catch e { return e.reason is :busy }
-  false
 }
 
 test "the end of one job frees only its own equipment" {
@@ -864,16 +827,6 @@ test "however an experiment ends, it keeps its equipment for as long as a leftov
     wait(10s)
     expect not is_running(1000) and not is_locked("a") and trial.exit_code() == ending.exit_code
   })
-}
-
-fn starting_at(initial: Int, setting: Str) -> Text { setting.replace(`"0"`, "\"{initial}\"") }
-
-fn keepers_files() -> (Text?, Text?) {
-  (read_file("lab/records.json"), read_file("lab/status.json"))
-}
-
-fn biased_lab(bias: Int, q1: Int = 0) -> List<Text> {
-  [starting_at(bias, entry("bias")), entry("q0", ["bias"]), starting_at(q1, entry("q1"))]
 }
 
 test "a keeper won't start with a new initial value under an experiment that relies on it" {

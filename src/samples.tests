@@ -29,6 +29,12 @@ pub fn chain() -> List<Text> {
   [entry("readout"), entry("pulse", ["readout"]), entry("gate", ["pulse"])]
 }
 
+pub fn starting_at(initial: Int, setting: Str) -> Text { setting.replace(`"0"`, "\"{initial}\"") }
+
+pub fn biased_lab(bias: Int, q1: Int = 0) -> List<Text> {
+  [starting_at(bias, entry("bias")), entry("q0", ["bias"]), starting_at(q1, entry("q1"))]
+}
+
 pub const start = Moment.epoch() + 1000h
 
 // Enters an outcome as if its job had started and ended at `now`.
