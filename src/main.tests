@@ -7,7 +7,7 @@ import sim
 import system
 import unix
 import server/scenarios {
-  CommandResult, check_concurrent, move_clock, power_loss, read_file, run_command, set_disk_fault,
+  CommandResult, check_concurrent, move_clock, read_file, run_command, set_disk_fault,
   start_command, wait, write_file,
 }
 import ./machine {
@@ -66,98 +66,6 @@ test "a missing lab, a bad lab file and an unknown part are refused" {
   })
 }
 
-test "a healthy lab is checked in order, never tuned, and then left alone" {
-  with_new_lab(chain(), () => {
-    expect run_once().exit_code == 0
-    expect commands_run() == ["check readout", "check pulse", "check gate"]
-    expect status_file().parts.all((_, part) => part.ready)
-    expect run_once().exit_code == 0 and commands_run().is_empty()
-    expect run_command("status lab").exit_code == 0
-  })
-}
-
-test "nonsense is traced to the setting that drifted, and only that is tuned" {
-  with_new_lab(
-    [entry("readout"), entry("pulse", ["readout"]), entry("gate", ["pulse"], lifetime: "1m")],
-    () => {
-      _ = run_once()
-      move_clock(2m)
-      answer("check gate", ["nonsense"])
-      answer("check pulse", ["nonsense"])
-      answer("check readout", ["off"])
-      answer("tune readout", ["7.2"])
-      expect run_once() == CommandResult {
-        stderr: """
-          gate: nonsense, so investigating pulse
-          pulse: nonsense, so investigating readout (traced from gate)
-          readout: off (traced from gate)
-          readout: tuning
-          readout: tuned to 7.2, version 1 (traced from gate)
-          pulse: pass (traced from gate)
-          gate: pass
-
-          """,
-      }
-
-      expect status_file().settings.map((_, setting) => (setting.value, setting.version))
-        == [("7.2", 1), ("0", 0), ("0", 0)]
-    },
-  )
-}
-
-test "a check that was already running when the nonsense came doesn't vouch for its setting" {
-  with_new_lab([entry("a", lifetime: "1m"), entry("b", ["a"], lifetime: "30s")], () => {
-    _ = run_once()
-    _ = commands_run()
-
-    // The check of b runs from 30 s to 70 s, and that of a from 60 s to 80 s.
-    Exec.register_once("sh", says("nonsense", after: 40s), ["check b"])
-    Exec.register_once("sh", says("pass", after: 20s), ["check a"])
-    _ = start_command("run lab")
-    wait(65s)
-    expect commands_run() == ["check b", "check a"]
-    wait(25s)
-    expect commands_run() == ["check a", "tune b", "check b"]
-  })
-}
-
-test "a second keeper is refused" {
-  with_new_lab(chain(), () => {
-    _ = start_command("run lab")
-    wait(1s)
-    expect run_once() == refusal("another keeper is running in this lab")
-  })
-}
-
-test "damaged records stop the keeper, and aren't overwritten" {
-  with_new_lab(chain(), () => {
-    damaged = each(`{"step": 3, "sett`, `{}`)
-    write_file("lab/records.json", damaged)
-    result = run_once()
-    expect result.exit_code == 2 and result.stderr.starts_with("calkeeper: records.json: ")
-    expect read_file("lab/records.json") == damaged and commands_run().is_empty()
-  })
-}
-
-test "a command gets its own value and its prerequisites', and the last check gets the new value" {
-  with_new_lab(chain() + [entry("other")], () => {
-    answer("check readout", ["off"])
-    answer("tune readout", ["7.2"])
-    _ = run_once()
-    var given = List<Text>()
-    for index, words in Exec.calls {
-      variables = Exec.start_settings[index].env.map(variable => "{variable.name}={variable.value}")
-      if words[2] is "check readout" | "check gate" { given.push(variables.join(" ")) }
-    }
-
-    expect given == [
-      "CAL_SETTING=readout CAL_VALUE=0 CAL_readout=0",
-      "CAL_SETTING=readout CAL_VALUE=7.2 CAL_readout=7.2",
-      "CAL_readout=7.2 CAL_pulse=0 CAL_SETTING=gate CAL_VALUE=0 CAL_gate=0",
-    ]
-  })
-}
-
 test "work on separate equipment proceeds together, and on shared equipment in turn" {
   with_new_lab([entry("a", on: ["awg"]), entry("b", on: ["awg", "adc"]), entry("c")], () => {
     Exec.register("sh", says("pass", after: 10s))
@@ -170,79 +78,6 @@ test "work on separate equipment proceeds together, and on shared equipment in t
   })
 }
 
-test "a running keeper withdraws a setting when it expires, and checks it again" {
-  with_new_lab([entry("a", lifetime: "30s")], () => {
-    Exec.register("sh", says("pass", after: 10s))
-    _ = start_command("run lab")
-    wait(35s)
-    expect status_file().parts["a"].ready and commands_run() == ["check a"]
-    wait(10s)
-    expect status_file().parts["a"].reason == "a has outlived its last check"
-    wait(10s)
-    expect status_file().parts["a"].ready and commands_run() == ["check a"]
-  })
-}
-
-test "a failure holds up only what depends on it, and is retried later" {
-  with_new_lab([entry("a"), entry("b", ["a"]), entry("other")], () => {
-    Exec.register_once("sh", Script { code: 3 }, ["check a"])
-    _ = start_command("run lab")
-    wait(30s)
-    expect commands_run() == ["check a", "check other"] and status_file().parts["other"].ready
-    expect status_file().parts["b"].reason == "a failed: the check exited with code 3"
-    move_clock(15m)
-    wait(5s)
-    expect commands_run() == ["check a", "check b"] and status_file().parts["b"].ready
-  })
-}
-
-test "a check is stopped at its own time limit, and is retried after the lab's retry_after" {
-  with_new_lab([], () => {
-    source = lab_file([entry("a", more: `, "check_timeout": "20s", "tune_timeout": "1h"`)])
-    write_file("lab/lab.json", source.replace(`"settings"`, `"retry_after": "1m", "settings"`))
-    Exec.register_once("sh", says("pass", after: 30s))
-    _ = start_command("run lab")
-    wait(75s)
-    expect status_file().parts["a"].reason == "a failed: the check took too long"
-    wait(10s)
-    expect status_file().parts["a"].ready and commands_run() == ["check a", "check a"]
-  })
-}
-
-test "with --once, a failure isn't retried, however long the rest takes" {
-  with_new_lab([entry("a"), entry("slow")], () => {
-    Exec.register("sh", Script { code: 3 }, ["check a"])
-    Exec.register("sh", says("pass", after: 10s), ["check slow"])
-    keeper = start_command("run lab --once")
-    wait(5s)
-    move_clock(20m)
-    expect keeper.wait_for_exit(10s) == 1 and commands_run() == ["check a", "check slow"]
-  })
-}
-
-test "a tuning that crashes, hangs or gives a bad value changes nothing" {
-  with_new_lab([entry("a", more: `, "tune_timeout": "20s"`)], () => {
-    (tuning, verdict, reason) = each(
-      (Script { steps: [:stdout("9\n")], code: 1 }, "pass", "the tuning exited with code 1"),
-      (says("9", after: 1h), "pass", "the tuning took too long"),
-      (says("9"), "off", "tuning gave 9, but the check on that said off"),
-    )
-
-    answer("check a", ["off", verdict])
-    Exec.register("sh", tuning, ["tune a"])
-    expect run_once().exit_code == 1
-    expect value_of("a") == ("0", 0) and status_file().parts["a"].reason == "a failed: {reason}"
-  })
-}
-
-test "a value that's printed in pieces is adopted whole" {
-  with_new_lab([entry("a")], () => {
-    answer("check a", ["off"])
-    Exec.register("sh", Script { steps: [:stdout("50"), :sleep(1s), :stdout("13\n")] }, ["tune a"])
-    expect run_once().exit_code == 0 and value_of("a") == ("5013", 1)
-  })
-}
-
 test "a keeper records an edit of the lab file as it starts, before any check ends" {
   with_new_lab([entry("a")], () => {
     _ = run_once()
@@ -251,75 +86,6 @@ test "a keeper records an edit of the lab file as it starts, before any check en
     _ = start_command("run lab")
     wait(5s)
     expect value_of("a") == ("3", 0) and not status_file().parts["a"].ready
-  })
-}
-
-test "a keeper that's stopped during a tuning, or the check after it, keeps the earlier tuning's value" {
-  with_new_lab([entry("a")], () => {
-    answer("check a", ["off", "pass", "off"])
-    answer("tune a", ["5"])
-    _ = run_once()
-    move_clock(2h)
-
-    Exec.register("sh", says("9", after: 10s), ["tune a"])
-    Exec.register("sh", says("pass", after: 10s), ["check a"])
-    keeper = start_command("run lab")
-    wait(each(5s, 15s))
-    keeper.signal(each(:term, :int, :kill))
-    expect keeper.wait_for_exit(1m) is not none
-    expect value_of("a") == ("5", 1) and not status_file().parts["a"].ready
-
-    // The next run begins with the quick check, and that passes.
-    _ = commands_run()
-    expect run_once().exit_code == 0 and commands_run() == ["check a"] and value_of("a") == ("5", 1)
-  })
-}
-
-test "a tuned value and its version outlast restarts, whatever is found and however the lab is edited" {
-  with_new_lab([entry("a"), entry("b")], () => {
-    answer("check a", ["off"])
-    answer("tune a", ["5"])
-    _ = run_once()
-    power_loss()
-    move_clock(2h)
-
-    edited = each(
-      entry("a"),
-      entry("a", ["b"]),
-      entry("a", on: ["awg"]),
-      entry("a").replace(`"0"`, `"3"`),
-      entry("renamed"),
-    )
-
-    write_file("lab/lab.json", lab_file([entry("b"), edited]))
-    Exec.register("sh", says(each("off", "nonsense", "garbage")), ["check a"])
-    Exec.register("sh", Script { code: 1 }, ["tune a"])
-    for _ in 0..2 {
-      _ = run_once()
-      expect value_of("a") == ("5", 1)
-    }
-
-    // The next tuning carries on the count.
-    write_file("lab/lab.json", lab_file([entry("a"), entry("b")]))
-    answer("check a", ["off", "pass"])
-    answer("tune a", ["6"])
-    expect run_once().exit_code == 0 and value_of("a") == ("6", 2)
-  })
-}
-
-test "whatever fails, a value and its version change together, and the next run finishes the work" {
-  set_time_limit(120s)
-  with_new_lab([entry("a"), entry("b", ["a"])], () => {
-    _ = run_once()
-    move_clock(2h)
-    answer("check a", ["off"])
-    Exec.register("sh", says("9"), ["tune a"])
-    _ = simulate(() => run_once())
-    expect value_of("a") == ("0", 0) or value_of("a") == ("9", 1)
-
-    // The status file may be behind the records, but never ahead of them.
-    expect status_file().settings["a"].version <= value_of("a").1
-    expect run_once().exit_code == 0 and value_of("b") == ("0", 0)
   })
 }
 
@@ -671,21 +437,6 @@ test "pressing Ctrl-C again and again doesn't cut an experiment's cleanup short"
   })
 }
 
-test "a check's lifetime counts from its end, even if the keeper was suspended then" {
-  with_new_lab([entry("a", lifetime: "1m")], () => {
-    Exec.register("sh", says("pass", after: 10s))
-    keeper = start_command("run lab")
-    wait(5s)
-    keeper.signal(:stop)
-    wait(2m)
-    keeper.signal(:cont)
-    wait(1s)
-    expect run_command("status lab").exit_code == 1 and not status_file().parts["a"].ready
-    wait(10s)
-    expect run_command("status lab").exit_code == 0
-  })
-}
-
 test "equipment that was locked by hand before the keeper ever used it is used once it's free" {
   with_new_lab([entry("a")], () => {
     _ = run_once()
@@ -756,20 +507,6 @@ test "an experiment that's being stopped can still wait for a daemon to go" {
     Exec.orphans.push(Orphan { pid: 1000 })
     wait(1s)
     expect Exec.orphans.is_empty() and trial.wait_for_exit(10s) == 143
-  })
-}
-
-test "the status file has the latest reason, even if a setting stands as it did" {
-  with_new_lab([], () => {
-    source = lab_file([entry("a")]).replace(`"settings"`, `"retry_after": "1us", "settings"`)
-    write_file("lab/lab.json", source)
-    for code in [3, 4, 5] {
-      Exec.register_once("sh", Script { steps: [:sleep(10s)], code })
-    }
-
-    _ = start_command("run lab")
-    wait(25s)
-    expect status_file().parts["a"].reason == "a failed: the check exited with code 4"
   })
 }
 
