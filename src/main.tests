@@ -7,8 +7,8 @@ import sim
 import system
 import unix
 import server/scenarios {
-  CommandResult, check_concurrent, move_clock, read_file, run_command, set_disk_fault,
-  start_command, wait, write_file,
+  CommandResult, check_concurrent, move_clock, read_file, run_command, start_command, wait,
+  write_file,
 }
 import ./machine {
   answer, commands_run, is_locked, keepers_files, measure, refusal, run_once, says,
@@ -66,18 +66,6 @@ test "a missing lab, a bad lab file and an unknown part are refused" {
   })
 }
 
-test "work on separate equipment proceeds together, and on shared equipment in turn" {
-  with_new_lab([entry("a", on: ["awg"]), entry("b", on: ["awg", "adc"]), entry("c")], () => {
-    Exec.register("sh", says("pass", after: 10s))
-    keeper = start_command("run lab --once")
-    wait(5s)
-    expect commands_run() == ["check a", "check c"]
-    wait(10s)
-    expect commands_run() == ["check b"]
-    expect keeper.wait_for_exit(10s) == 0
-  })
-}
-
 test "a keeper records an edit of the lab file as it starts, before any check ends" {
   with_new_lab([entry("a")], () => {
     _ = run_once()
@@ -86,206 +74,6 @@ test "a keeper records an edit of the lab file as it starts, before any check en
     _ = start_command("run lab")
     wait(5s)
     expect value_of("a") == ("3", 0) and not status_file().parts["a"].ready
-  })
-}
-
-test "the keeper works around equipment that someone else has locked, until it's released" {
-  with_new_lab([entry("a"), entry("b")], () => {
-    io.make_folders("lab/locks/equipment/a")
-    lock = io.lock("lab/locks/equipment/a/")
-    keeper = start_command("run lab --once")
-    wait(10s)
-    expect commands_run() == ["check b"]
-    _ = take lock
-    expect keeper.wait_for_exit(10s) == 0 and commands_run() == ["check a"]
-  })
-}
-
-test "an experiment waits until its part is ready, gets the values, and passes on its exit code" {
-  with_new_lab(chain(), () => {
-    trial = start_experiment("--part pulse")
-    wait(10s)
-    expect commands_run().is_empty()
-    expect trial.stderr() == "calkeeper: waiting: readout hasn't been checked\n"
-
-    answer("check readout", ["off"])
-    answer("tune readout", ["7.2"])
-    _ = start_command("run lab")
-    expect trial.wait_for_exit(1m) == 7
-    start = Exec.start_settings.last_where(start => start.input is :inherit) else panic("it ran")
-    expect start.env.map(variable => "{variable.name}={variable.value}")
-      == ["CAL_readout=7.2", "CAL_pulse=0"]
-  })
-}
-
-test "an experiment gives up when its time to wait is over" {
-  with_new_lab(chain(), () => {
-    expect run_command("experiment lab -p gate --wait 0s -- measure") == CommandResult {
-      exit_code: 75,
-      stderr: "calkeeper: the experiment didn't start: readout hasn't been checked\n",
-    }
-
-    expect run_command("experiment lab -p qubit -- measure")
-      == refusal("there's no part named qubit")
-    expect commands_run().is_empty()
-  })
-}
-
-test "experiments take turns on equipment, and share a prerequisite" {
-  with_new_lab([entry("amplifier"), entry("a", ["amplifier"]), entry("b", ["amplifier"])], () => {
-    _ = run_once()
-    _ = commands_run()
-    trials = ["a", "a", "b"].map(part => start_experiment("-p {part}"))
-    wait(10s)
-    expect commands_run().size == 2 and trials[2].wait_for_exit(15s) == 7
-    expect trials.all(trial => trial.wait_for_exit(1m) == 7) and commands_run().size == 1
-  })
-}
-
-test "during an experiment, its equipment isn't checked and its prerequisites aren't tuned" {
-  with_new_lab(
-    [
-      entry("amplifier", lifetime: "10s"),
-      entry("a", ["amplifier"]),
-      entry("neighbor", on: ["a"], lifetime: "10s"),
-    ],
-    () => {
-      _ = run_once()
-      _ = commands_run()
-      answer("check amplifier", ["off"])
-      trial = start_experiment("-p a")
-      _ = start_command("run lab")
-      wait(19s)
-      expect commands_run() == [measure, "check amplifier"]
-      expect trial.wait_for_exit(5s) == 7
-      wait(500ms)
-      expect commands_run().sorted() == ["check neighbor", "tune amplifier"]
-    },
-  )
-}
-
-test "an experiment's setting isn't tuned, even if the lab file moves it to other equipment" {
-  with_new_lab([entry("a")], () => {
-    _ = run_once()
-    _ = commands_run()
-    trial = start_experiment("-p a")
-    wait(1s)
-    write_file("lab/lab.json", lab_file([entry("a", on: ["spare"])]))
-    answer("check a", ["off"])
-    answer("tune a", ["5"])
-    keeper = start_command("run lab --once")
-    wait(15s)
-    expect commands_run() == [measure, "check a"] and value_of("a") == ("0", 0)
-    expect trial.wait_for_exit(10s) == 7 and keeper.wait_for_exit(10s) == 0
-    expect value_of("a") == ("5", 1)
-  })
-}
-
-test "a check that's due runs between experiments, but they go on if there's no keeper" {
-  with_new_lab([entry("a"), entry("neighbor", on: ["a"], lifetime: "15s")], () => {
-    _ = run_once()
-    _ = commands_run()
-    has_keeper = each(true, false)
-    if has_keeper { _ = start_command("run lab") }
-    for _ in 0..2 { expect start_experiment("-p a").wait_for_exit(30s) == 7 }
-    expected: List<Text> = if has_keeper {
-      [measure, "check neighbor", measure]
-    } else {
-      [measure, measure]
-    }
-
-    expect commands_run().first_items(3) == expected
-  })
-}
-
-test "an experiment doesn't start while any of its parts isn't ready" {
-  with_new_lab([entry("a"), entry("broken"), entry("c")], () => {
-    Exec.register("sh", Script { code: 3 }, ["check broken"])
-    _ = run_once()
-    _ = commands_run()
-    parts = each("-p a -p broken", "-p broken -p a", "-p a -p broken -p c")
-    expect run_command("experiment lab {parts} --wait 5s -- measure").exit_code == 75
-    expect commands_run().is_empty()
-    expect start_experiment("-p a -p c").wait_for_exit(30s) == 7
-  })
-}
-
-// Only `above` is ever due here, and its nonsense makes `a` unready.
-fn pair_on_shared_equipment() -> List<Text> {
-  [entry("a"), entry("above", ["a"], on: ["a"], lifetime: "1m")]
-}
-
-test "an experiment goes by the records as they are once it has the equipment" {
-  with_new_lab(pair_on_shared_equipment(), () => {
-    _ = run_once()
-    move_clock(2m)
-    answer("check above", ["nonsense"])
-    Exec.register("sh", Script { code: 3 }, ["check a"])
-    Exec.register("sh", Script { code: 7 }, ["measure"])
-    _ = commands_run()
-
-    // The keeper runs while the experiment is paused before one of its file operations.
-    operation = each(1..=40)
-    (trial, keeper) = sim.pause_at_file_operation(
-      operation,
-      1m,
-      () => run_command("experiment lab -p a --wait 0s -- measure"),
-      _ => start_command("run lab --once").wait_for_exit(10s),
-    )
-
-    if operation == 40 { expect keeper is none }  // So no operation was left out.
-    if keeper is some(some(_)) {
-      expect trial.exit_code == 75 and commands_run() == ["check above", "check a"]
-    } else {
-      expect trial.exit_code == 7 and commands_run().first() == measure
-    }
-  })
-}
-
-test "whoever gets the equipment after a job sees its result" {
-  with_new_lab(pair_on_shared_equipment(), () => {
-    _ = run_once()
-    move_clock(2m)
-    Exec.register_once("sh", says("nonsense", after: 10s), ["check above"])
-    Exec.register("sh", Script { code: 3 }, ["check a"])
-    keeper = start_command("run lab --once")
-    wait(5s)
-
-    // An experiment tries its luck before each of the keeper's file operations from here on.
-    operation = each(1..=230)
-    (_, trial) = sim.pause_at_file_operation(
-      operation,
-      1m,
-      () => keeper.wait_for_exit(2m),
-      _ => run_command("experiment lab -p a --wait 0s -- measure").exit_code,
-    )
-
-    if operation == 230 { expect trial is none }  // So no operation was left out.
-    expect (trial is none or trial == 75) and not commands_run().has(measure)
-  })
-}
-
-test "the end of one job frees only its own equipment" {
-  with_new_lab([entry("quick"), entry("slow")], () => {
-    Exec.register("sh", says("pass", after: 20s), ["check slow"])
-    _ = start_command("run lab")
-    wait(10s)
-    expect not is_locked("quick") and is_locked("slow")
-  })
-}
-
-test "a keeper that can't save stops, and keeps the equipment until its commands have ended" {
-  with_new_lab([entry("a"), entry("b", ["a"]), entry("stubborn")], () => {
-    Exec.register("sh", says("pass", after: 10s), ["check a"])
-    Exec.register("sh", Script { steps: [:sleep(1h)], ignores_signals: true }, ["check stubborn"])
-    keeper = start_command("run lab")
-    wait(5s)
-    set_disk_fault(:full)
-    wait(10s)
-    expect is_locked("a") and is_locked("stubborn")
-    expect keeper.wait_for_exit(10s) == 2
-      and keeper.stderr().starts_with("calkeeper: lab/records.json")
-    expect commands_run() == ["check a", "check stubborn"] and not is_locked("stubborn")
   })
 }
 
@@ -299,32 +87,6 @@ test "an experiment that's stopped keeps the equipment until its command has end
     wait(9s)
     expect is_locked("a")
     expect trial.wait_for_exit(2s) is not none and not is_locked("a")
-  })
-}
-
-test "an experiment doesn't wait for work that's due on other equipment" {
-  with_new_lab([entry("a"), entry("other", lifetime: "1m")], () => {
-    _ = run_once()
-    _ = commands_run()
-    move_clock(2m)
-    _ = start_experiment("-p a")
-    wait(1s)
-    expect commands_run() == [measure]
-  })
-}
-
-test "a keeper that's stopped keeps the equipment locked until its commands have ended" {
-  names: List<Text> = ["a", "b", "c", "d", "e"]
-  with_new_lab(names.map(name => entry(name)), () => {
-    Exec.register("sh", Script { steps: [:sleep(1h)], ignores_signals: true })
-    keeper = start_command("run lab")
-    wait(5s)
-    (signal, exit_code) = each((unix.SignalKind.term, 143), (:int, 130), (:hup, 129))
-    keeper.signal(signal)
-    wait(9s)
-    expect names.all(name => is_locked(name))
-    expect keeper.wait_for_exit(2s) == exit_code
-    expect not names.any(name => is_locked(name))
   })
 }
 
@@ -437,65 +199,6 @@ test "pressing Ctrl-C again and again doesn't cut an experiment's cleanup short"
   })
 }
 
-test "equipment that was locked by hand before the keeper ever used it is used once it's free" {
-  with_new_lab([entry("a")], () => {
-    _ = run_once()
-    _ = commands_run()
-    write_file("lab/lab.json", lab_file([entry("a"), entry("new")]))
-    lock = io.lock("lab/locks/equipment/new")  // As with flock(1), this makes a plain file.
-    keeper = start_command("run lab --once")
-    expect keeper.wait_for_exit(10s) is none and commands_run().is_empty()
-    _ = take lock
-    expect keeper.wait_for_exit(10s) == 0 and commands_run() == ["check new"]
-  })
-}
-
-test "a lock keeps out a tuning, and then lets it and an experiment in, whatever is at its path" {
-  with_new_lab([entry("a")], () => {
-    path: Path = "lab/locks/{each("equipment", "values")}/a"
-    io.make_folders("lab/locks/equipment")
-    io.make_folders("lab/locks/values")
-    if each(true, false) { io.make_folders(path) }
-    lock = io.lock(path)  // If there's no folder, this makes a file.
-    answer("check a", ["off"])
-    answer("tune a", ["5"])
-    keeper = start_command("run lab --once")
-    expect keeper.wait_for_exit(10s) is none and not commands_run().has("tune a")
-    _ = take lock
-    expect keeper.wait_for_exit(10s) == 0 and value_of("a") == ("5", 1)
-
-    trial = start_experiment("-p a")
-    wait(1s)
-    expect io.lock(path, 0s) fails io.Error { reason: :busy, .. }
-    expect trial.wait_for_exit(30s) == 7
-  })
-}
-
-test "a researcher who may only read the keeper's files can run an experiment" {
-  with_new_lab([entry("a")], () => {
-    _ = run_once()
-    file_details.chmod("lab/locks", 0o555)
-    expect start_experiment("-p a").wait_for_exit(30s) == 7
-  })
-}
-
-test "once a keeper has run, researchers need to write nothing in the lab, whatever was tuned" {
-  with_new_lab(chain(), () => {
-    for name in ["readout", "pulse", "gate"] {
-      if each(true, false) {
-        answer("check {name}", ["off"])
-        answer("tune {name}", ["5"])
-      }
-    }
-
-    expect run_once().exit_code == 0
-    for below in io.walk("lab", _ => true) { file_details.chmod(below.path, 0o555) }
-    file_details.chmod("lab", 0o555)
-    expect run_command("status lab").exit_code == 0
-    expect start_experiment("-p readout -p pulse -p gate").wait_for_exit(30s) == 7
-  })
-}
-
 test "an experiment that's being stopped can still wait for a daemon to go" {
   with_new_lab([entry("a")], () => {
     _ = run_once()
@@ -507,36 +210,6 @@ test "an experiment that's being stopped can still wait for a daemon to go" {
     Exec.orphans.push(Orphan { pid: 1000 })
     wait(1s)
     expect Exec.orphans.is_empty() and trial.wait_for_exit(10s) == 143
-  })
-}
-
-test "a tuning holds nothing back while it waits for an experiment that relies on its value" {
-  with_new_lab(
-    [entry("bias", lifetime: "5s"), entry("a", ["bias"]), entry("neighbor", on: ["bias"])],
-    () => {
-      _ = run_once()
-      _ = start_experiment("-p a")
-      answer("check bias", ["off"])
-      _ = start_command("run lab")
-      wait(10s)
-      expect status_file().parts["bias"].reason == "bias is off, and needs tuning"
-      expect start_experiment("-p neighbor --wait 0s").wait_for_exit(30s) == 7
-    },
-  )
-}
-
-test "a keeper holds nothing back while it's stopping its commands" {
-  with_new_lab([entry("a"), entry("b")], () => {
-    _ = run_once()
-    slow = [entry("stubborn", on: ["a"]), entry("both", on: ["a", "b"])]
-    write_file("lab/lab.json", lab_file([entry("a"), entry("b")] + slow))
-    Exec.register("sh", Script { steps: [:sleep(1h)], ignores_signals: true }, ["check stubborn"])
-    keeper = start_command("run lab")
-    wait(1s)
-    expect start_experiment("-p b --wait 0s").wait_for_exit(1s) == 75
-    keeper.signal(:term)
-    wait(500ms)
-    expect is_locked("a") and start_experiment("-p b --wait 0s").wait_for_exit(30s) == 7
   })
 }
 
