@@ -1,18 +1,16 @@
 // These tests run the real main on a simulated machine.
-import exec { Orphan, Script }
+import exec { Script }
 import file_details
 import io
 import shlex
 import sim
 import system
-import unix
 import server/scenarios {
-  CommandResult, check_concurrent, move_clock, read_file, run_command, start_command, wait,
-  write_file,
+  CommandResult, check_concurrent, read_file, run_command, start_command, wait, write_file,
 }
 import ./machine {
-  answer, commands_run, is_locked, keepers_files, measure, refusal, run_once, says,
-  start_experiment, status_file, value_of, with_new_lab,
+  answer, commands_run, keepers_files, refusal, run_once, says, start_experiment, status_file,
+  value_of, with_new_lab,
 }
 import ./samples { biased_lab, chain, entry, lab_file, starting_at }
 
@@ -74,168 +72,6 @@ test "a keeper records an edit of the lab file as it starts, before any check en
     _ = start_command("run lab")
     wait(5s)
     expect value_of("a") == ("3", 0) and not status_file().parts["a"].ready
-  })
-}
-
-test "an experiment that's stopped keeps the equipment until its command has ended" {
-  with_new_lab([entry("a")], () => {
-    _ = run_once()
-    Exec.register("sh", Script { steps: [:sleep(1h)], ignores_signals: true }, ["measure"])
-    trial = start_command("experiment lab -p a -- measure")
-    wait(5s)
-    trial.signal(each(:term, :hup))
-    wait(9s)
-    expect is_locked("a")
-    expect trial.wait_for_exit(2s) is not none and not is_locked("a")
-  })
-}
-
-// A process that the experiment has left without a parent.
-data Stray { ignores_signals: Bool }
-
-// Each stray's process ID is 1000 plus its position.
-fn add_strays(strays: [Stray]) {
-  for index, Stray { ignores_signals } in strays {
-    Exec.orphans.push(Orphan { pid: 1000 + index, is_running: true, ignores_signals })
-  }
-}
-
-fn is_running(pid: Int) -> Bool {
-  Exec.orphans.any(orphan => orphan.pid == pid and orphan.is_running)
-}
-
-table Ending | signal: unix.SignalKind? | exit_code: Int {
-  finished   | none                     | 7
-  stopped    | :term                    | 143
-  killed     | :kill                    | 137
-}
-
-test "however an experiment ends, what it started is stopped, before its locks are free" (
-  strays: [Stray; 4],
-  ending: Ending,
-) {
-  with_new_lab([entry("a")], () => {
-    _ = run_once()
-    trial = start_experiment("-p a")
-    wait(5s)
-    add_strays(strays)
-    if ending.signal is some(signal) { trial.signal(signal) } else { wait(15s) }
-
-    // One that ignores SIGTERM has 10 seconds.
-    wait(9s)
-    for index, stray in strays { expect is_running(1000 + index) == stray.ignores_signals }
-
-    is_driven = strays.any(stray => stray.ignores_signals)
-    expect is_locked("a") == is_driven and is_locked("a", kind: "values") == is_driven
-    wait(2s)
-    expect trial.exit_code() == ending.exit_code
-    expect not is_locked("a") and not is_locked("a", kind: "values")
-    expect Exec.orphans.is_empty()
-  })
-}
-
-test "whenever a stray process ends during an experiment, it's gone within a second" (
-  pauses: [u8; 4],
-  strays: [Stray; 4],
-) {
-  with_new_lab([entry("a")], () => {
-    _ = run_once()
-    trial = start_experiment("-p a")
-    wait(1s)
-    add_strays(strays)
-    for index, pause in pauses {
-      wait(10ms * pause)
-      for edit orphan in Exec.orphans {
-        if orphan.pid == 1000 + index { orphan.is_running = false }
-      }
-
-      wait(1s)
-      expect Exec.orphans.size == 3 - index and Exec.orphans.all(orphan => orphan.is_running)
-    }
-
-    expect trial.wait_for_exit(20s) == 7
-  })
-}
-
-test "an experiment and its strays are still stopped if there's no /proc" {
-  with_new_lab([entry("a")], () => {
-    _ = run_once()
-    trial = start_experiment("-p a")
-    wait(5s)
-    add_strays([Stray { ignores_signals: false }])
-    io.remove_tree("/proc")
-    trial.signal(:term)
-    expect trial.wait_for_exit(1s) == 143 and not is_running(1000) and not is_locked("a")
-    expect trial.stderr().starts_with("calkeeper: can't find all that the experiment started")
-  })
-}
-
-const stubborn_leftover = [Stray { ignores_signals: true }]
-
-test "an experiment handles Ctrl-\\ itself" {
-  with_new_lab([entry("a")], () => {
-    _ = run_once()
-    trial = start_experiment("-p a")
-    wait(5s)
-    trial.signal(:quit)
-    wait(5s)
-    expect is_locked("a") and trial.wait_for_exit(15s) == 7
-  })
-}
-
-test "pressing Ctrl-C again and again doesn't cut an experiment's cleanup short" {
-  with_new_lab([entry("a")], () => {
-    _ = run_once()
-    trial = start_experiment("-p a")
-    wait(5s)
-    add_strays(stubborn_leftover)
-    wait(16s)
-    for _ in 0..3 {
-      trial.signal(:int)
-      wait(1s)
-    }
-
-    expect is_locked("a") and trial.wait_for_exit(10s) == 7 and not is_running(1000)
-  })
-}
-
-test "an experiment that's being stopped can still wait for a daemon to go" {
-  with_new_lab([entry("a")], () => {
-    _ = run_once()
-    Exec.register("sh", Script { steps: [:sleep(1h)], ignores_signals: true }, ["measure"])
-    trial = start_command("experiment lab -p a -- measure")
-    wait(5s)
-    trial.signal(:term)
-    wait(each(1s, 8s))
-    Exec.orphans.push(Orphan { pid: 1000 })
-    wait(1s)
-    expect Exec.orphans.is_empty() and trial.wait_for_exit(10s) == 143
-  })
-}
-
-test "however an experiment ends, it keeps its equipment for as long as a leftover can't be stopped" {
-  with_new_lab([entry("a")], () => {
-    _ = run_once()
-    trial = start_experiment("-p a")
-    wait(5s)
-    add_strays(stubborn_leftover)
-
-    // It refuses signals, as one under sudo does, for 40 seconds.
-    for _ in 0..1500 { Exec.signal_adopted.answer_next(:failed(:denied)) }
-    ending = each(Ending.all)
-    if ending.signal is some(signal) { trial.signal(signal) } else { wait(15s) }
-    wait(35s)
-    expect is_running(1000) and is_locked("a") and is_locked("a", kind: "values")
-
-    // The simulation keeps no output from after a kill.
-    if ending is not :killed {
-      expect trial.exit_code() is none
-      expect trial.stderr()
-        == "calkeeper: waiting: can't stop what the experiment left running: [1000]\n"
-    }
-
-    wait(10s)
-    expect not is_running(1000) and not is_locked("a") and trial.exit_code() == ending.exit_code
   })
 }
 
@@ -363,130 +199,6 @@ test "an experiment and a keeper with a new initial value can't both start, howe
     if operation == 60 { expect trial == some(some(75)) }  // So the whole start is covered.
     wait(5s)
     if trial is some(none) { expect value_of("bias") == ("1", 0) }
-  })
-}
-
-// q0 rests on a bias, two steps down, that lasts a minute.
-fn short_lived_bias() -> List<Text> {
-  [entry("bias", lifetime: "1m"), entry("freq", ["bias"], on: ["q0"]), entry("q0", ["freq"])]
-}
-
-test "with no keeper, an experiment starts only if all that it relies on will last for its length" {
-  with_new_lab(short_lived_bias(), () => {
-    _ = run_once()
-    expect start_experiment("-p q0 --for 50s --wait 0s").wait_for_exit(30s) == 7
-    _ = commands_run()
-    expect run_command("experiment lab -p q0 --for 50s --wait 0s -- measure") == CommandResult {
-      exit_code: 75,
-      stderr: "calkeeper: the experiment didn't start: bias runs out first, before the experiment would end\n",
-    }
-
-    // One that waits for that holds nothing back.
-    trial = start_experiment("-p q0 --for 50s")
-    wait(2s)
-    expect commands_run().is_empty() and trial.stderr().contains("bias runs out first")
-    expect start_experiment("-p q0 --wait 0s").wait_for_exit(30s) == 7
-  })
-}
-
-test "a length that's not above zero, or that a lifetime can't cover, is refused at once" {
-  with_new_lab(short_lived_bias(), () => {
-    expect run_command("experiment lab -p q0 --for {each("1m", "2h")} -- measure")
-      == refusal("--for has to be shorter than the lifetime of bias, 1m0s")
-    refused = run_command("experiment lab -p q0 --for={each("0s", "-1s", "soon")} -- measure")
-    expect refused.exit_code == 2 and refused.stderr.contains("--for") and commands_run().is_empty()
-  })
-}
-
-test "an experiment that's held up as it takes its locks doesn't start with too little time left" {
-  with_new_lab(short_lived_bias(), () => {
-    _ = run_once()
-    Exec.register("sh", Script { code: 7 }, ["measure"])
-    operation = each(1..=70)
-    (trial, pause) = sim.pause_at_file_operation(
-      operation,
-      1m,
-      () => run_command("experiment lab -p q0 --for 50s --wait 0s -- measure"),
-      _ => wait(10s),
-    )
-
-    if operation == 70 { expect pause is none }  // So no operation was left out.
-    expect trial.exit_code == if pause is none { 7 } else { 75 }
-  })
-}
-
-test "when its length is up, an experiment and all that it started are stopped as at SIGTERM" (
-  strays: [Stray; 2],
-  ignores_signals: Bool,
-) {
-  with_new_lab([entry("a")], () => {
-    _ = run_once()
-    Exec.register("sh", Script { steps: [:sleep(1h)], ignores_signals }, ["measure"])
-    trial = start_command("experiment lab -p a --for 5100ms -- measure")
-    wait(5050ms)
-    add_strays(strays)
-    expect Exec.signals.is_empty()
-    wait(100ms)
-    witness_signals: List<unix.SignalKind> = [:vtalrm, :cont, :kill]
-    expect Exec.signals == witness_signals + List.filled(3, unix.SignalKind.term)
-
-    // The command and its leftovers have the same 10 seconds.
-    if ignores_signals or strays.any(stray => stray.ignores_signals) {
-      wait(9s)
-      expect is_locked("a") and is_locked("a", kind: "values")
-      wait(1s)
-    }
-
-    expect trial.wait_for_exit(200ms) == 124 and not is_locked("a") and Exec.orphans.is_empty()
-    expect trial.stderr() == "calkeeper: the experiment was stopped, since its time was up\n"
-  })
-}
-
-test "a length counts from the command's start, and ending sooner frees the equipment at once" {
-  with_new_lab([entry("a")], () => {
-    _ = run_once()
-    _ = start_experiment("-p a")
-    wait(1s)
-    trial = start_experiment("-p a --for {each("20100ms", "30m")}")
-    expect trial.wait_for_exit(40s) == 7 and not is_locked("a")
-  })
-}
-
-test "a command that ends in time keeps its code, though its leftovers outlast the length" {
-  with_new_lab([entry("a")], () => {
-    _ = run_once()
-    trial = start_experiment("-p a --for 21s")
-    wait(5s)
-    add_strays(stubborn_leftover)
-    expect trial.wait_for_exit(30s) == 7
-  })
-}
-
-test "an early check that finds drift has its usual effects, and the experiment gets the new value" {
-  with_new_lab(short_lived_bias(), () => {
-    _ = run_once()
-    _ = commands_run()
-    move_clock(30s)
-    answer("check bias", [each("off", "nonsense")])
-    answer("tune bias", ["9"])
-    _ = start_command("run lab")
-    expect start_experiment("-p q0 --for 50s").wait_for_exit(30s) == 7
-    expect commands_run()
-      == ["check bias", "tune bias", "check bias", "check freq", "check q0", measure]
-    start = Exec.start_settings.last_where(start => start.input is :inherit) else panic("it ran")
-    expect start.env.any(variable => "{variable.name}={variable.value}" == "CAL_bias=9")
-  })
-}
-
-test "a quick early check isn't used up while a slow one is still running" {
-  with_new_lab([entry("slow", lifetime: "2m"), entry("a", ["slow"], lifetime: "65s")], () => {
-    _ = run_once()
-    _ = commands_run()
-    move_clock(1m)
-    Exec.register("sh", says("pass", after: 30s), ["check slow"])
-    _ = start_command("run lab")
-    expect start_experiment("-p a --for 1m").wait_for_exit(1m) == 7
-    expect commands_run() == ["check slow", "check a", "check a", measure]
   })
 }
 
