@@ -9,8 +9,9 @@ import ./gaps { Survey }
 import ./guardian
 import ./lab { Lab }
 import ./ledger { Ledger }
-import ./line { Place, Stance }
+import ./line { Place }
 import ./locks
+import ./marks { Stance }
 import ./request { Checks, Request }
 
 const poll_interval = 500ms

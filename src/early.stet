@@ -15,14 +15,17 @@ import ./lab { Lab }
 import ./ledger { Ledger }
 import ./line { Place }
 import ./locks
+import ./marks
 import ./request { Checks, Request }
 
 const max_slow_checks = 3
 
 pub data ChecksTakeTooLong { name: Text }
 
-// Each of a setting's jobs begins at a later step than the last. Byte 0 is left to src/locks.stet.
-fn byte_for(ledger: Ledger, id: Size) -> Int { 1 + (ledger.records[id].finding?.began else 0) }
+// Each of a setting's jobs begins at a later step than the last.
+fn byte_for(ledger: Ledger, id: Size) -> Int {
+  marks.early_check(ledger.records[id].finding?.began else 0)
+}
 
 // An experiment's asks, by the setting's name, and the times of its last two looks at the lab.
 pub type Asks {

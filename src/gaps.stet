@@ -1,8 +1,6 @@
 // Decides when an experiment may use held-back equipment, from a survey of the line
 // (src/line.stet).
-
-// The tickets below this one are for the keeper's jobs.
-pub const first_experiment = 1 << 32
+import ./marks { first_experiment }
 
 // Work that holds this equipment back.
 pub data Waiter { ticket: Size, equipment: List<Text> }

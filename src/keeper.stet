@@ -10,6 +10,7 @@ import ./lab { Lab }
 import ./ledger { Ledger, Outcome, Record, has_same_values }
 import ./line { Place }
 import ./locks
+import ./marks { job_ticket, shared_ticket }
 import ./schedule { Bench, Job }
 import ./status { Status }
 
@@ -232,7 +233,7 @@ fn Keeper.equipment_awaited_by(edit self, jobs: [Job]) -> Map<Text, List<Size>> 
   for id in waiting {
     equipment = @lab.settings[id].equipment
     if @has_other(equipment, :by_hand) { continue }
-    ticket = if @has_other(equipment, :experiment) { 1 + id } else { 0 }
+    ticket = if @has_other(equipment, :experiment) { job_ticket(id) } else { shared_ticket }
     for name in equipment {
       if wanted.has(name) { awaited.get_or_insert(name, []).push_unique(ticket) }
     }

@@ -1,32 +1,20 @@
 // The line in which work waits for equipment.
 //
-// A place in line is a mark on each piece's lock: a shared lock on one byte, which doesn't affect
-// the flock. It takes only leave to read, and goes however its holder ends. The byte's position
-// gives the stance, the second that the mark is for and last the ticket, so one look at a range of
-// bytes finds anyone who's ahead.
+// A place in line is a mark on each piece's lock. Its position gives the stance, the second that
+// the mark is for and the ticket, as src/marks.stet lays out.
 import io
 import unix { Process }
 import ./folder { LabFolder }
-import ./gaps { Survey, User, Waiter, first_experiment }
+import ./gaps { Survey, User, Waiter }
 import ./lab { Lab }
 import ./locks
+import ./marks {
+  Notice, Stance, experiment_ticket, front, passed_line, shared_ticket, stated_ends,
+  stated_ends_size, taken_tickets, tickets,
+}
 
 // A mark lasts two to three seconds unless it's renewed, so suspended work holds nothing back.
 const seconds_marked = 3
-
-// There's room for a ticket in each millisecond of 34 years, and the seconds repeat after 12 days.
-const tickets = 1 << 40
-const seconds = 1 << 20
-
-// These bytes come after the line's. A running experiment marks its ticket and its stated end on
-// its equipment, and a waiting one marks its ticket as taken on the lab's own folder.
-const taken_tickets = 3 << 60
-const stated_ends = taken_tickets + tickets
-const stated_ends_size = 1 << 51
-const passed_line = stated_ends + stated_ends_size
-
-// An experiment stands by while it may not hold equipment back. That keeps nobody out.
-pub type Stance = holding_back | standing_by
 
 // A lower ticket goes first. `marks` has an open lock for each piece that it's waiting for, with
 // the tickets there, and `marked` is the stance and the first second that they were marked with.
@@ -46,16 +34,12 @@ pub type Place {
 fn uptime_ms() -> Size { Process.read_clock(:since_boot) / 1_000_000 }
 
 // The keeper's jobs are never held back.
-pub fn Place.for_keeper(folder: LabFolder) -> Place { Place { folder, ticket: 0 } }
+pub fn Place.for_keeper(folder: LabFolder) -> Place { Place { folder, ticket: shared_ticket } }
 
 // Experiments go in the order in which they came.
 pub fn Place.for_experiment(folder: LabFolder) -> Place {
-  Place { folder, ticket: first_experiment + uptime_ms() }
+  Place { folder, ticket: experiment_ticket(uptime_ms()) }
 }
-
-// Returns the byte for ticket 0. `kind` is the position of a Stance or of a Notice. The bytes
-// before the first of these are left to src/locks.stet.
-fn front(kind: Int, second: Size) -> Int { (1 + kind * seconds + second % seconds) * tickets }
 
 // Stands in line for this equipment, and no other, for the next few seconds.
 pub fn Place.stand(edit self, stance: Stance, equipment: Set<Text>) {
@@ -75,8 +59,7 @@ fn Place.reserve_ticket(edit self) {
   @reservation = file
 }
 
-// The same, with these tickets for each piece. The keeper gives a job that waits for an experiment
-// a ticket of its own, so that a survey can tell what it needs. The rest share ticket 0.
+// As `stand`, but with these tickets for each piece, since the keeper's jobs may have several.
 pub fn Place.stand_with(edit self, stance: Stance, wanted: Map<Text, List<Size>>) {
   @marks.retain((name, _) => wanted.has(name))
   now = uptime_ms() / 1000
@@ -85,7 +68,7 @@ pub fn Place.stand_with(edit self, stance: Stance, wanted: Map<Text, List<Size>>
     file = locks.find(@folder, :equipment(name)) else continue
     for second in now..now + seconds_marked {
       for ticket in own {
-        locks.mark(file.handle, file.name, front(Int(stance), second) + ticket)
+        locks.mark(file.handle, file.name, front(stance, second) + ticket)
       }
     }
 
@@ -106,12 +89,12 @@ pub fn Place.is_behind(self, stance: Stance, equipment: Set<Text>) -> Bool {
 
 fn Place.is_behind_for(self, stance: Stance, name: Str) -> Bool {
   locks.find(@folder, :equipment(name)) is some(file)
-    and locks.is_marked(file, front(Int(stance), uptime_ms() / 1000), @ticket)
+    and locks.is_marked(file, front(stance, uptime_ms() / 1000), @ticket)
 }
 
 // Call this when it's held back. Returns `first_held`.
 pub fn Place.held_since(edit self) -> Size {
-  since = @first_held else (first_experiment + uptime_ms())
+  since = @first_held else experiment_ticket(uptime_ms())
   @first_held = since
   since
 }
@@ -144,7 +127,7 @@ pub fn Place.survey(self, lab: Lab) -> Survey {
   for name in Set.of(lab.settings.flat_map(setting => setting.equipment)) {
     file = locks.find(@folder, :equipment(name)) else continue
     for ticket in @tickets_ahead(file) {
-      if ticket == 0 {
+      if ticket == shared_ticket {
         survey.waiters.push(Waiter { ticket, equipment: [name] })
       } else {
         needs.get_or_insert(ticket, []).push(name)
@@ -166,7 +149,7 @@ pub fn Place.survey(self, lab: Lab) -> Survey {
 fn Place.tickets_ahead(self, file: io.File) -> List<Size> {
   loop {
     now = uptime_ms() / 1000
-    from = front(Int(Stance.holding_back), now)
+    from = front(:holding_back, now)
     ahead = locks.marks_among(file, from, @ticket)
 
     // A search takes many looks. Meanwhile that second may end and its marks go, or a job may get a
@@ -176,21 +159,19 @@ fn Place.tickets_ahead(self, file: io.File) -> List<Size> {
   }
 }
 
-// Something that the whole lab may need to know. It's a mark on the lab's own folder.
-pub type Notice = keeper_runs | checks_wanted
-
-// Keeps the notice up for the next few seconds. A place always posts the same one.
+// Keeps the notice up, on the lab's own folder, for the next few seconds. A place always posts the
+// same one.
 pub fn Place.post(edit self, notice: Notice) {
   now = uptime_ms() / 1000
   if @notice is some((_, posted)) and posted == now { return }
   file = io.open(@folder.top())
   for second in now..now + seconds_marked {
-    locks.mark(file.handle, file.name, front(Int(notice), second))
+    locks.mark(file.handle, file.name, marks.notice(notice, second))
   }
 
   @notice = (file, now)
 }
 
 pub fn is_posted(folder: LabFolder, notice: Notice) -> Bool {
-  locks.is_marked(io.open(folder.top()), front(Int(notice), uptime_ms() / 1000), 1)
+  locks.is_marked(io.open(folder.top()), marks.notice(notice, uptime_ms() / 1000), 1)
 }

@@ -2,11 +2,12 @@
 //
 // Each is a flock on a folder, so several users can share it, and it's released however its holder
 // ends. Nobody waits while holding one, so there's no deadlock. Marks on its bytes, which the flock
-// doesn't affect, say who has it and who's waiting for it (src/line.stet).
+// doesn't affect, say who has it and who's waiting for it (src/marks.stet).
 import io
 import system { Disk }
 import ./folder { LabFolder }
 import ./lab { Calibration, Lab, depends_on }
+import ./marks { signature }
 import ./schedule { Job }
 
 // A value's lock is shared by the experiments that rely on it, and is a tuning's alone.
@@ -126,9 +127,6 @@ pub fn try_take(folder: LabFolder, needs: [Need]) -> List<Held>? {
 
   held
 }
-
-// calkeeper marks this byte of each lock that it takes, which flock(1) doesn't.
-const signature = 0
 
 pub type Usage = free | in_use | locked_by_hand
 
