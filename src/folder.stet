@@ -1,4 +1,6 @@
-// The files in a lab's folder.
+// The files in a lab's folder. Only an OwnLab can save the records or the status.
+part own_lab
+
 import file_changes { Snapshot }
 import io
 import json
@@ -6,26 +8,15 @@ import ./lab { InvalidLab, Lab }
 import ./ledger { Ledger, Saved }
 import ./status { Status }
 
-// If it's `pinned`, that's the folder which `path` has to go on leading to.
+// If it's `pinned`, that's the folder which `path` has to go on leading to. See OwnLab.
 pub type LabFolder { path: Path, pinned: io.Stat? = none }
-
-// What records.json held when this program first read it, or last wrote it.
-pub type OwnRecords { bytes: List<u8>? }
 
 // A file that's there, but can't be used.
 pub data BadFile { name: Text, reason: Text }
 
 pub data KeeperIsRunning {}
 
-pub type Replaced = folder | records
-
 pub fn LabFolder.new(path: Path) -> LabFolder { LabFolder { path } }
-
-// Returns a LabFolder that can't be used once the path leads to any other folder than it does now.
-pub fn LabFolder.pin(self) -> LabFolder {
-  pinned = io.stat(@path) else fail io.error("{@path}/lab.json", :missing)
-  LabFolder { path: @path, pinned }
-}
 
 // Every path in the lab is made from this one. Use it at once, and don't keep it.
 pub fn LabFolder.top(self) -> Path {
@@ -87,63 +78,6 @@ pub fn LabFolder.load_ledger(self, lab: Lab) -> Ledger {
   }
 
   Ledger.open(lab, @load_records())
-}
-
-// Call this once, with the keeper's lock held, and before the records are loaded.
-pub fn LabFolder.own_records(self) -> OwnRecords {
-  OwnRecords { bytes: file_changes.snapshot("{@top()}/records.json").bytes }
-}
-
-// Fails unless records.json is missing, or is still this program's own.
-fn LabFolder.look_at_records(self, own: OwnRecords) -> Snapshot {
-  found = file_changes.snapshot("{@top()}/records.json")
-  if found.bytes is not none and found.bytes != own.bytes { fail Replaced.records }
-  found
-}
-
-// The file is replaced whole, so after a crash a value and its version are both old or both new.
-pub fn LabFolder.save_records(self, saved: Saved, edit own: OwnRecords) {
-  claim before Snapshot.replace_if_unchanged(_, _, text) { is_file_of(text, saved) }
-  claim if succeeds { Snapshot.replace_if_unchanged returned _ }
-
-  // Rule 10: it replaces only its own records, and only what it has written becomes its own.
-  claim before Snapshot.replace_if_unchanged(replaced) {
-    replaced.bytes is none or replaced.bytes == old own.bytes
-  }
-
-  claim own.bytes == old own.bytes
-    or (last Snapshot.replace_if_unchanged(_, _, text) returned _ and own.bytes == text)
-
-  text = json.pretty(json.encode(saved)) + "\n"
-  loop {
-    found = @look_at_records(own)
-    found.replace_if_unchanged(
-      "{@top()}/records.json",
-      text,
-    ) catch io.Error { reason: :changed, .. } {
-      continue  // It may only have been removed.
-    }
-
-    break
-  }
-
-  own.bytes = text.into_bytes()
-}
-
-pub fn LabFolder.save_ledger(self, lab: Lab, ledger: Ledger, edit own: OwnRecords) {
-  claim before Snapshot.replace_if_unchanged(_, _, text) {
-    any saved: Saved { is_file_of(text, saved) and ledger.is_saved_in(lab, saved) }
-  }
-
-  claim if succeeds { Snapshot.replace_if_unchanged returned _ }
-
-  @save_records(ledger.to_saved(lab), edit own)
-}
-
-pub fn LabFolder.save_status(self, status: Status, own: OwnRecords) {
-  text = json.pretty(json.encode(status)) + "\n"
-  _ = @look_at_records(own)
-  io.save("{@top()}/status.json", text)
 }
 
 // Makes logs/ each time, in case someone has removed it to free some space.

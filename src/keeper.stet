@@ -4,7 +4,7 @@ import system
 import tasks
 import ./commands { Commands, Ended }
 import ./early
-import ./folder { LabFolder, OwnRecords }
+import ./folder { LabFolder, OwnLab }
 import ./freshness { Standing, is_ready_at }
 import ./lab { Lab }
 import ./ledger { Ledger, Outcome, Record, has_same_values }
@@ -26,11 +26,10 @@ pub type Mode = once | until_stopped
 type Other = nobody | experiment | by_hand
 
 type Keeper {
-  folder: LabFolder,
+  own: OwnLab,
   lab: Lab,
   mode: Mode,
   ledger: Ledger,
-  own: OwnRecords,
   bench: Bench,
   commands: Commands,
   // The running jobs' locks, by the position of their setting.
@@ -46,24 +45,24 @@ type Keeper {
 
 // Works until the task is canceled or, for `:once`, until there's nothing left to do. Returns
 // whether every setting is then ready.
-pub fn run(folder: LabFolder, mode: Mode) -> Bool {
+pub fn run(take own: OwnLab, mode: Mode) -> Bool {
   // The records are read once, when no other keeper can be writing them. Rule 10: what the file
   // holds later is never taken for this keeper's own.
-  claim LabFolder.own_records.calls.size <= 1
-  claim before LabFolder.load_ledger { LabFolder.own_records returned _ }
+  claim OwnLab.adopt_records.calls.size <= 1
+  claim before LabFolder.load_ledger { OwnLab.adopt_records returned _ }
   claim LabFolder.load_ledger.calls.size <= 1
   claim before LabFolder.load_ledger { LabFolder.lock_for_keeper returned _ }
 
   // Rule 3: until a job's outcome is entered, what's saved has the values that were read.
-  claim before LabFolder.save_ledger(_, _, ledger) {
+  claim before OwnLab.save_ledger(_, _, ledger) {
     last LabFolder.load_ledger returned loaded
       and (Ledger.enter called or has_same_values(loaded, ledger))
   }
 
   // Rule 12: the first save comes after its own status. Keeper.finish_jobs makes the rest.
-  claim before LabFolder.save_ledger(_, lab, ledger) {
+  claim before OwnLab.save_ledger(_, lab, ledger) {
     Ledger.enter called
-      or (last LabFolder.save_status(_, shown) returned _
+      or (last OwnLab.save_status(_, shown) returned _
         and last Clock.now returned now
         and last Status.new(_, _, now) returned truth
         and identical(shown, truth)
@@ -71,7 +70,7 @@ pub fn run(folder: LabFolder, mode: Mode) -> Bool {
   }
 
   // Rule 6: nothing is saved or run until the values that the start changes have been locked.
-  claim before LabFolder.save_ledger { lock_changing_values returned _ }
+  claim before OwnLab.save_ledger { lock_changing_values returned _ }
   claim before Keeper.work { lock_changing_values returned _ }
   claim before lock_changing_values(_, lab, ledger) {
     last LabFolder.load_ledger(_, opened_for) returned loaded
@@ -79,9 +78,10 @@ pub fn run(folder: LabFolder, mode: Mode) -> Bool {
       and identical(loaded, ledger)
   }
 
+  folder = own.folder
   lab = folder.load_lab()
   _lock = folder.lock_for_keeper()
-  var own = folder.own_records()
+  own.adopt_records()
   var ledger = folder.load_ledger(lab)
   locks.prepare_all(folder, lab)
   changing = lock_changing_values(folder, lab, ledger)
@@ -89,16 +89,15 @@ pub fn run(folder: LabFolder, mode: Mode) -> Bool {
 
   // Rule 12: saving turns the lab file's edits into changes, so the status file goes first.
   shown = Status.new(lab, ledger, Clock.now())
-  folder.save_status(shown, own)
-  folder.save_ledger(lab, ledger, edit own)
+  own.save_status(shown)
+  own.save_ledger(lab, ledger)
   _ = take changing
 
   var keeper = Keeper {
-    folder,
+    own,
     lab,
     mode,
     ledger,
-    own,
     bench: Bench.new(),
     commands: Commands.new(folder),
     shown,
@@ -154,7 +153,7 @@ fn Keeper.work(edit self) -> Bool {
   claim before schedule.due_jobs(_, _, now) { last Clock.now returned clock and clock == now }
 
   // The status file is written from Status.new, as of the present, or just withdraws readiness.
-  claim before LabFolder.save_status(_, status) {
+  claim before OwnLab.save_status(_, status) {
     last Status.new(_, _, now) returned truth
       and (identical(status, truth)
         or (last Status.limited_by(_, limit) returned limited
@@ -171,7 +170,7 @@ fn Keeper.work(edit self) -> Bool {
   }
 
   // This goes when the work ends, so nothing is held back while the commands are being stopped.
-  var place = Place.for_keeper(@folder)
+  var place = Place.for_keeper(@own.folder)
   while not tasks.is_canceled() {
     place.post(:keeper_runs)
     @finish_jobs(edit place)
@@ -198,7 +197,7 @@ fn Keeper.work(edit self) -> Bool {
 
 // With retries, a run over broken equipment might never end.
 fn Keeper.due_jobs(self, now: Moment) -> List<Job> {
-  asked = early.asked_for(@folder, @lab, @ledger)
+  asked = early.asked_for(@own.folder, @lab, @ledger)
   schedule.due_jobs(@lab, @ledger, now, asked)
     .filter(job => @mode is :until_stopped or not job.is_retry)
 }
@@ -251,9 +250,9 @@ fn Keeper.look_for_others(edit self, equipment: Set<Text>) {
 
   for name in equipment {
     if @others.has(name) { continue }
-    @others[name] = match locks.usage(@folder, :equipment(name)) {
+    @others[name] = match locks.usage(@own.folder, :equipment(name)) {
       :locked_by_hand => :by_hand
-      :in_use if line.has_experiment(@folder, name) => :experiment
+      :in_use if line.has_experiment(@own.folder, name) => :experiment
       :in_use | :free => :nobody
     }
   }
@@ -263,7 +262,7 @@ fn Keeper.look_for_others(edit self, equipment: Set<Text>) {
 fn Keeper.waits_for_value(self, job: Job) -> Bool {
   job.action is :tune
     and (@bench.running.any(other => other.relies_on.has(job.id))
-      or locks.usage(@folder, :tuning(@lab.settings[job.id].name)) is not :free)
+      or locks.usage(@own.folder, :tuning(@lab.settings[job.id].name)) is not :free)
 }
 
 fn Keeper.start_if_free(edit self, job: Job, edit place: Place) {
@@ -275,7 +274,7 @@ fn Keeper.start_if_free(edit self, job: Job, edit place: Place) {
   }
 
   if not @bench.has_room(@lab, job) { return }
-  @held[job.id] = locks.try_take(@folder, locks.for_job(@lab, job)) else return
+  @held[job.id] = locks.try_take(@own.folder, locks.for_job(@lab, job)) else return
   running = @bench.start(@lab, job, @ledger.step)
   place.leave(running.equipment)
   if job.action is :tune { log("{@lab.settings[job.id].name}: tuning") }
@@ -296,15 +295,15 @@ fn Keeper.finish_jobs(edit self, edit place: Place) {
 
   // Every outcome is saved, and no lock is released unless that has succeeded.
   claim if succeeds {
-    after Ledger.enter returned _ { LabFolder.save_ledger returned _ }
+    after Ledger.enter returned _ { OwnLab.save_ledger returned _ }
   }
 
   // Rule 12: by the time of the save, the status file calls nothing ready that it rules out.
-  claim before LabFolder.save_ledger(_, lab, ledger) {
+  claim before OwnLab.save_ledger(_, lab, ledger) {
     last Clock.now returned now
-      and ((last LabFolder.save_status(_, shown) returned _
+      and ((last OwnLab.save_status(_, shown) returned _
           and shown.is_backed_by(lab, ledger.records, now))
-        or (LabFolder.save_status never called
+        or (OwnLab.save_status never called
           and (old @shown).is_backed_by(lab, ledger.records, now)))
   }
 
@@ -324,7 +323,7 @@ fn Keeper.finish_jobs(edit self, edit place: Place) {
   // Rule 12: the keeper may be killed or held up just after the save, so bad news goes out first.
   next = Status.new(@lab, @ledger, Clock.now())
   if @shown.outlasts(next) { @show(@shown.limited_by(next)) }
-  @folder.save_ledger(@lab, @ledger, edit @own)
+  @own.save_ledger(@lab, @ledger)
   for event in news { log(event) }
 
   // The locks go last, so that whoever gets the equipment next reads the new records, and can't
@@ -345,10 +344,10 @@ fn Keeper.publish(edit self, standings: [Standing], now: Moment) {
 
 fn Keeper.show(edit self, take status: Status) {
   claim if succeeds {
-    last LabFolder.save_status(_, written) returned _ and identical(written, @shown)
+    last OwnLab.save_status(_, written) returned _ and identical(written, @shown)
   }
 
-  @folder.save_status(status, @own)
+  @own.save_status(status)
   @shown = status
 }
 

@@ -12,7 +12,7 @@ import ./commands
 import ./early { ChecksTakeTooLong }
 import ./experiment { CannotStart }
 import ./keeper { ValuesInUse }
-import ./folder { BadFile, KeeperIsRunning, LabFolder, Replaced }
+import ./folder { BadFile, KeeperIsRunning, LabFolder, OwnLab, Replaced }
 import ./freshness { is_ready_at }
 import ./guardian { CannotStartGuardian }
 import ./lab { UnknownPart, max_value_bytes }
@@ -53,16 +53,16 @@ Experiment is cli.Cli {
 Run is cli.Cli
 
 // There's no way around the functions that carry the claims.
-claim never uses LabFolder.save_ledger except [keeper.run]
-claim never uses LabFolder.save_records except [LabFolder.save_ledger, manual.set]
+claim never uses OwnLab.save_ledger except [keeper.run]
+claim never uses OwnLab.save_records except [OwnLab.save_ledger, manual.set]
 claim never uses Ledger.enter except [keeper.Keeper.finish_jobs]
 claim never uses Ledger.open except [LabFolder.load_ledger]
 claim never uses exec.start_detached except [guardian.delegate]
 
 claim never uses files except [
   files.read,
-  LabFolder.save_records,
-  LabFolder.save_status,
+  OwnLab.save_records,
+  OwnLab.save_status,
   LabFolder.prepare_log,
   LabFolder.lock_for_keeper,
   LabFolder.lock_for_set,
@@ -79,13 +79,9 @@ const trouble: u8 = 2
 const try_later: u8 = 75     // EX_TEMPFAIL, which an experiment's own command is unlikely to use.
 const out_of_time: u8 = 124  // As with timeout(1).
 
-fn keep(folder: LabFolder, options: Run) -> u8 {
+fn keep(own: OwnLab, options: Run) -> u8 {
   mode: keeper.Mode = if options.once { :once } else { :until_stopped }
-  all_ready = keeper.run(folder, mode) catch io.Error(e) {
-    _ = folder.top()  // If the folder has just been replaced, that's the reason to give.
-    fail e
-  }
-
+  all_ready = keeper.run(own, mode) catch io.Error(e) { own.fail_with(e) }
   if all_ready { 0 } else { not_ready }
 }
 
@@ -110,9 +106,9 @@ fn show_status(folder: LabFolder, named_parts: [Text]) -> u8 {
   if parts.all(name => status.parts[name].ready) { 0 } else { not_ready }
 }
 
-fn set_by_hand(folder: LabFolder, name: Str, argument: Str) -> u8 {
+fn set_by_hand(own: OwnLab, name: Str, argument: Str) -> u8 {
   value = manual.read_value(argument)
-  version = manual.set(folder, name, value)
+  version = manual.set(own, name, value)
 
   // The value has been saved, so this failure mustn't look like a refusal.
   io.write_stdout("{name}: set to {value}, version {version}\n") catch e {
@@ -124,13 +120,13 @@ fn set_by_hand(folder: LabFolder, name: Str, argument: Str) -> u8 {
 
 fn perform(command: Calkeeper) -> u8 {
   match command {
-    :run(top, options) => keep(LabFolder.new(top.path()).pin(), options)
+    :run(top, options) => keep(OwnLab.new(top.path()), options)
     :status(top, parts) => show_status(LabFolder.new(top.path()), parts)
     :experiment(top, words, options) => {
       request = Request { parts: options.parts, length: options.length }
       experiment.run(LabFolder.new(top.path()), request, options.wait else forever, words)
     }
-    :set(top, name, value) => set_by_hand(LabFolder.new(top.path()).pin(), name, value)
+    :set(top, name, value) => set_by_hand(OwnLab.new(top.path()), name, value)
   }
 }
 

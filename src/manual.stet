@@ -1,6 +1,6 @@
 // Sets a value by hand, while no keeper is running.
 import system
-import ./folder { KeeperIsRunning, LabFolder }
+import ./folder { KeeperIsRunning, LabFolder, OwnLab }
 import ./lab { Lab, Value, depends_on }
 import ./locks
 import ./status { Status }
@@ -27,15 +27,15 @@ spec fn withdraws(status: Status, lab: Lab, name: Str) -> Bool {
 }
 
 // Returns the setting's new version.
-pub fn set(folder: LabFolder, name: Str, value: Value) -> Size {
+pub fn set(take own: OwnLab, name: Str, value: Value) -> Size {
   // Rules 8 and 9: it saves the records at most once, with no change but the one that was asked
   // for. It succeeds just if that save does.
-  claim LabFolder.save_records.calls.size <= 1
-  claim before LabFolder.save_records(_, saved) {
+  claim OwnLab.save_records.calls.size <= 1
+  claim before OwnLab.save_records(_, saved) {
     last LabFolder.load_records returned was and saved.is_set_from(was, name, value)
   }
 
-  claim succeeds == (LabFolder.save_records returned _)
+  claim succeeds == (OwnLab.save_records returned _)
 
   // Rules 6 and 8: it reads them only once it has locked out keepers and experiments.
   claim before LabFolder.load_records {
@@ -45,14 +45,15 @@ pub fn set(folder: LabFolder, name: Str, value: Value) -> Size {
 
   // Rule 1: by the time of the save, the status file vouches neither for the setting nor for any
   // that rests on it.
-  claim before LabFolder.save_records {
+  claim before OwnLab.save_records {
     last LabFolder.load_lab returned lab
-      and last LabFolder.save_status(_, shown) returned _
+      and last OwnLab.save_status(_, shown) returned _
       and withdraws(shown, lab, name)
   }
 
   claim never uses programs
 
+  folder = own.folder
   lab = folder.load_lab()
   id = lab.settings.find_where(setting => setting.name == name)
     else fail Refusal.unknown_setting(name)
@@ -63,21 +64,19 @@ pub fn set(folder: LabFolder, name: Str, value: Value) -> Size {
   // Rule 6: an experiment can outlast its keeper, so this takes the lock that a tuning would.
   _value = locks.try_take(folder, [:tuning(name)]) else fail Refusal.in_use(name)
 
-  var own = folder.own_records()
+  own.adopt_records()
 
   // Rule 1: if this is killed just after the save, the status file mustn't still vouch for the
   // setting, or for those above it.
   var withdrawn = folder.load_ledger(lab)
   withdrawn.forget_finding(id)
-  folder.save_status(Status.new(lab, withdrawn, Clock.now()), own)
+  own.save_status(Status.new(lab, withdrawn, Clock.now()))
 
   saved = folder.load_records().with_value(lab, id, value)
-  folder.save_records(saved, edit own)
+  own.save_records(saved)
 
   // The value has been saved, so a failure here mustn't look like a refusal.
-  as_cleanup(
-    () => folder.save_status(Status.new(lab, folder.load_ledger(lab), Clock.now()), own)
-  ) catch _ {
+  as_cleanup(() => own.save_status(Status.new(lab, folder.load_ledger(lab), Clock.now()))) catch _ {
     Log.line("calkeeper: {name} was set, but status.json couldn't be brought up to date")
   }
 
