@@ -13,6 +13,7 @@ import ./locks
 import ./marks { job_ticket, shared_ticket }
 import ./schedule { Bench, Job }
 import ./status { Status }
+import ./status_file { StatusFile }
 
 // How often the keeper looks for settings that have expired, and equipment that has come free.
 const tick = 250ms
@@ -30,6 +31,7 @@ type Keeper {
   lab: Lab,
   mode: Mode,
   ledger: Ledger,
+  status_file: StatusFile,
   bench: Bench,
   commands: Commands,
   // The running jobs' locks, by the position of their setting.
@@ -37,10 +39,6 @@ type Keeper {
   // What's been seen of the equipment in this tick. Looking after every job would slow a large lab.
   others: Map<Text, Other> = Map(),
   tick_began: MonotonicTime = MonotonicTime.distant_past(),
-  // What the status file has.
-  shown: Status,
-  // The ledger's step and the standings that the status file was last brought up to date with.
-  published: (Size, List<Standing>)? = none,
 }
 
 // Works until the task is canceled or, for `:once`, until there's nothing left to do. Returns
@@ -88,8 +86,7 @@ pub fn run(take own: OwnLab, mode: Mode) -> Bool {
   ledger.forget_bad_findings()
 
   // Rule 12: saving turns the lab file's edits into changes, so the status file goes first.
-  shown = Status.new(lab, ledger, Clock.now())
-  own.save_status(shown)
+  status_file = StatusFile.create(own, Status.new(lab, ledger, Clock.now()))
   own.save_ledger(lab, ledger)
   _ = take changing
 
@@ -98,9 +95,9 @@ pub fn run(take own: OwnLab, mode: Mode) -> Bool {
     lab,
     mode,
     ledger,
+    status_file,
     bench: Bench.new(),
     commands: Commands.new(folder),
-    shown,
   }
 
   all_ready = keeper.work() catch e {
@@ -304,7 +301,7 @@ fn Keeper.finish_jobs(edit self, edit place: Place) {
       and ((last OwnLab.save_status(_, shown) returned _
           and shown.is_backed_by(lab, ledger.records, now))
         or (OwnLab.save_status never called
-          and (old @shown).is_backed_by(lab, ledger.records, now)))
+          and (old @status_file.shown).is_backed_by(lab, ledger.records, now)))
   }
 
   claim if fails {
@@ -321,8 +318,7 @@ fn Keeper.finish_jobs(edit self, edit place: Place) {
   if ended.is_empty() { return }
 
   // Rule 12: the keeper may be killed or held up just after the save, so bad news goes out first.
-  next = Status.new(@lab, @ledger, Clock.now())
-  if @shown.outlasts(next) { @show(@shown.limited_by(next)) }
+  @status_file.withdraw(@own, Status.new(@lab, @ledger, Clock.now()))
   @own.save_ledger(@lab, @ledger)
   for event in news { log(event) }
 
@@ -337,18 +333,8 @@ fn Keeper.publish(edit self, standings: [Standing], now: Moment) {
     identical(lab, old @lab) and identical(ledger, old @ledger)
   }
 
-  if @published is some((step, had)) and step == @ledger.step and had == standings { return }
-  @show(Status.new(@lab, @ledger, now))
-  @published = (@ledger.step, copy standings)
-}
-
-fn Keeper.show(edit self, take status: Status) {
-  claim if succeeds {
-    last OwnLab.save_status(_, written) returned _ and identical(written, @shown)
-  }
-
-  @own.save_status(status)
-  @shown = status
+  if @status_file.is_current(@ledger.step, standings) { return }
+  @status_file.publish(@own, Status.new(@lab, @ledger, now), (@ledger.step, copy standings))
 }
 
 fn describe(lab: Lab, id: Size, record: Record, outcome: Outcome) -> Text {
