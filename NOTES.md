@@ -21,10 +21,10 @@ Comments in the code, and README.md, refer to these by number.
 
 ### Checks and tunings
 - A setting is always checked before it's tuned, even in a new lab. A restart keeps passing checks and forgets bad ones, so an interrupted tuning begins again with the check.
-- If a check returns nonsense and every prerequisite passes its own check, the setting itself is tuned. A prerequisite that passes vouches for the settings below it, so those aren't checked.
+- When nonsense is traced, a prerequisite that passes vouches for the settings below it, so those aren't checked.
 - A lifetime counts from when the keeper last saw the check running. That's up to a quarter of a second before its end, or more if the keeper was suspended or busy. A check that's dated in the future, because the clock was set back, counts as expired.
 - A prerequisite that expires makes the settings above it unready. If it passes again unchanged, they need no new check.
-- Every adopted tuning and every `set` counts as a change, and is a new version, even if the value is the same. Editing a setting's `check`, `needs` or `equipment` counts as a change too, and so does editing `initial` before its first tuning or `set`.
+- Every adopted tuning and every `set` is a new version and counts as a change, even if the value is the same. Editing a setting's `check`, `needs` or `equipment` counts as a change too, and so does editing `initial` before its first tuning or `set`.
 - A value that was tuned or set is kept, even while its setting is missing from lab.json.
 - A failed setting is checked again after `retry_after`, when a prerequisite changes, or when the keeper restarts. `run --once` doesn't retry it merely because time has passed.
 - The 2 s that a check's or a tuning's leftovers get don't count toward its time limit, and don't date a check any later. What they print in that time is part of its answer.
@@ -33,7 +33,7 @@ Comments in the code, and README.md, refer to these by number.
 - One keeper runs in a lab at a time. It stops if records.json is damaged, or if it can't write its files.
 - A keeper refuses to start if a running experiment relies on a setting that's missing from records.json, since it can't tell which value the experiment has.
 - The keeper and `set` compare records.json byte for byte, each time they would write that or status.json. So reformatting the file stops them, and putting back an exact copy doesn't. Results that haven't yet been saved are lost.
-- The keeper and `set` withdraw from status.json whatever a result, an edit or a new value makes unready, before they save that in the records. If they're interrupted in between, it's lost, and the file stays too cautious, with the old values, until the next keeper or `set`.
+- The keeper and `set` withdraw from status.json whatever a result, an edit or a new value makes unready, before they save that in the records or log it. If they're interrupted in between, it's lost, and the file stays too cautious, with the old values, until the next keeper or `set`.
 - The hard limit on open files applies. The keeper stops when it reaches it, and a limit of 1,024 allows about 340 jobs at once. Each piece that the keeper holds back takes a file too, and so does each edited `initial` as it starts. An experiment takes one for each piece of its equipment and each setting that it relies on, and while it waits, one more for each piece and two for the lab. If the limit is lower than that, it exits with 2 and doesn't start.
 
 ### Setting a value by hand
@@ -58,14 +58,14 @@ Comments in the code, and README.md, refer to these by number.
 - Early checks don't keep other work waiting for ever. The keeper's due jobs go first, and one that waits for a running job keeps early checks off the rest of its equipment. An experiment doesn't ask for a check on equipment that an earlier one holds back, unless that one is waiting anyway for an experiment that came before it.
 
 ### Running an experiment
-- An experiment gets the values of its parts and their prerequisites in `CAL_` variables. It's started through `sh`, which may drop exported bash functions, and variables whose names have a dot.
+- An experiment is started through `sh`, which may drop exported bash functions, and variables whose names have a dot.
 - An experiment isn't interrupted when a setting expires or is found to be off. It needs no keeper, so long as its parts are ready.
 - A process that calkeeper already had as a child, such as the gzip in `> >(gzip > data.gz)`, is left alone, and so is all that it starts.
 
 ### Stopping
 - SIGTERM, SIGHUP, SIGXCPU, Ctrl-C and Ctrl-\\ stop calkeeper in good order, and it ignores signals such as SIGUSR1. But a running experiment handles Ctrl-C and Ctrl-\\ itself.
 - A check or a tuning that's stopped gets SIGTERM, and SIGKILL 10 s later. A second Ctrl-C, or SIGKILL of the keeper, kills them with no time to clean up. Their locks then go a moment before they do.
-- What an experiment leaves running is stopped before its equipment is released, so it can keep that for 10 s past its end or its length. A command that ends in time keeps its exit code, even if stopping its leftovers takes longer.
+- A command that ends in time keeps its exit code, even if stopping what it left running takes it past its length.
 - An experiment's processes are suspended for a moment while they're signalled, so each also gets SIGCONT. One that was already suspended is thereby resumed, and can clean up.
 - If SIGTERM is sent to an experiment's whole process group, as by `kill %1` or `timeout`, calkeeper sends it only to the processes outside that group. It tells by an idle `cat` that it keeps in the group. If there's no such program, the group gets SIGTERM a second time.
 - A leftover that can't be stopped is reported five seconds after SIGKILL was tried. Once it has gone, `experiment` exits as it would have.
